@@ -1,0 +1,47 @@
+import ./history { Stat }
+import ./seasons { Span, Year }
+
+pub type Count = Int where it >= 0
+
+// One player's season. A figure that nobody recorded has no entry, which is different from an
+// entry of zero.
+pub data Line { year: Year, figures: Map<Stat, Count> }
+
+pub data Player { given_name: Text, surname: Text, club: Text, lines: List<Line> }
+
+pub fn Line.figure(self, stat: Stat) -> Count? { @figures.get(stat) }
+
+pub fn Player.name(self) -> Text { "{@given_name} {@surname}" }
+
+pub fn Player.played_in(self, span: Span) -> Bool { @lines.any(line => span.has(line.year)) }
+
+// From his first season in the span to his last.
+pub fn Player.seasons_in(self, span: Span) -> Span? {
+  years = @lines.map(line => line.year).filter(year => span.has(year))
+  Span.between(try years.min(), try years.max())
+}
+
+// Whether the figure was written down for every season that he played in the span.
+pub spec fn Player.has_all(self, stat: Stat, span: Span) -> Bool {
+  every line in @lines {
+    if span.has(line.year) { line.figures.has(stat) }
+  }
+}
+
+// What a line adds to a sum. Claims use this only beside `has_all`.
+pub spec fn Line.share(self, stat: Stat, span: Span) -> Int {
+  if span.has(@year) and @figures.get(stat) is some(figure) { figure } else { 0 }
+}
+
+// One missing figure makes the whole total unknown, since to skip it would be to count it as zero.
+pub fn Player.total(self, stat: Stat, span: Span) -> Count? {
+  claim (result is not none) == @has_all(stat, span)
+  claim if result is some(total) { total == @lines.sum(line => line.share(stat, span)) }
+
+  var sum: Count = 0
+  for line in @lines {
+    if span.has(line.year) { sum += try line.figure(stat) }
+  }
+
+  sum
+}

@@ -1,0 +1,55 @@
+import ../records/samples { player, season, years }
+
+fn per_game() -> Choices {
+  Choices { measure: :blocks, span: years(1990, 1991), rate: :per_game, minimum: :games_50 }
+}
+
+fn blocker(surname: Str, blocks: u16, games: u16) -> Player {
+  player(surname, [season(1990, [(:blocks, blocks), (:games, games)])])
+}
+
+test "a short, hot season can't lift a career rate" {
+  // The average of his two seasons' rates would be 5.0, which would put him first.
+  streaky = player("Streaky", [
+    season(1990, [(:blocks, 80), (:games, 80)]),
+    season(1991, [(:blocks, 18), (:games, 2)]),
+  ])
+  expect rank([streaky, blocker("Steady", 160, 80)], per_game()) == [
+    Entry { player: 1, score: Score { amount: 160, per: 80 } },
+    Entry { player: 0, score: Score { amount: 98, per: 82 } },
+  ]
+}
+
+test "a player with a missing figure isn't ranked, and one with a real zero is" {
+  patchy =
+    player("Patchy", [season(1990, [(:blocks, 300), (:games, 80)]), season(1991, [(:games, 80)])])
+  expect standing(patchy, per_game()) == :incomplete
+  expect standing(patchy, per_game().after(:rate(:total))) == :incomplete
+  expect standing(blocker("Zero", 0, 80), per_game()) == :qualified(Score { amount: 0, per: 80 })
+}
+
+test "missing minutes neither divide a figure nor fail a minimum" {
+  untimed = blocker("Untimed", 100, 80)
+  expect standing(untimed, per_game().after(:rate(:per_36))) == :incomplete
+  expect standing(untimed, per_game().after(:minimum(:minutes_1500))) == :incomplete
+}
+
+test "the minimum is met by reaching it, inside the span" {
+  expect standing(blocker("Just", 1, 50), per_game()) is :qualified(_)
+  earlier = player("Earlier", [
+    season(1989, [(:blocks, 1), (:games, 80)]),
+    season(1990, [(:blocks, 1), (:games, 49)]),
+  ])
+  expect standing(earlier, per_game()) == :short
+}
+
+test "only exact ties share a place" {
+  league = [
+    blocker("A", 100, 50), blocker("B", 2001, 1000), blocker("C", 160, 80), blocker("D", 50, 50),
+  ]
+  entries = rank(league, per_game())
+  expect entries.map(entry => (Int(entry.player), place_of(entry.score, entries)))
+    == [(1, 1), (0, 2), (2, 2), (3, 4)]
+}
+
+expect rank([], per_game()).is_empty()

@@ -1,0 +1,66 @@
+// Whether one player belongs in a comparison, and with what figure.
+import ../records/history { Stat }
+import ../records/players { Count, Player }
+import ../records/seasons { Span }
+import ./choices { Choices }
+
+pub type Divisor = Int where it >= 1
+
+// A figure is kept as a fraction, so that rounding never decides an order.
+pub data Score { amount: Count, per: Divisor }
+
+pub fn Score.beats(self, other: Score) -> Bool {
+  i128(@amount) * other.per > i128(other.amount) * @per
+}
+
+pub type Standing =
+  | absent      // He didn't play in the span.
+  | short       // He missed the minimum, or has nothing to divide by.
+  | incomplete  // A figure that's needed to place him is missing.
+  | qualified(Score)
+
+spec fn summed(player: Player, stat: Stat, span: Span) -> Int {
+  player.lines.sum(line => line.share(stat, span))
+}
+
+spec fn is_complete(player: Player, choices: Choices) -> Bool {
+  every stat: Stat {
+    if choices.relies_on(stat) { player.has_all(stat, choices.span) }
+  }
+}
+
+// Whether his figures are all there, and are known to come to less than `least`.
+spec fn is_under(player: Player, counted: Stat?, span: Span, least: Int) -> Bool {
+  counted is some(stat) and player.has_all(stat, span) and summed(player, stat, span) < least
+}
+
+pub fn standing(player: Player, choices: Choices) -> Standing {
+  spec played = player.played_in(choices.span)
+  spec falls_short = is_under(player, choices.qualifier(), choices.span, choices.minimum.amount)
+    or is_under(player, choices.divisor(), choices.span, 1)
+  claim (result is :absent) == not played
+
+  // A missing figure neither qualifies him nor counts against him.
+  claim (result is :qualified(_)) == (played and is_complete(player, choices) and not falls_short)
+  claim if result is :short { falls_short }
+  claim if result is :incomplete { not is_complete(player, choices) }
+
+  // A rate is one sum over another, and not an average of the seasons' own rates.
+  claim if result is :qualified(score) {
+    score.amount == summed(player, choices.measure.stat, choices.span)
+      and score.per
+        == if choices.divisor() is some(stat) { summed(player, stat, choices.span) } else { 1 }
+  }
+
+  span = choices.span
+  if not player.played_in(span) { return :absent }
+  if choices.qualifier() is some(qualifier) {
+    reached = player.total(qualifier, span) else return :incomplete
+    if reached < choices.minimum.amount { return :short }
+  }
+
+  amount = player.total(choices.measure.stat, span) else return :incomplete
+  divisor = choices.divisor() else return :qualified(Score { amount, per: 1 })
+  per = player.total(divisor, span) else return :incomplete
+  if per == 0 { :short } else { :qualified(Score { amount, per }) }
+}

@@ -1,0 +1,98 @@
+// Which sets of choices the records can support, and what's wrong with the others.
+import ../records/history { Stat }
+import ../records/players { Player }
+import ../records/seasons { Year }
+import ./choices { Choices, Control }
+import ./ranking { count_qualified }
+
+// A list of fewer players than this isn't much of a leaderboard.
+pub const smallest_field = 5
+
+pub type Conflict =
+  | unrecorded(Control, Stat)  // The control needs a statistic that has a gap in the span.
+  | not_a_shot(Control)        // The control needs attempts, and the measure has none.
+  | rate_without_minimum
+  | percentage_without_attempts
+  | too_few_qualify(Int)
+
+// The two choices that disagree.
+pub fn Conflict.sides(self) -> (Control, Control) {
+  match self {
+    :unrecorded(control, _) => (control, :seasons)
+    :not_a_shot(control) => (:measure, control)
+    :rate_without_minimum | :percentage_without_attempts => (:rate, :minimum)
+    :too_few_qualify(_) => (:seasons, :minimum)
+  }
+}
+
+pub fn Conflict.involves(self, control: Control) -> Bool {
+  @sides().0 == control or @sides().1 == control
+}
+
+// A conflict among the measure, the rate and the minimum, which no span could settle.
+pub fn mismatch(choices: Choices) -> Conflict? {
+  is_shot = choices.measure.attempts is not none
+  counts_attempts = choices.minimum.unit == :attempts
+  if choices.rate == :percentage and not is_shot { return :not_a_shot(:rate) }
+  if counts_attempts and not is_shot { return :not_a_shot(:minimum) }
+  if choices.rate == :percentage and not counts_attempts { return :percentage_without_attempts }
+  if choices.rate != :total and choices.minimum == :anyone { return :rate_without_minimum }
+  none
+}
+
+fn has_gap(needed: Stat?, choices: Choices) -> Bool {
+  needed is some(stat) and not history.is_recorded_throughout(stat, choices.span)
+}
+
+pub fn is_allowed(league: [Player], choices: Choices) -> Bool {
+  // No chart reaches into a season that lacks a statistic that it relies on.
+  claim if result {
+    every stat: Stat {
+      every year: Year {
+        if choices.relies_on(stat) and choices.span.has(year) { history.is_recorded(stat, year) }
+      }
+    }
+  }
+
+  // A rate always has something to divide by, and one lucky night never qualifies for it.
+  claim if result and choices.rate != :total {
+    choices.divisor() is not none
+      and choices.qualifier() is not none
+      and choices.minimum.amount >= 50
+  }
+
+  claim if result { count_qualified(league, choices) >= 5 }
+
+  mismatch(choices) is none
+    and not has_gap(choices.measure.stat, choices)
+    and not has_gap(choices.divisor(), choices)
+    and not has_gap(choices.qualifier(), choices)
+    and count_qualified(league, choices) >= smallest_field
+}
+
+pub fn find(league: [Player], choices: Choices) -> List<Conflict> {
+  claim result.is_empty() == is_allowed(league, choices)
+
+  // Whichever control was touched, each conflict has another to name.
+  claim every conflict in result { conflict.sides().0 != conflict.sides().1 }
+
+  var found = List<Conflict>()
+  if mismatch(choices) is some(conflict) { found.push(conflict) }
+  if has_gap(choices.measure.stat, choices) {
+    found.push(:unrecorded(:measure, choices.measure.stat))
+  }
+
+  if choices.divisor() is some(stat) and has_gap(stat, choices) {
+    found.push(:unrecorded(:rate, stat))
+  }
+
+  if choices.qualifier() is some(stat) and has_gap(stat, choices) {
+    found.push(:unrecorded(:minimum, stat))
+  }
+
+  // The size of the field means nothing until the rest is sound.
+  if not found.is_empty() { return found }
+  field = count_qualified(league, choices)
+  if field < smallest_field { found.push(:too_few_qualify(field)) }
+  found
+}

@@ -1,0 +1,34 @@
+import ../league/archive
+import ../records/samples { player, season, years }
+import ./choices { Pick }
+
+fn blocks() -> Choices {
+  Choices { measure: :blocks, span: years(1968, 2026), rate: :per_game, minimum: :games_400 }
+}
+
+fn after_picking(pick: Pick) -> List<Conflict> { find(archive.all_players(), blocks().after(pick)) }
+
+test "the measure, the rate and the minimum each need their own records" {
+  expect after_picking(:measure(:points)).is_empty()
+  expect after_picking(:seasons(years(1967, 2026))) == [:unrecorded(:measure, :blocks)]
+  expect after_picking(:rate(:per_36)) == [:unrecorded(:rate, :minutes)]
+  expect after_picking(:minimum(:minutes_1500)) == [:unrecorded(:minimum, :minutes)]
+}
+
+test "only a shot has attempts, and a percentage has to qualify by them" {
+  expect after_picking(:rate(:percentage)) == [:not_a_shot(:rate)]
+  expect after_picking(:minimum(:attempts_100)) == [:not_a_shot(:minimum)]
+  expect mismatch(Choices { ..blocks(), measure: :free_throws, rate: :percentage })
+    == :percentage_without_attempts
+}
+
+test "only a total can do without a minimum" {
+  expect after_picking(:minimum(:anyone)) == [:rate_without_minimum]
+  expect mismatch(Choices { ..blocks(), rate: :total, minimum: :anyone }) is none
+}
+
+test "a leaderboard takes five players" {
+  regular = player("Regular", [season(1990, [(:blocks, 9), (:games, 400)])])
+  expect find(List.filled(4, regular), blocks()) == [:too_few_qualify(4)]
+  expect find(List.filled(5, regular), blocks()).is_empty()
+}

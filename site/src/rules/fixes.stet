@@ -1,0 +1,170 @@
+// Finds the smallest change that would free a blocked option.
+import ../records/players { Player }
+import ../records/seasons { Span, first_year, last_year }
+import ./choices { Choices, Control, Measure, Minimum, Pick, Rate }
+import ./conflicts { is_allowed, mismatch }
+
+// Each of these is more than everything after it can add up to.
+const per_choice = 10_000
+const new_subject = 1_000
+
+// A change is smaller if it touches fewer choices. After that, it's smaller if it keeps the
+// measure, since that's what the story is about. After that, it's smaller if it takes fewer steps,
+// where a step is one season, or one place along a list of options.
+pub fn size_of_change(from: Choices, to: Choices) -> Int {
+  claim result / per_choice
+    == Control.all.count(control => from.picked(control) != to.picked(control))
+
+  measure_steps = (Int(from.measure) - Int(to.measure)).abs()
+  rate_steps = (Int(from.rate) - Int(to.rate)).abs()
+  weigh(measure_steps)
+    + weigh(rate_steps)
+    + weigh(minimum_steps(from.minimum, to.minimum))
+    + weigh(from.span.distance(to.span))
+    + (if measure_steps > 0 { new_subject } else { 0 })
+}
+
+fn weigh(steps: Int) -> Int {
+  if steps == 0 { 0 } else { per_choice + steps }
+}
+
+fn minimum_steps(from: Minimum, to: Minimum) -> Int {
+  (from.level - to.level).abs() + (if from.unit == to.unit { 0 } else { 1 })
+}
+
+// The closest span that works with the other three choices as they are.
+pub fn nearest_span(league: [Player], wanted: Choices) -> Span? {
+  claim if result is some(span) { is_allowed(league, Choices { ..wanted, span }) }
+  claim every span: Span {
+    if is_allowed(league, Choices { ..wanted, span }) {
+      result is some(nearest) and wanted.span.distance(nearest) <= wanted.span.distance(span)
+    }
+  }
+
+  for distance in 0..=2 * (last_year - first_year) {
+    invariant every span: Span {
+      if wanted.span.distance(span) < distance {
+        not is_allowed(league, Choices { ..wanted, span })
+      }
+    }
+
+    if span_at(distance, league, wanted) is some(span) { return span }
+  }
+
+  none
+}
+
+fn span_at(distance: Int, league: [Player], wanted: Choices) -> Span? {
+  claim if result is some(span) {
+    wanted.span.distance(span) == distance and is_allowed(league, Choices { ..wanted, span })
+  }
+
+  claim if result is none {
+    every span: Span {
+      if wanted.span.distance(span) == distance {
+        not is_allowed(league, Choices { ..wanted, span })
+      }
+    }
+  }
+
+  for first in first_year..=last_year {
+    invariant every span: Span {
+      if span.first < first and wanted.span.distance(span) == distance {
+        not is_allowed(league, Choices { ..wanted, span })
+      }
+    }
+
+    rest = distance - (first - wanted.span.first).abs()
+    if rest < 0 { continue }
+    if allowed_span(first, wanted.span.last + rest, league, wanted) is some(span) { return span }
+    if allowed_span(first, wanted.span.last - rest, league, wanted) is some(span) { return span }
+  }
+
+  none
+}
+
+fn allowed_span(first: Int, last: Int, league: [Player], wanted: Choices) -> Span? {
+  span = try Span.between(first, last)
+  if is_allowed(league, Choices { ..wanted, span }) { span } else { none }
+}
+
+// The choices closest to the current ones that include the pick and that the records support.
+pub fn smallest_fix(league: [Player], current: Choices, pick: Pick) -> Choices? {
+  claim if result is some(fix) { fix.has(pick) and is_allowed(league, fix) }
+  claim every other: Choices {
+    if other.has(pick) and is_allowed(league, other) {
+      is_as_close(result, other, current.after(pick))
+    }
+  }
+
+  wanted = current.after(pick)
+
+  trials = every_mix(wanted.span)
+
+  // Starting from a good answer lets the loop pass over most of the others unexamined.
+  var best = closer(none, wanted, league, wanted, pick)
+  for done, trial in trials {
+    invariant if best is some(fix) { fix.has(pick) and is_allowed(league, fix) }
+    invariant every other: Choices {
+      if mix_number(other) < done and other.has(pick) and is_allowed(league, other) {
+        is_as_close(best, other, wanted)
+      }
+    }
+
+    best = closer(best, trial, league, wanted, pick)
+  }
+
+  best
+}
+
+// Every mix of a measure, a rate and a minimum, in the order of `mix_number`.
+fn every_mix(span: Span) -> List<Choices> {
+  (rates, minimums) = (Rate.all.size, Minimum.all.size)
+  List.filled_by(Measure.all.size * rates * minimums, number => Choices {
+    measure: Measure.all[number / minimums / rates],
+    span,
+    rate: Rate.all[number / minimums % rates],
+    minimum: Minimum.all[number % minimums],
+  })
+}
+
+spec fn mix_number(choices: Choices) -> Int {
+  (Int(choices.measure) * Rate.all.size + Int(choices.rate)) * Minimum.all.size
+    + Int(choices.minimum)
+}
+
+fn is_as_close(best: Choices?, other: Choices, wanted: Choices) -> Bool {
+  best is some(fix) and size_of_change(wanted, fix) <= size_of_change(wanted, other)
+}
+
+// Tries one measure, rate and minimum over every span, and returns whichever is closer of that
+// and the best so far.
+fn closer(
+  best: Choices?,
+  trial: Choices,
+  league: [Player],
+  wanted: Choices,
+  pick: Pick,
+) -> Choices? {
+  proved require trial.span == wanted.span and wanted.has(pick)
+  claim result == best or (result is some(fix) and fix.has(pick) and is_allowed(league, fix))
+  claim if best is some(earlier) { is_as_close(result, earlier, wanted) }
+  claim every other: Choices {
+    if other == Choices { ..trial, span: other.span }
+        and other.has(pick)
+        and is_allowed(league, other) {
+      is_as_close(result, other, wanted)
+    }
+  }
+
+  if not trial.has(pick) or mismatch(trial) is not none or is_as_close(best, trial, wanted) {
+    return best
+  }
+
+  if pick is :seasons(_) {
+    return if is_allowed(league, trial) { trial } else { best }
+  }
+
+  found = Choices { ..trial, span: nearest_span(league, trial) else return best }
+  if is_as_close(best, found, wanted) { best } else { found }
+}

@@ -59,3 +59,13 @@ pub fn Gap.explanation(self) -> Text {
     :strike => "Nobody counted {@stat.noun} in the scorers’ strike of {@span.label()}."
   }
 }
+
+// Gaps that have the same explanation, as three-pointers and their attempts do, share one sentence.
+pub fn explain(found: [Gap]) -> Text {
+  var sentences = List<Text>()
+  for gap in found {
+    if not sentences.has(gap.explanation()) { sentences.push(gap.explanation()) }
+  }
+
+  sentences.join(" ")
+}

@@ -1,6 +1,6 @@
 // The four choices that decide what a chart compares.
 import ../records/history { Stat }
-import ../records/seasons { Span }
+import ../records/seasons { Span, Year }
 
 // Only a kind of shot has attempts.
 pub table Measure | label: Str       | stat: Stat   | attempts: Stat? {
@@ -68,6 +68,12 @@ pub fn Choices.qualifier(self) -> Stat? {
 
 pub fn Choices.relies_on(self, stat: Stat) -> Bool {
   stat == @measure.stat or @divisor() == stat or @qualifier() == stat
+}
+
+// Whether the league kept what it takes to work out this measure at this rate.
+pub fn Choices.is_measurable_in(self, year: Year) -> Bool {
+  if @divisor() is some(stat) and not history.is_recorded(stat, year) { return false }
+  history.is_recorded(@measure.stat, year)
 }
 
 pub type Control = measure | seasons | rate | minimum

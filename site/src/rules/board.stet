@@ -1,0 +1,75 @@
+// The facts of one chart. Its bars, headline and footnote are all made from a Board and from
+// nothing else, so they can't fall out of step with each other.
+import ../records/players { Player }
+import ../records/seasons { Span }
+import ./choices { Choices }
+import ./ranking { Entry }
+import ./standings { Score, standing }
+
+pub data Row {
+  place: Int,
+  name: Text,
+  club: Text,
+  seasons: Span,
+  score: Score,
+  // He also played in seasons when the league had no such figures.
+  outlasts_records: Bool,
+}
+
+pub type Board {
+  pub readonly choices: Choices,
+  // Everyone who qualifies, best first. The chart has room for the first `shown` of them.
+  pub readonly field: List<Row>,
+  pub readonly shown: Size,
+  // The players who can't be placed, because one of their figures is missing.
+  pub readonly unranked: List<Text>,
+}
+  claim @shown <= @field.size
+
+pub fn Board.new(league: [Player], choices: Choices, length: Size) -> Board {
+  spec ranked = ranking.rank(league, choices)
+  claim result.choices == choices
+  claim result.field.size == ranked.size and result.shown == min(length, ranked.size)
+  claim every i in 0..ranked.size {
+    result.field[i].score == ranked[i].score
+      and result.field[i].name == league[ranked[i].player].name()
+      and result.field[i].place == ranking.place_of(ranked[i].score, ranked)
+  }
+
+  claim every player in league {
+    if standing(player, choices) is :incomplete { result.unranked.has(player.name()) }
+  }
+
+  entries = ranking.rank(league, choices)
+  Board {
+    choices,
+    field: entries.map(entry => row_for(entry, entries, league[entry.player], choices)),
+    shown: min(length, entries.size),
+    unranked: league
+      .filter(player => standing(player, choices) is :incomplete)
+      .map(player => player.name()),
+  }
+}
+
+fn row_for(entry: Entry, entries: [Entry], player: Player, choices: Choices) -> Row {
+  Row {
+    place: ranking.place_of(entry.score, entries),
+    name: player.name(),
+    club: player.club,
+    seasons: player.seasons_in(choices.span) else panic("whoever qualifies has played in the span"),
+    score: entry.score,
+    outlasts_records: player.lines.any(line => not choices.is_measurable_in(line.year)),
+  }
+}
+
+pub fn Board.rows(self) -> [Row] { @field[..@shown] }
+
+pub fn Board.leaders(self) -> List<Row> { @field.filter(row => row.place == 1) }
+
+pub fn Board.is_shared(self, place: Int) -> Bool { @field.count(row => row.place == place) > 1 }
+
+// How many players are level with the last one shown, and had no room.
+pub fn Board.tied_but_cut(self) -> Int {
+  last = @rows().last() else return 0
+  @field[@shown..].count(row => row.place == last.place)
+}

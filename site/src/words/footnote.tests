@@ -1,0 +1,28 @@
+import ../records/samples { season }
+import ./boards { blocker, blocks, lost_blocks }
+
+test "a footnote owns up to a tie that the chart cuts through" {
+  league = [blocker("Ash", 90), blocker("Birch", 80), blocker("Cedar", 80), blocker("Elm", 1)]
+  expect footnote(Board(league, Choices { ..blocks(), rate: :total, minimum: :anyone }, 2)) == [
+    "All players in 1968–2026, with no minimum. Top 2 of 4 who qualify. "
+      + "1 more player is tied with the last one shown.",
+  ]
+}
+
+test "it names those with lost figures, unless they missed the minimum anyway" {
+  league = [blocker("Ash", 90), lost_blocks("Lost", 50), lost_blocks("Brief", 49)]
+  expect footnote(Board(league, blocks(), 5)) == [
+    "Minimum 50 games in 1968–2026. All 1 who qualify are shown. "
+      + "Total blocks divided by total games, ranked before rounding.",
+    "*Not ranked, because some of their figures are lost: Al Lost.",
+  ]
+}
+
+test "it explains the dagger only if a row on show has one" {
+  var veteran = blocker("Veteran", 10)
+  veteran.lines.insert(0, season(1967, [(:games, 70)]))
+  league = [blocker("Ash", 90), veteran]
+  expect footnote(Board(league, blocks(), 1)).size == 1
+  expect footnote(Board(league, blocks(), 2))[1]
+    == "†Also played in seasons that can’t be counted. The league didn’t count blocks until 1968."
+}

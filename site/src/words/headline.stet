@@ -1,0 +1,64 @@
+import ../records/seasons { all_time, first_year, last_year }
+import ../rules/board { Board }
+import ../rules/choices { Choices, Measure, Rate }
+import ./figures
+
+pub fn headline(board: Board) -> Text {
+  choices = board.choices
+
+  // The asterisk sends the reader to the players who couldn't be ranked.
+  caveat = if board.unranked.is_empty() { "" } else { "*" }
+  "{opening(choices.rate)}{subject(board)} the {crown(choices.measure, choices.rate)} {era(choices)}{caveat}"
+}
+
+pub fn subhead(board: Board) -> Text {
+  "{figures.title(board.choices)}, {board.choices.span.label()}"
+}
+
+table opening(rate: Rate) -> Str {
+  :per_game             => "Game for game, "
+  :per_36               => "Minute for minute, "
+  :total or :percentage => ""
+}
+
+fn subject(board: Board) -> Text {
+  leaders = board.leaders()
+  is_current = board.choices.span.last == last_year
+  tie = if is_current { "tie as" } else { "tied as" }
+  match leaders {
+    [only] => "{only.name} {if is_current { "is" } else { "was" }}"
+    [one, other] => "{one.name} and {other.name} {tie}"
+    else => "{leaders.size} players {tie}"
+  }
+}
+
+table crown(measure: Measure, rate: Rate) -> Str {
+  :points      | _           => "top scorer"
+  :rebounds    | _           => "top rebounder"
+  :assists     | _           => "top playmaker"
+  :blocks      | _           => "top shot blocker"
+  :steals      | _           => "top ball thief"
+  :turnovers   | _           => "most turnover-prone player"
+  :threes      | :percentage => "surest three-point shooter"
+  :threes      | _           => "top three-point scorer"
+  :field_goals | :percentage => "surest shot"
+  :field_goals | _           => "top shot maker"
+  :free_throws | :percentage => "surest free-throw shooter"
+  :free_throws | _           => "top free-throw scorer"
+}
+
+// A headline claims no more history than its span covers.
+fn era(choices: Choices) -> Text {
+  span = choices.span
+  if span == all_time { return "of all time" }
+  if covers_all_records(choices) { return "on record" }
+  if span.size() == 1 { return "of {span.first}" }
+  if span.size() == 10 and span.first % 10 == 0 { return "of the {span.first}s" }
+  if span.last == last_year { "since {span.first}" } else { "from {span.first} to {span.last}" }
+}
+
+fn covers_all_records(choices: Choices) -> Bool {
+  every year in first_year..=last_year {
+    choices.span.has(year) or not choices.is_measurable_in(year)
+  }
+}

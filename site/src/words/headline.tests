@@ -1,0 +1,28 @@
+import ../records/samples { years }
+import ./boards { blocker, blocks, lost_blocks }
+
+test "a headline claims only the history that its span covers" {
+  expect era(blocks()) == "on record"
+  expect era(Choices { ..blocks(), measure: :points }) == "since 1968"
+  expect era(Choices { ..blocks(), measure: :points, span: all_time }) == "of all time"
+  expect era(Choices { ..blocks(), rate: :per_36, span: years(1974, 2026) }) == "on record"
+  expect era(Choices { ..blocks(), minimum: :minutes_1500, span: years(1974, 2026) })
+    == "since 1974"
+  expect era(Choices { ..blocks(), measure: :steals, span: years(1984, 2026) }) == "since 1984"
+  expect era(Choices { ..blocks(), span: years(1980, 1989) }) == "of the 1980s"
+  expect era(Choices { ..blocks(), span: years(1981, 1990) }) == "from 1981 to 1990"
+  expect era(Choices { ..blocks(), span: years(2026, 2026) }) == "of 2026"
+}
+
+test "a tie at the top crowns everyone in it, even those with no room in the chart" {
+  league = [blocker("Ash", 90), blocker("Birch", 90), blocker("Cedar", 90)]
+  expect headline(Board(league[..2], blocks(), 5))
+    == "Game for game, Al Ash and Al Birch tie as the top shot blocker on record"
+  expect headline(Board(league, Choices { ..blocks(), rate: :total, span: years(1990, 1990) }, 2))
+    == "3 players tied as the top shot blocker of 1990"
+}
+
+test "a headline has an asterisk if someone couldn't be ranked" {
+  expect headline(Board([blocker("Ash", 90), lost_blocks("Lost", 80)], blocks(), 5))
+    == "Game for game, Al Ash is the top shot blocker on record*"
+}

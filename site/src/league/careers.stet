@@ -30,10 +30,10 @@ fn luck(edit rng: Rng, spread: F64) -> F64 { 1.0 + spread * (2.0 * rng.float() -
 
 fn knack(edit rng: Rng, profile: Profile, gift: Gift, boost: F64) -> F64 {
   spread = (boost - 1.0) / 2.5
-  if profile.gifts.has(gift) {
-    boost * luck(edit rng, spread / 4.0)
-  } else {
-    luck(edit rng, spread)
+  match profile.gifts.count(own => own == gift) {
+    0 => luck(edit rng, spread)
+    1 => boost * luck(edit rng, spread / 4.0)
+    else => 1.25 * boost * luck(edit rng, spread / 4.0)
   }
 }
 

@@ -3,7 +3,7 @@ import random { Rng }
 
 pub type Position = guard | wing | center
 
-// What a star is known for. It lifts that one part of his game.
+// What a star is known for. It lifts one part of his game, and further if he has it twice.
 pub type Gift = scoring | rebounding | passing | blocking | stealing | shooting
 
 pub data Profile {
@@ -33,10 +33,10 @@ const given_names = """
 
 const surnames = """
   Abbott Acosta Ainsley Alder Amadi Archer Baptiste Barlow Beck Bellweather Birch Boone Bracken Burrell
-  Calloway Cardenas Carver Chisholm Coates Corliss Crane Dabney Dalby Delgado Dorsey Drummond Dunmore
+  Calloway Cardenas Carver Chisholm Coates Corliss Crane Dabney Dalby Delgado Dorsey Dressler Dunmore
   Eastman Eberly Ellery Escobar Fairley Farrow Fenn Fontaine Galloway Garrity Gentry Goodloe Greer
   Hadley Halloran Harmon Hatch Holloway Ibarra Ingalls Jarrett Jessup Keane Kimball Kovac Lacey Larkin
-  Lindqvist Loftus Mabry Maddox Marsh Medina Merritt Moncrief Nakamura Nesbitt Novak Oakes Odell Orsini
+  Lindqvist Loftus Mabry Maddox Marsh Medina Merritt Montague Nakamura Nesbitt Novak Oakes Odell Orsini
   Pace Pettiford Pike Prewitt Quill Radley Rainey Renfro Rourke Sadler Salazar Satterfield Sloat Spivey
   Stroud Sutter Talley Thorne Tillman Truitt Underhill Upshaw Varga Vickers Wadlow Whitlock Winslow
   Yancey Zeller
@@ -68,7 +68,7 @@ fn stars() -> List<Profile> {
     star("Royal Haskins", "Comets", :wing, 1975, 14, 38, [:scoring]),
     star("Augie Thibodeaux", "Bison", :center, 1977, 17, 36, [:rebounding, :scoring]),
     star("Isaiah Lark", "Lamplighters", :guard, 1980, 17, 37, [:passing, :stealing]),
-    star("Anders Holm", "Ospreys", :center, 1984, 10, 19, [:blocking]),
+    star("Anders Holm", "Ospreys", :center, 1984, 10, 19, [:blocking, :blocking]),
     star("Desmond Vale", "Admirals", :wing, 1985, 16, 39, [:scoring, :stealing]),
     star("Tommy Ruiz", "Switchmen", :guard, 1987, 15, 31, [:shooting]),
     star("Emeka Diallo", "Pilots", :center, 1990, 19, 33, [:blocking, :rebounding]),

@@ -1,0 +1,8 @@
+// Reads the chart back from the page.
+import test_tabs { BrowserTab, css }
+
+pub fn headline(tab: BrowserTab) -> Text { tab.texts(css(".chart-headline")).join(" ") }
+pub fn subhead(tab: BrowserTab) -> Text { tab.texts(css(".chart-subhead")).join(" ") }
+pub fn footnote(tab: BrowserTab) -> Text { tab.texts(css(".chart-footnote")).join(" ") }
+pub fn names(tab: BrowserTab) -> List<Text> { tab.texts(css(".chart-player")) }
+pub fn figures(tab: BrowserTab) -> List<Text> { tab.texts(css(".chart-figure")) }

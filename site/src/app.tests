@@ -1,6 +1,6 @@
 // The figures in the page tests were worked out from the archive's raw lines, outside this program.
 import test_tabs { css, open_tab }
-import ./reading { figures, footnote, headline, names, subhead }
+import ./views/reading { figures, footnote, headline, names, subhead }
 
 with test_tabs
 

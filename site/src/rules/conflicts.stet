@@ -73,8 +73,10 @@ pub fn is_allowed(league: [Player], choices: Choices) -> Bool {
 pub fn find(league: [Player], choices: Choices) -> List<Conflict> {
   claim result.is_empty() == is_allowed(league, choices)
 
-  // Whichever control was touched, each conflict has another to name.
-  claim every conflict in result { conflict.sides().0 != conflict.sides().1 }
+  // Whichever control was touched, there's another to name.
+  claim every touched: Control {
+    result.is_empty() or not blockers(result, touched).is_empty()
+  }
 
   var found = List<Conflict>()
   if mismatch(choices) is some(conflict) { found.push(conflict) }
@@ -82,12 +84,10 @@ pub fn find(league: [Player], choices: Choices) -> List<Conflict> {
     found.push(:unrecorded(:measure, choices.measure.stat))
   }
 
-  if choices.divisor() is some(stat) and has_gap(stat, choices) {
-    found.push(:unrecorded(:rate, stat))
-  }
-
-  if choices.qualifier() is some(stat) and has_gap(stat, choices) {
-    found.push(:unrecorded(:minimum, stat))
+  // Games were always counted, and attempts go with their shots, which leaves only minutes.
+  if has_gap(:minutes, choices) {
+    if choices.rate == :per_36 { found.push(:unrecorded(:rate, :minutes)) }
+    if choices.minimum.unit == :minutes { found.push(:unrecorded(:minimum, :minutes)) }
   }
 
   // The size of the field means nothing until the rest is sound.
@@ -95,4 +95,13 @@ pub fn find(league: [Player], choices: Choices) -> List<Conflict> {
   field = count_qualified(league, choices)
   if field < smallest_field { found.push(:too_few_qualify(field)) }
   found
+}
+
+// The choices that stand in the way of an option of the `touched` control.
+pub fn blockers(found: [Conflict], touched: Control) -> List<Control> {
+  claim not result.has(touched)
+
+  Control.all.filter(
+    control => control != touched and found.any(conflict => conflict.involves(control))
+  )
 }

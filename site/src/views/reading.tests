@@ -6,3 +6,6 @@ pub fn subhead(tab: BrowserTab) -> Text { tab.texts(css(".chart-subhead")).join(
 pub fn footnote(tab: BrowserTab) -> Text { tab.texts(css(".chart-footnote")).join(" ") }
 pub fn names(tab: BrowserTab) -> List<Text> { tab.texts(css(".chart-player")) }
 pub fn figures(tab: BrowserTab) -> List<Text> { tab.texts(css(".chart-figure")) }
+
+pub fn offer(tab: BrowserTab) -> Text { tab.texts(css(".offer p")).join(" ") }
+pub fn pressed(tab: BrowserTab) -> List<Text> { tab.texts(css(".option[aria-pressed=true]")) }

@@ -1,0 +1,32 @@
+.page { max-width: 86rem; margin-inline: auto; padding: 0 1.5rem 3rem }
+
+.masthead {
+  display: flex;
+  flex-wrap: wrap;
+  align-items: center;
+  gap: 0.125rem 1rem;
+  padding-block: 0.625rem;
+  border-bottom: 3px double var(--foreground);
+}
+
+h1 { margin: 0; font-size: 1.625rem }
+.masthead p { flex: 1 1 20rem; margin: 0; color: var(--muted-foreground); font-size: 0.8125rem }
+
+.workbench {
+  display: grid;
+  grid-template-columns: minmax(0, 1fr) minmax(0, min(52%, 660px));
+  align-items: start;
+  gap: 0 2rem;
+}
+
+.controls > :global(:first-child) { border-top: 0 }
+.proof { display: grid; gap: 0.625rem; padding-block: 0.75rem }
+
+@media (min-width: 60.01rem) {
+  .proof { position: sticky; top: 0 }
+}
+
+@media (max-width: 60rem) {
+  .page { max-width: 44rem; padding-inline: 0.875rem }
+  .workbench { grid-template-columns: minmax(0, 1fr) }
+}

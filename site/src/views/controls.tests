@@ -1,0 +1,68 @@
+import test_tabs { css, open_tab }
+import ./reading { figures, footnote, headline, names, offer, pressed, subhead }
+
+with test_tabs
+
+test "a free option rewrites the chart at once" {
+  tab = open_tab("/")
+  tab.click("Total")
+  expect headline(tab) == "Moses Okafor is the top shot blocker on record*"
+  expect figures(tab)[..5] == ["4,393", "3,508", "2,224", "1,890", "1,657"]
+  expect not footnote(tab).contains("divided")
+
+  // Choosing a total has freed this.
+  tab.click("No minimum")
+  expect footnote(tab).starts_with("All players in 1968–2026, with no minimum.")
+}
+
+test "a blocked option names its blocker, and changes nothing until she agrees" {
+  tab = open_tab("/")
+  tab.click("Per 36 minutes, blocked by seasons")
+  expect offer(tab)
+    == "“Per 36 minutes” is blocked by your seasons (1968–2026). "
+      + "The league didn’t count minutes until 1974."
+  expect tab.is_focused(css(".offer"))
+  expect subhead(tab) == "Blocks per game, 1968–2026"
+  expect pressed(tab) == ["Blocks", "Per game", "400 games"]
+
+  tab.click("Change seasons to 1974–2026")
+  expect offer(tab) == ""
+  expect pressed(tab) == ["Blocks", "Per 36 minutes", "400 games"]
+  expect headline(tab) == "Minute for minute, Anders Holm is the top shot blocker on record*"
+  expect names(tab)[..3] == ["Anders Holm", "Moses Okafor†", "Emeka Diallo"]
+  expect figures(tab)[..3] == ["4.17", "3.82", "3.21"]
+  expect footnote(tab)
+    == "Minimum 400 games in 1974–2026. Top 10 of 212 who qualify. "
+      + "Total blocks divided by total minutes, times 36, ranked before rounding. "
+      + "*Not ranked, because some of their figures are lost: "
+      + "Royal Haskins, Lamar Sloat, Keith Corliss, Abe Gentry, Joel Loftus. "
+      + "†Also played in seasons that can’t be counted. The league didn’t count blocks until 1968. "
+      + "The league didn’t count minutes until 1974."
+}
+
+test "an offer of two changes spells out both" {
+  tab = open_tab("/")
+  tab.click("Shooting %, blocked by measure")
+  tab.click("Change measure to Field goals and minimum to 2,000 attempts")
+  tab.click("Three-pointers, blocked by seasons")
+  expect offer(tab).ends_with("(1968–2026). There was no three-point line until 1987.")
+  tab.click("Change seasons to 1987–2026")
+  expect subhead(tab) == "Percentage of three-pointers made, 1987–2026"
+  expect figures(tab)[..3] == ["44.0%", "43.7%", "43.5%"]
+  expect footnote(tab).starts_with("Minimum 2,000 three-point attempts in 1987–2026. Top 10 of 28 ")
+}
+
+test "an offer goes if she declines it, presses Escape or moves on" {
+  tab = open_tab("/")
+  tab.click("Turnovers, blocked by seasons")
+  tab.click("Leave it")
+  expect offer(tab) == ""
+  tab.click("Turnovers, blocked by seasons")
+  tab.press("escape")
+  expect offer(tab) == "" and subhead(tab) == "Blocks per game, 1968–2026"
+  tab.click("Turnovers, blocked by seasons")
+  tab.click("No minimum, blocked by rate")
+  expect tab.texts(css(".offer button")) == ["Change rate to Total", "Leave it"]
+  tab.click("Points")
+  expect offer(tab) == "" and subhead(tab) == "Points per game, 1968–2026"
+}

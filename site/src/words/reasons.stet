@@ -1,0 +1,54 @@
+// What the page says about a blocked option.
+import ../records/history
+import ../rules/choices { Choices, Control, Pick }
+import ../rules/conflicts { Conflict, blockers, smallest_field }
+
+pub fn with_and(items: [Text]) -> Text {
+  if items.size < 2 { return items.join("") }
+  "{items[..items.size - 1].join(", ")} and {items[items.size - 1]}"
+}
+
+// Short enough to go on the option itself, as in "seasons".
+pub fn blocker_names(found: [Conflict], pick: Pick) -> Text {
+  with_and(blockers(found, pick.control()).map(control => "{control.name}"))
+}
+
+pub fn verdict(found: [Conflict], current: Choices, pick: Pick) -> Text {
+  named = blockers(found, pick.control())
+    .map(control => "{control.name} ({current.picked(control).label()})")
+  "“{pick.label()}” is blocked by your {with_and(named)}."
+}
+
+// Each reason once, though it may be behind several conflicts.
+pub fn reasons(found: [Conflict], wanted: Choices) -> Text {
+  var sentences = List<Text>()
+  for conflict in found {
+    sentence = reason(conflict, wanted)
+    if not sentences.has(sentence) { sentences.push(sentence) }
+  }
+
+  sentences.join(" ")
+}
+
+fn reason(conflict: Conflict, wanted: Choices) -> Text {
+  match conflict {
+    :unrecorded(_, stat) => history.explain(history.gaps_in(stat, wanted.span))
+    :not_a_shot(_) => "{wanted.measure.label} aren’t a kind of shot, so they have no attempts."
+    :rate_without_minimum => "A rate needs a minimum, or one lucky night could top the chart."
+    :percentage_without_attempts =>
+      "A percentage needs a minimum of attempts, or one lucky shot could top the chart."
+    :too_few_qualify(count) => {
+      who = if count == 0 { "Nobody" } else { "Only {count.with_noun("player", "players")}" }
+      terms = "{wanted.minimum.label()} in {wanted.span.label()}"
+      "{who} would qualify with {terms}, and a chart needs {smallest_field}."
+    }
+  }
+}
+
+// Spells out every change that a fix makes beyond what she asked for.
+pub fn proposal(wanted: Choices, fix: Choices) -> Text {
+  changed = Control.all.filter(control => wanted.picked(control) != fix.picked(control))
+  "Change {with_and(changed.map(control => "{control.name} to {fix.picked(control).label()}"))}"
+}
+
+expect with_and(["a"]) == "a" and with_and(["a", "b", "c"]) == "a, b and c"

@@ -10,11 +10,15 @@
   --card: light-dark(#fffdf9, #282420);
 
   /* Hatching means "not available", both on a blocked option and where the records run out. */
-  --hatching: repeating-linear-gradient(
-    135deg,
-    transparent 0 4px,
-    color-mix(in srgb, var(--foreground) 8%, transparent) 4px 5px
-  );
+  --hatch-line: color-mix(in srgb, var(--foreground) 9%, transparent);
+  --hatching: linear-gradient(
+      135deg,
+      var(--hatch-line) 10%,
+      transparent 0 50%,
+      var(--hatch-line) 0 60%,
+      transparent 0
+    )
+    0 0 / 6px 6px;
 }
 
 .options { display: grid; gap: 0.3125rem }

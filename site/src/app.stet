@@ -1,6 +1,8 @@
+import widgets/tooltips
 import ./session
 import ./views/chart { Chart }
 import ./views/controls { MeasureStep, MinimumStep, RateStep }
+import ./views/span_picker { SeasonsStep }
 
 view Page() {
   <div class="page" on.keydown.escape={session.decline_offer()}>
@@ -15,6 +17,7 @@ view Page() {
       <div class="workbench">
         <div class="controls">
           <MeasureStep/>
+          <SeasonsStep/>
           <RateStep/>
           <MinimumStep/>
         </div>
@@ -23,5 +26,6 @@ view Page() {
         </div>
       </div>
     </main>
+    <tooltips.Tooltips/>
   </div>
 }

@@ -8,18 +8,11 @@ import ./roster { Profile }
 
 const seed = 1951
 
-// A page that's missing from one club's scorebook, in a season when the league kept that statistic.
-data LostPage { club: Text, year: Year, stat: Stat }
-
-const lost_pages: List<LostPage> = [
-  LostPage { club: "Pilots", year: 1958, stat: :rebounds },
-  LostPage { club: "Foundrymen", year: 1972, stat: :blocks },
-  LostPage { club: "Comets", year: 1984, stat: :minutes },
-]
-
 fn has_survived(club: Str, year: Year, stat: Stat) -> Bool {
   history.is_recorded(stat, year)
-    and not lost_pages.any(page => page.year == year and page.stat == stat and page.club == club)
+    and not history.lost_pages.any(
+      page => page.year == year and page.stat == stat and page.club == club
+    )
 }
 
 fn career(edit rng: Rng, profile: Profile) -> Player {

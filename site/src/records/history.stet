@@ -35,6 +35,15 @@ pub const gaps: List<Gap> = [
   Gap { stat: :three_attempts, span: Span { first: 1951, last: 1986 }, cause: :no_line },
 ]
 
+// A page that's missing from one club's scorebook, in a season when the league kept that statistic.
+pub data LostPage { club: Text, year: Year, stat: Stat }
+
+pub const lost_pages: List<LostPage> = [
+  LostPage { club: "Pilots", year: 1958, stat: :rebounds },
+  LostPage { club: "Foundrymen", year: 1972, stat: :blocks },
+  LostPage { club: "Comets", year: 1984, stat: :minutes },
+]
+
 pub fn is_recorded(stat: Stat, year: Year) -> Bool {
   not gaps.any(gap => gap.stat == stat and gap.span.has(year))
 }

@@ -1,4 +1,7 @@
-.measures { grid-template-columns: repeat(5, 1fr) }
+/* The three kinds of shot have the second row to themselves. */
+.measures { grid-template-columns: repeat(6, 1fr) }
+.measures > :global(:nth-child(n + 7)) { grid-column: span 2 }
+
 .rates { grid-template-columns: repeat(4, 1fr) }
 
 /* "No minimum" stands beside a row for each unit. */
@@ -6,7 +9,7 @@
 .minimums > :global(:first-child) { grid-row: span 3 }
 
 @media (max-width: 34rem) {
-  .measures { grid-template-columns: repeat(3, 1fr) }
+  .measures > :global(*) { grid-column: span 2 }
   .minimums { grid-template-columns: repeat(4, 1fr) }
   .minimums > :global(:first-child) { grid-area: auto / span 4 }
 }

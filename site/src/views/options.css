@@ -21,6 +21,7 @@ header p { margin: 0; color: var(--muted-foreground); font-size: 0.8125rem }
   height: auto;
   min-height: 2.375rem;
   padding: 0.125rem 0.25rem;
+  border: 1px solid color-mix(in srgb, var(--foreground) 20%, transparent);
   background: var(--card);
   font-size: 0.8125rem;
   font-weight: 600;

@@ -21,6 +21,7 @@ h1 { margin: 0; font-size: 1.625rem }
 
 .controls > :global(:first-child) { border-top: 0 }
 .proof { display: grid; gap: 0.625rem; padding-block: 0.75rem }
+.toolbar { display: flex; flex-wrap: wrap; gap: 0.375rem }
 
 @media (min-width: 60.01rem) {
   .proof { position: sticky; top: 0 }

@@ -1,17 +1,41 @@
+import widgets/shortcuts { Command }
 import widgets/tooltips
 import ./session
 import ./views/chart { Chart }
 import ./views/controls { MeasureStep, MinimumStep, RateStep }
 import ./views/span_picker { SeasonsStep }
+import ./views/toolbars { HistoryButtons, StyleButtons }
+
+type Shortcut = undo | redo | decline
+
+const commands: List<Command<Shortcut>> = [
+  Command { id: :undo, label: "Undo", keys: "mod+z" },
+  Command { id: :redo, label: "Redo", keys: "mod+shift+z" },
+  Command { id: :decline, label: "Leave the offer", keys: "escape" },
+]
+
+fn run(shortcut: Shortcut) {
+  match shortcut {
+    :undo => session.step_back()
+    :redo => session.step_forward()
+    :decline => session.decline_offer()
+  }
+}
 
 view Page() {
-  <div class="page" on.keydown.escape={session.decline_offer()}>
+  var keys = shortcuts.Listener()
+
+  <div
+    class="page"
+    on.keydown={if @keys.press(event, commands) is some(shortcut) { run(shortcut) }}
+  >
     <header class="masthead">
       <h1>"Fair Leaderboard Builder"</h1>
       <p>
         "Only comparisons that the old records can support. "
         "Press a locked option to see what would free it."
       </p>
+      <HistoryButtons/>
     </header>
     <main>
       <div class="workbench">
@@ -22,6 +46,7 @@ view Page() {
           <MinimumStep/>
         </div>
         <div class="proof">
+          <div class="toolbar"><StyleButtons/></div>
           <Chart drawing={session.picture} label="The chart"/>
         </div>
       </div>

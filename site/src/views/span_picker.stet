@@ -53,7 +53,10 @@ view Slider() {
     min={first_year}
     max={last_year}
     value={edit @thumbs}
-    on.input={ask_for(@thumbs.low, @thumbs.high)}
+    on.input={if Span.between(@thumbs.low, @thumbs.high) is some(span) { session.slide_to(span) }}
+    on.change={session.end_slide()}
+    // A drag that ends where it began has no change event, so the next one has to close it.
+    on.pointerdown={session.end_slide()}
   />
 }
 

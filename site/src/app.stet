@@ -1,5 +1,7 @@
 import widgets/shortcuts { Command }
+import widgets/toasts
 import widgets/tooltips
+import ./address { AddressKeeper }
 import ./session
 import ./views/chart { Chart }
 import ./views/controls { MeasureStep, MinimumStep, RateStep }
@@ -51,6 +53,8 @@ view Page() {
         </div>
       </div>
     </main>
+    <AddressKeeper/>
+    <toasts.ToastList/>
     <tooltips.Tooltips/>
   </div>
 }

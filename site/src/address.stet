@@ -1,0 +1,59 @@
+// Keeps the chart in the page's address, so that it outlasts a reload and can be sent to someone.
+import router
+import widgets/toasts
+import ./print/layout { Length, Press, Style, Width }
+import ./records/seasons { Span }
+import ./rules/choices { Choices, Measure, Minimum, Rate }
+import ./rules/conflicts
+import ./session { Setup }
+import ./words/reasons
+
+fn write(setup: Setup) {
+  (choices, style) = (setup.choices, setup.style)
+  chart = [
+    "{choices.measure.name}", "{choices.span.first}", "{choices.span.last}", "{choices.rate.name}",
+    "{choices.minimum.name}", "{style.length.name}", "{style.width.name}", "{style.press.name}",
+  ]
+  router.replace("?chart={chart.join("-")}")
+}
+
+fn parse(chart: Str) -> Setup? {
+  [measure, first, last, rate, minimum, length, width, press] =
+    chart.split('-').list() else return none
+  Setup {
+    choices: Choices {
+      measure: try Measure.from_name(measure),
+      span: try Span.between(try first.to_int(), try last.to_int()),
+      rate: try Rate.from_name(rate),
+      minimum: try Minimum.from_name(minimum),
+    },
+    style: Style {
+      length: try Length.from_name(length),
+      width: try Width.from_name(width),
+      press: try Press.from_name(press),
+    },
+  }
+}
+
+// A link is never mended, since she might then take a different chart for the one that was sent.
+fn open_link(chart: Str) {
+  setup = parse(chart) else return turn_down("Part of it is missing or misspelled.")
+  if session.restore(setup) { return }
+  turn_down(reasons.reasons(conflicts.find(session.league, setup.choices), setup.choices))
+}
+
+fn turn_down(reason: Str) {
+  toasts.show("The chart in that link can’t be shown. {reason}", kind: :warning, duration: 0s)
+}
+
+pub view AddressKeeper() {
+  var has_opened = false
+
+  task follow {
+    restart on session.setup
+
+    if @has_opened { return write(session.setup) }
+    @has_opened = true
+    if router.query("chart") is some(chart) { open_link(chart) }
+  }
+}

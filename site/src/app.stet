@@ -5,6 +5,7 @@ import ./address { AddressKeeper }
 import ./session
 import ./views/chart { Chart }
 import ./views/controls { MeasureStep, MinimumStep, RateStep }
+import ./views/export_menu { ExportMenu }
 import ./views/span_picker { SeasonsStep }
 import ./views/toolbars { HistoryButtons, StyleButtons }
 
@@ -48,7 +49,7 @@ view Page() {
           <MinimumStep/>
         </div>
         <div class="proof">
-          <div class="toolbar"><StyleButtons/></div>
+          <div class="toolbar"><StyleButtons/><ExportMenu/></div>
           <Chart drawing={session.picture} label="The chart"/>
         </div>
       </div>

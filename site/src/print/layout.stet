@@ -90,12 +90,10 @@ fn add_row(edit page: Picture, row: Row, board: Board, press: Press) {
   ink = if row.place == 1 { press.leader } else { press.others }
   page.blocks.push(Block { x: bars_left, y: top + 7.0, width, height: 19.0, ink, is_bar: true })
 
-  tie = if board.is_shared(row.place) { "T" } else { "" }
-  dagger = if row.outlasts_records { "†" } else { "" }
   figure = figures.figure(row.score, board.choices)
   page.labels.extend([
-    Label { role: :place, text: "{tie}{row.place}", x: names_left - 8.0, y: top + 15.0 },
-    Label { role: :player, text: "{row.name}{dagger}", x: names_left, y: top + 15.0 },
+    Label { role: :place, text: board.place_label(row), x: names_left - 8.0, y: top + 15.0 },
+    Label { role: :player, text: row.marked_name(), x: names_left, y: top + 15.0 },
     Label {
       role: :career,
       text: "{row.club}, {row.seasons.label()}",

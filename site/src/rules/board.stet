@@ -16,6 +16,10 @@ pub data Row {
   outlasts_records: Bool,
 }
 
+pub fn Row.marked_name(self) -> Text {
+  if @outlasts_records { "{@name}†" } else { @name }
+}
+
 pub type Board {
   pub readonly choices: Choices,
   // Everyone who qualifies, best first. The chart has room for the first `shown` of them.
@@ -66,7 +70,10 @@ pub fn Board.rows(self) -> [Row] { @field[..@shown] }
 
 pub fn Board.leaders(self) -> List<Row> { @field.filter(row => row.place == 1) }
 
-pub fn Board.is_shared(self, place: Int) -> Bool { @field.count(row => row.place == place) > 1 }
+// A shared place is written as "T3".
+pub fn Board.place_label(self, row: Row) -> Text {
+  if @field.count(other => other.place == row.place) > 1 { "T{row.place}" } else { "{row.place}" }
+}
 
 // How many players are level with the last one shown, and had no room.
 pub fn Board.tied_but_cut(self) -> Int {

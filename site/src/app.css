@@ -1,4 +1,9 @@
-.page { max-width: 86rem; margin-inline: auto; padding: 0 1.5rem 3rem }
+.page {
+  --page-columns: minmax(0, 1fr) minmax(0, min(52%, 660px));
+  max-width: 86rem;
+  margin-inline: auto;
+  padding: 0 1.5rem 3rem;
+}
 
 .masthead {
   display: flex;
@@ -14,7 +19,7 @@ h1 { margin: 0; font-size: 1.625rem }
 
 .workbench {
   display: grid;
-  grid-template-columns: minmax(0, 1fr) minmax(0, min(52%, 660px));
+  grid-template-columns: var(--page-columns);
   align-items: start;
   gap: 0 2rem;
 }
@@ -28,6 +33,5 @@ h1 { margin: 0; font-size: 1.625rem }
 }
 
 @media (max-width: 60rem) {
-  .page { max-width: 44rem; padding-inline: 0.875rem }
-  .workbench { grid-template-columns: minmax(0, 1fr) }
+  .page { --page-columns: minmax(0, 1fr); max-width: 44rem; padding-inline: 0.875rem }
 }

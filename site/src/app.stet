@@ -6,6 +6,7 @@ import ./session
 import ./views/chart { Chart }
 import ./views/controls { MeasureStep, MinimumStep, RateStep }
 import ./views/export_menu { ExportMenu }
+import ./views/players_table { FactCheck }
 import ./views/span_picker { SeasonsStep }
 import ./views/toolbars { HistoryButtons, StyleButtons }
 
@@ -53,6 +54,7 @@ view Page() {
           <Chart drawing={session.picture} label="The chart"/>
         </div>
       </div>
+      <FactCheck/>
     </main>
     <AddressKeeper/>
     <toasts.ToastList/>

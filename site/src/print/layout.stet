@@ -1,6 +1,5 @@
 // Sets a board out as a newspaper chart, from the top down.
 import ../rules/board { Board, Row }
-import ../rules/standings { Score }
 import ../words/figures
 import ../words/footnote
 import ../words/headline
@@ -86,7 +85,7 @@ fn add_row(edit page: Picture, row: Row, board: Board, press: Press) {
   add_rule(edit page, 1.0, :rule)
   top = page.height
   longest = page.width - margin - room_for_figure - bars_left
-  width = (longest * proportion(row.score, board.field[0].score) * 10.0).round() / 10.0
+  width = (longest * row.score.share_of(board.field[0].score) * 10.0).round() / 10.0
   ink = if row.place == 1 { press.leader } else { press.others }
   page.blocks.push(Block { x: bars_left, y: top + 7.0, width, height: 19.0, ink, is_bar: true })
 
@@ -103,10 +102,4 @@ fn add_row(edit page: Picture, row: Row, board: Board, press: Press) {
     Label { role: :figure, text: figure, x: (bars_left + width + 6.0).round(), y: top + 21.5 },
   ])
   page.height += row_height
-}
-
-// Bars start at zero, so that their lengths compare as the figures do.
-fn proportion(score: Score, best: Score) -> F64 {
-  if best.amount == 0 { return 0.0 }
-  F64(score.amount) * F64(best.per) / (F64(best.amount) * F64(score.per))
 }

@@ -18,6 +18,11 @@ pub table Stat        | noun: Str {
   three_attempts      | "three-point attempts"
 }
 
+// As in "1 block" or "1,200 blocks".
+pub fn Stat.quantity(self, count: Int) -> Text {
+  if count == 1 { "1 {@noun.first_bytes(@noun.size - 1)}" } else { "{count.with_commas()} {@noun}" }
+}
+
 pub type Cause = not_yet_counted | no_line | fire | strike
 
 // Seasons in which nobody has a figure for this statistic.

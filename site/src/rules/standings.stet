@@ -13,6 +13,13 @@ pub fn Score.beats(self, other: Score) -> Bool {
   i128(@amount) * other.per > i128(other.amount) * @per
 }
 
+// These two are only for drawing. A bar starts at zero, so that lengths compare as the figures do.
+pub fn Score.value(self) -> F64 { F64(@amount) / F64(@per) }
+
+pub fn Score.share_of(self, best: Score) -> F64 {
+  if best.amount == 0 { 0.0 } else { @value() / best.value() }
+}
+
 pub type Standing =
   | absent      // He didn't play in the span.
   | short       // He missed the minimum, or has nothing to divide by.

@@ -22,7 +22,7 @@ test "each style keeps the others" {
 
 test "an accepted offer is undone in one step, and a refusal takes none" {
   tab = open_tab("/")
-  tab.click("Blocks")
+  tab.click(css(".option", text: "Blocks"))
   tab.click("Turnovers, blocked by seasons")
   expect tab.is_disabled("Undo")
   tab.click("Change seasons to 1979–2026")

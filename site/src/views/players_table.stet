@@ -1,0 +1,107 @@
+// Everyone in the league, so that she can answer "Why isn't he on it?"
+import fields
+import extra/data_table { Column, column }
+import ../records/players { Player }
+import ../rules/board { Board }
+import ../rules/choices { Choices }
+import ../rules/standings { Standing, standing }
+import ../session
+import ../words/figures
+import ./player_card { PlayerCard }
+
+data Listing {
+  place: Int? = none,
+  name: Text,
+  amount: Int? = none,
+  per: Int? = none,
+  outcome: Text,
+}
+
+Listing is fields.Fields
+
+const left_out: List<(Standing, Text)> = [
+  (:incomplete, "Figures lost"),
+  (:short, "Below the minimum"),
+  (:absent, "Outside the seasons"),
+]
+
+fn listings(league: [Player], board: Board) -> List<Listing> {
+  var all = board.field.map(row => Listing {
+    place: row.place,
+    name: row.name,
+    amount: row.score.amount,
+    per: row.score.per,
+    outcome: figures.figure(row.score, board.choices),
+  })
+
+  for (reason, outcome) in left_out {
+    for player in league {
+      if standing(player, board.choices) == reason {
+        all.push(Listing { name: player.name(), outcome })
+      }
+    }
+  }
+
+  all
+}
+
+fn columns_for(choices: Choices) -> List<Column> {
+  var columns: List<Column> = [
+    column("place", "Place", searchable: false),
+    column("name", "Player"),
+  ]
+  if choices.divisor() is some(divisor) {
+    heading = match divisor {
+      :games => "Games"
+      :minutes => "Minutes"
+      else => "Attempts"
+    }
+
+    columns.push(column("amount", choices.measure.label, searchable: false))
+    columns.push(column("per", heading, searchable: false))
+  }
+
+  columns + [column("outcome", choices.rate.label, sortable: false, numeric: true)]
+}
+
+pub view FactCheck() {
+  // Until she opens someone's record, the card shows whoever leads the chart.
+  var opened: Text? = none
+  live on_card = @opened else session.chart.field[0].name
+  live rows = listings(session.league, session.chart)
+  live columns = columns_for(session.chosen)
+  var query = data_table.Query { page_size: 10 }
+  live table = data_table.table(@rows, row => row.name, @columns, @query, on.query: @query = value)
+
+  <section class="fact-check" aria-label="Fact check">
+    <div class="stack">
+      <header>
+        <hgroup>
+          <h2>"Fact check"</h2>
+          <p>"Why isn’t he on the chart? Look up any of the {session.league.size} players."</p>
+        </hgroup>
+        <data_table.Search table={@table} label="Find a player"/>
+      </header>
+      <data_table.Table table={@table} label="Players" cards={false}>
+        view cell(row, field) {
+          match field {
+            "name" => <button
+              class="link"
+              aria-current={row.name == @on_card}
+              on.click={@opened = row.name}
+            >
+              {row.name}
+            </button>
+            "amount" => "{row.amount?.with_commas() else ""}"
+            "per" => "{row.per?.with_commas() else ""}"
+            else => "{@table.cell_text(row, field)}"
+          }
+        }
+      </data_table.Table>
+      <data_table.Footer table={@table}/>
+    </div>
+    if session.league.first_where(player => player.name() == @on_card) is some(player) {
+      <PlayerCard player={player} choices={session.chosen}/>
+    }
+  </section>
+}

@@ -1,0 +1,40 @@
+import test_tabs { BrowserTab, css, open_tab, wait }
+
+with test_tabs
+
+fn look_up(tab: BrowserTab, name: Str) {
+  tab.type("Find a player", name)
+  wait(1s)
+  tab.click(css("td button", text: name))
+}
+
+fn first_row(tab: BrowserTab) -> List<Text> { tab.texts(css("tbody td"))[..5] }
+
+test "the table and the card show the leader's working" {
+  tab = open_tab("/")
+  expect first_row(tab) == ["1", "Moses Okafor", "4,393", "1,121", "3.92"]
+  expect tab.texts(css(".verdict"))
+    == ["He has 4,393 blocks in 1,121 games for 1968–2026, which comes to 3.92."]
+}
+
+test "a lost figure shows as lost, and never as zero" {
+  tab = open_tab("/")
+  look_up(tab, "Hank Sobczak")
+  expect first_row(tab) == ["", "Hank Sobczak", "", "", "Figures lost"]
+  expect tab.texts(css(".verdict"))
+    == ["He can’t be ranked, because nobody has his blocks for 1972."]
+  expect tab.texts(css(".player-card li:has(.unknown)"))
+    == ["1966 No record of blocks", "1967 No record of blocks", "1972 No record of blocks"]
+  tab.type("From", "1973")
+  expect tab.texts(css(".verdict"))
+    == ["He has 1,322 blocks in 439 games for 1973–2026, which comes to 3.01."]
+}
+
+test "a star from before the records is short of the minimum, and then outside the span" {
+  tab = open_tab("/")
+  look_up(tab, "Otis Pembrook")
+  expect tab.texts(css(".verdict")) == ["He has 224 games in 1968–2026, and needs 400."]
+  expect tab.texts(css(".player-card li:not(.outside)"))[0] == "1968 3.83 295 blocks in 77 games"
+  tab.click("1990s")
+  expect tab.texts(css(".verdict")) == ["He didn’t play in 1990–1999."]
+}

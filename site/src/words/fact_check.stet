@@ -1,0 +1,65 @@
+// The working behind a chart: where every player stands, and why.
+import ../records/history { Stat }
+import ../records/players { Line, Player }
+import ../records/seasons { Span }
+import ../rules/choices { Choices }
+import ../rules/standings { Score, standing }
+import ./figures { figure }
+import ./reasons { with_and }
+
+pub fn verdict(player: Player, choices: Choices) -> Text {
+  span = choices.span.label()
+  match standing(player, choices) {
+    :absent => "He didn’t play in {span}."
+    :short => shortfall(player, choices) else "He has nothing to divide by in {span}."
+    :incomplete =>
+      "He can’t be ranked, because nobody has his {with_and(missing(player, choices))}."
+    :qualified(score) if choices.rate == :total => "He has {working(score, choices)} for {span}."
+    :qualified(score) =>
+      "He has {working(score, choices)} for {span}, which comes to {figure(score, choices)}."
+  }
+}
+
+// As in "4,393 blocks in 1,121 games".
+pub fn working(score: Score, choices: Choices) -> Text {
+  amount = choices.measure.stat.quantity(score.amount)
+  if choices.divisor() is some(divisor) {
+    "{amount} in {divisor.quantity(score.per)}"
+  } else {
+    amount
+  }
+}
+
+fn shortfall(player: Player, choices: Choices) -> Text? {
+  qualifier = try choices.qualifier()
+  reached = qualifier.quantity(try player.total(qualifier, choices.span))
+  "He has {reached} in {choices.span.label()}, and needs {choices.minimum.amount.with_commas()}."
+}
+
+fn missing(player: Player, choices: Choices) -> List<Text> {
+  lines = player.lines.filter(line => choices.span.has(line.year))
+  lines.flat_map(line => lacking(line, choices).map(stat => "{stat.noun} for {line.year}"))
+}
+
+fn lacking(line: Line, choices: Choices) -> List<Stat> {
+  Stat.all.filter(stat => choices.relies_on(stat) and line.figure(stat) is none)
+}
+
+// One season of a career. It has no score if a figure is missing, or there's nothing to divide by.
+pub data Season { key year: Int, score: Score?, note: Text }
+
+pub fn season_by_season(player: Player, choices: Choices) -> List<Season> {
+  player.lines.map(line => {
+    year = line.year
+    alone = Choices { ..choices, span: Span { first: year, last: year }, minimum: :anyone }
+    match standing(player, alone) {
+      :qualified(score) => Season { year, score, note: working(score, alone) }
+      :incomplete => Season {
+        year,
+        score: none,
+        note: "No record of {lacking(line, alone)[0].noun}",
+      }
+      :short | :absent => Season { year, score: none, note: "Nothing to divide by" }
+    }
+  })
+}

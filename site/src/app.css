@@ -28,7 +28,26 @@ h1 { margin: 0; font-size: 1.625rem }
 .proof { display: grid; gap: 0.625rem; padding-block: 0.75rem }
 .toolbar { display: flex; flex-wrap: wrap; gap: 0.375rem }
 
-@media (min-width: 60.01rem) {
+.ticker {
+  position: sticky;
+  bottom: 0.5rem;
+  display: flex;
+  align-items: center;
+  justify-content: space-between;
+  gap: 0.75rem;
+  width: 100%;
+  padding: 0.5rem 0.75rem;
+  border-radius: var(--radius);
+  background: var(--foreground);
+  color: var(--background);
+  font: 700 0.9375rem/1.15 var(--font-heading);
+  text-align: left;
+}
+
+.ticker small { color: inherit; font: 0.75rem var(--font-sans); white-space: nowrap }
+
+@media (width > 60rem) {
+  .ticker { display: none }
   .proof { position: sticky; top: 0 }
 }
 

@@ -9,6 +9,7 @@ import ./views/export_menu { ExportMenu }
 import ./views/players_table { FactCheck }
 import ./views/span_picker { SeasonsStep }
 import ./views/toolbars { HistoryButtons, StyleButtons }
+import ./words/headline
 
 type Shortcut = undo | redo | decline
 
@@ -48,8 +49,12 @@ view Page() {
           <SeasonsStep/>
           <RateStep/>
           <MinimumStep/>
+          // Where the chart is below the controls, this keeps its headline in sight.
+          <button class="plain ticker" on.click={Window.scroll_into_view("proof")}>
+            {headline.headline(session.chart)}<small>"See the chart ↓"</small>
+          </button>
         </div>
-        <div class="proof">
+        <div id="proof" class="proof">
           <div class="toolbar"><StyleButtons/><ExportMenu/></div>
           <Chart drawing={session.picture} label="The chart"/>
         </div>

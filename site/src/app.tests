@@ -32,3 +32,31 @@ test "the bars are drawn to scale" {
   // Diallo's 2.8132 is 71.79% of Okafor's 3.9188.
   expect tab.count(css(".bar[width='274.2']")) == 1
 }
+
+test "the page fits a phone, and an offer comes into sight" {
+  tab = open_tab("/")
+  tab.resize(360, 700)
+  tab.click("Shooting %, blocked by measure")
+  expect not tab.overflows_horizontally(css("html"))
+  offer = tab.bounding_box(css(".offer"))
+  expect offer.y >= 0.0 and offer.y + offer.height <= tab.bounding_box(css(".ticker")).y
+}
+
+test "the longest words stay inside the narrow chart, and clear of its bars" {
+  tab = open_tab(
+    each(
+      "/?chart=blocks-1974-2019-per_36-minutes_1500-top_15-narrow-color",
+      "/?chart=threes-1987-2019-percentage-attempts_100-top_15-narrow-color",
+      "/?chart=points-1951-2026-total-anyone-top_15-narrow-color",
+    )
+  )
+  chart = tab.bounding_box(css(".chart"))
+  for line in tab.bounding_boxes(css(".chart text")) {
+    expect line.x + line.width <= chart.x + chart.width - 20.0
+  }
+
+  bars_left = tab.bounding_boxes(css(".bar"))[0].x
+  for name in tab.bounding_boxes(css(".chart-player, .chart-career")) {
+    expect name.x + name.width < bars_left
+  }
+}

@@ -8,7 +8,7 @@
 .minimums { grid-template-columns: 0.8fr repeat(4, 1fr) }
 .minimums > :global(:first-child) { grid-row: span 3 }
 
-@media (max-width: 34rem) {
+@container (width < 32rem) {
   .measures > :global(*) { grid-column: span 2 }
   .minimums { grid-template-columns: repeat(4, 1fr) }
   .minimums > :global(:first-child) { grid-area: auto / span 4 }

@@ -5,9 +5,9 @@
   background: color-mix(in srgb, var(--primary) 7%, var(--card));
   font-size: 0.875rem;
   outline: none;
-  scroll-margin: 1rem;
+  scroll-margin: 4.5rem;
 }
 
 p { margin: 0 }
 .answers { display: flex; flex-wrap: wrap; gap: 0.375rem; margin-top: 0.5rem }
-button { height: auto; min-height: 2rem; white-space: normal }
+button { max-width: 100%; height: auto; padding-block: 0.375rem; white-space: normal }

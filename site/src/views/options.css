@@ -1,4 +1,5 @@
 .step {
+  container-type: inline-size;
   display: grid;
   grid-template-columns: minmax(0, 1fr);
   gap: 0.5rem;
@@ -46,6 +47,11 @@ header p { margin: 0; color: var(--muted-foreground); font-size: 0.8125rem }
 }
 
 .option.asked-for { border: 1px solid var(--primary); box-shadow: 0 0 0 1px var(--primary) }
+
+@container (width < 26rem) {
+  .option { padding-inline: 0.0625rem; font-size: 0.75rem }
+}
+
 small { color: var(--primary-text); font-size: 0.6875rem; line-height: 1.15 }
 
 small :global(svg) {

@@ -34,7 +34,9 @@ pub view Option(pick: Pick, text: Str) {
     aria-pressed={session.chosen.has(pick)}
     on.click={
       session.choose(pick)
-      if session.offer is not none { Window.focus("offer") }
+      if session.offer is none { return }
+      Window.focus("offer")
+      Window.scroll_into_view("offer")
     }
   >
     <span>{text}</span>

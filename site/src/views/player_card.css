@@ -1,6 +1,6 @@
 .player-card { padding: 1rem 1.25rem; border: 1px solid var(--border); background: var(--card) }
 h3 { margin: 0; font: 700 1.5rem var(--font-heading) }
-h3 small { color: var(--muted-foreground); font: 400 0.8125rem var(--font-sans) }
+h3 small { margin-left: 0.375rem; color: var(--muted-foreground); font: 400 0.8125rem var(--font-sans) }
 h4 { margin: 0 0 0.5rem; color: var(--muted-foreground); font-size: 0.75rem; font-weight: 400 }
 .verdict { margin: 0.25rem 0 0.875rem }
 

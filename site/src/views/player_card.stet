@@ -8,7 +8,7 @@ pub view PlayerCard(player: Player, choices: Choices) {
   live career = fact_check.season_by_season(player, choices)
   live best = @career.filter_map(season => season.score).max_by(score => score.value())
 
-  <article class="player-card" aria-label="A player’s record">
+  <article id="player-card" class="player-card" aria-label="A player’s record">
     <h3>
       {player.name()}
       if player.seasons_in(all_time) is some(span) {

@@ -47,8 +47,8 @@ fn listings(league: [Player], board: Board) -> List<Listing> {
 
 fn columns_for(choices: Choices) -> List<Column> {
   var columns: List<Column> = [
-    column("place", "Place", searchable: false),
-    column("name", "Player"),
+    column("name", "Player", cell_class: "card-top"),
+    column("place", "Place", cell_class: "card-top", searchable: false),
   ]
   if choices.divisor() is some(divisor) {
     heading = match divisor {
@@ -57,11 +57,22 @@ fn columns_for(choices: Choices) -> List<Column> {
       else => "Attempts"
     }
 
-    columns.push(column("amount", choices.measure.label, searchable: false))
-    columns.push(column("per", heading, searchable: false))
+    columns.push(
+      column("amount", choices.measure.label, cell_class: "wide-only", searchable: false)
+    )
+    columns.push(column("per", heading, cell_class: "wide-only", searchable: false))
   }
 
-  columns + [column("outcome", choices.rate.label, sortable: false, numeric: true)]
+  columns + [
+    column(
+      "outcome",
+      choices.rate.label,
+      sortable: false,
+      numeric: true,
+      cell_class: "card-top",
+      searchable: false,
+    ),
+  ]
 }
 
 pub view FactCheck() {
@@ -73,6 +84,13 @@ pub view FactCheck() {
   var query = data_table.Query { page_size: 10 }
   live table = data_table.table(@rows, row => row.name, @columns, @query, on.query: @query = value)
 
+  fn open_record(name: Str) {
+    @opened = name
+
+    // On a phone the card is below the table.
+    Window.scroll_into_view("player-card")
+  }
+
   <section class="fact-check" aria-label="Fact check">
     <div class="stack">
       <header>
@@ -82,16 +100,17 @@ pub view FactCheck() {
         </hgroup>
         <data_table.Search table={@table} label="Find a player"/>
       </header>
-      <data_table.Table table={@table} label="Players" cards={false}>
+      <data_table.Table table={@table} label="Players">
         view cell(row, field) {
           match field {
             "name" => <button
               class="link"
               aria-current={row.name == @on_card}
-              on.click={@opened = row.name}
+              on.click={open_record(row.name)}
             >
               {row.name}
             </button>
+            "place" => if row.place is some(place) { "No. {place}" }
             "amount" => "{row.amount?.with_commas() else ""}"
             "per" => "{row.per?.with_commas() else ""}"
             else => "{@table.cell_text(row, field)}"

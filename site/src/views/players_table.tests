@@ -12,7 +12,7 @@ fn first_row(tab: BrowserTab) -> List<Text> { tab.texts(css("tbody td"))[..5] }
 
 test "the table and the card show the leader's working" {
   tab = open_tab("/")
-  expect first_row(tab) == ["1", "Moses Okafor", "4,393", "1,121", "3.92"]
+  expect first_row(tab) == ["Moses Okafor", "No. 1", "4,393", "1,121", "3.92"]
   expect tab.texts(css(".verdict"))
     == ["He has 4,393 blocks in 1,121 games for 1968–2026, which comes to 3.92."]
 }
@@ -20,7 +20,7 @@ test "the table and the card show the leader's working" {
 test "a lost figure shows as lost, and never as zero" {
   tab = open_tab("/")
   look_up(tab, "Hank Sobczak")
-  expect first_row(tab) == ["", "Hank Sobczak", "", "", "Figures lost"]
+  expect first_row(tab) == ["Hank Sobczak", "", "", "", "Figures lost"]
   expect tab.texts(css(".verdict"))
     == ["He can’t be ranked, because nobody has his blocks for 1972."]
   expect tab.texts(css(".player-card li:has(.unknown)"))

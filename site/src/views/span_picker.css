@@ -7,6 +7,6 @@
 select { flex: 1; min-width: 0; height: 100%; padding-left: 0.5rem; background-color: var(--card); font-weight: 600 }
 .refused select { border: 1px dashed var(--primary); color: var(--primary-text) }
 
-@media (max-width: 34rem), (60rem < width < 76rem) {
+@container (width < 32rem) {
   .eras { grid-template-columns: repeat(4, 1fr) }
 }

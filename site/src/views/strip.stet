@@ -100,8 +100,8 @@ view Cell(stat: Stat, year: Int, is_counted: Bool) {
 
 view GapMark(cause: Cause, span: Span) {
   match cause {
-    :not_yet_counted if span.size() < 12 => "{span.last + 1}"
-    :not_yet_counted => "not until {span.last + 1}"
+    // A gap of a few seasons has no room for words.
+    :not_yet_counted => if span.size() > 10 { "pre-{span.last + 1}" }
     :no_line => "no line until {span.last + 1}"
     :fire => <Icon name={icons.flame}/>
     :strike => <Icon name={icons.x}/>

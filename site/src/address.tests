@@ -6,7 +6,7 @@ with test_tabs
 test "a reload keeps the chart and its style, but not an open offer" {
   tab = open_tab("/")
   for label in ["1990s", "Steals", "Total", "6,000 minutes", "Top 5"] { tab.click(label) }
-  tab.click("1950s, blocked by measure and minimum")
+  tab.click("1950s, blocked by measure, minimum")
   expect tab.address() == "/?chart=steals-1990-1999-total-minutes_6000-top_5-wide-color"
   tab.reload()
   expect pressed(tab) == ["Steals", "1990s", "Total", "6,000 minutes"] and names(tab).size == 5

@@ -36,7 +36,7 @@ test "the bars are drawn to scale" {
 test "the page fits a phone, and an offer comes into sight" {
   tab = open_tab("/")
   tab.resize(360, 700)
-  tab.click("Shooting %, blocked by measure")
+  tab.click("Shooting %, blocked by measure, minimum")
   expect not tab.overflows_horizontally(css("html"))
   offer = tab.bounding_box(css(".offer"))
   expect offer.y >= 0.0 and offer.y + offer.height <= tab.bounding_box(css(".ticker")).y

@@ -29,15 +29,20 @@ pub fn Conflict.involves(self, control: Control) -> Bool {
   @sides().0 == control or @sides().1 == control
 }
 
-// A conflict among the measure, the rate and the minimum, which no span could settle.
-pub fn mismatch(choices: Choices) -> Conflict? {
+// The conflicts among the measure, the rate and the minimum, which no span could settle.
+pub fn mismatches(choices: Choices) -> List<Conflict> {
   is_shot = choices.measure.attempts is not none
   counts_attempts = choices.minimum.unit == :attempts
-  if choices.rate == :percentage and not is_shot { return :not_a_shot(:rate) }
-  if counts_attempts and not is_shot { return :not_a_shot(:minimum) }
-  if choices.rate == :percentage and not counts_attempts { return :percentage_without_attempts }
-  if choices.rate != :total and choices.minimum == :anyone { return :rate_without_minimum }
-  none
+  var found = List<Conflict>()
+  if choices.rate == :percentage {
+    if not is_shot { found.push(:not_a_shot(:rate)) }
+    if not counts_attempts { found.push(:percentage_without_attempts) }
+  } else if choices.rate != :total and choices.minimum == :anyone {
+    found.push(:rate_without_minimum)
+  }
+
+  if counts_attempts and not is_shot { found.push(:not_a_shot(:minimum)) }
+  found
 }
 
 fn has_gap(needed: Stat?, choices: Choices) -> Bool {
@@ -63,7 +68,7 @@ pub fn is_allowed(league: [Player], choices: Choices) -> Bool {
 
   claim if result { count_qualified(league, choices) >= 5 }
 
-  mismatch(choices) is none
+  mismatches(choices).is_empty()
     and not has_gap(choices.measure.stat, choices)
     and not has_gap(choices.divisor(), choices)
     and not has_gap(choices.qualifier(), choices)
@@ -78,8 +83,7 @@ pub fn find(league: [Player], choices: Choices) -> List<Conflict> {
     result.is_empty() or not blockers(result, touched).is_empty()
   }
 
-  var found = List<Conflict>()
-  if mismatch(choices) is some(conflict) { found.push(conflict) }
+  var found = mismatches(choices)
   if has_gap(choices.measure.stat, choices) {
     found.push(:unrecorded(:measure, choices.measure.stat))
   }

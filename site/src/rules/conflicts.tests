@@ -16,15 +16,15 @@ test "the measure, the rate and the minimum each need their own records" {
 }
 
 test "only a shot has attempts, and a percentage has to qualify by them" {
-  expect after_picking(:rate(:percentage)) == [:not_a_shot(:rate)]
+  expect after_picking(:rate(:percentage)) == [:not_a_shot(:rate), :percentage_without_attempts]
   expect after_picking(:minimum(:attempts_100)) == [:not_a_shot(:minimum)]
-  expect mismatch(Choices { ..blocks(), measure: :free_throws, rate: :percentage })
-    == :percentage_without_attempts
+  expect mismatches(Choices { ..blocks(), measure: :free_throws, rate: :percentage })
+    == [:percentage_without_attempts]
 }
 
 test "only a total can do without a minimum" {
   expect after_picking(:minimum(:anyone)) == [:rate_without_minimum]
-  expect mismatch(Choices { ..blocks(), rate: :total, minimum: :anyone }) is none
+  expect mismatches(Choices { ..blocks(), rate: :total, minimum: :anyone }).is_empty()
 }
 
 test "a leaderboard takes five players" {

@@ -2,7 +2,7 @@
 import ../records/players { Player }
 import ../records/seasons { Span, first_year, last_year }
 import ./choices { Choices, Control, Measure, Minimum, Pick, Rate }
-import ./conflicts { is_allowed, mismatch }
+import ./conflicts { is_allowed, mismatches }
 
 // Each of these is more than everything after it can add up to.
 const per_choice = 10_000
@@ -157,7 +157,7 @@ fn closer(
     }
   }
 
-  if not trial.has(pick) or mismatch(trial) is not none or is_as_close(best, trial, wanted) {
+  if not trial.has(pick) or not mismatches(trial).is_empty() or is_as_close(best, trial, wanted) {
     return best
   }
 

@@ -42,8 +42,11 @@ test "a blocked option names its blocker, and changes nothing until she agrees" 
 
 test "an offer of two changes spells out both" {
   tab = open_tab("/")
-  tab.click("Shooting %, blocked by measure")
+  tab.click("Shooting %, blocked by measure, minimum")
+  expect offer(tab)
+    .starts_with("“Shooting %” is blocked by your measure (Blocks) and minimum (400 games).")
   tab.click("Change measure to Field goals and minimum to 2,000 attempts")
+  expect tab.is_visible("Points, blocked by rate, minimum")
   tab.click("Three-pointers, blocked by seasons")
   expect offer(tab).ends_with("(1968–2026). There was no three-point line until 1987.")
   tab.click("Change seasons to 1987–2026")

@@ -10,7 +10,7 @@ pub fn with_and(items: [Text]) -> Text {
 
 // Short enough to go on the option itself, as in "seasons".
 pub fn blocker_names(found: [Conflict], pick: Pick) -> Text {
-  with_and(blockers(found, pick.control()).map(control => "{control.name}"))
+  blockers(found, pick.control()).map(control => "{control.name}").join(", ")
 }
 
 pub fn verdict(found: [Conflict], current: Choices, pick: Pick) -> Text {

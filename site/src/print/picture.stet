@@ -2,8 +2,8 @@
 
 pub table Ink | color: Literal {
   paper       | "#ffffff"
-  black       | "#1a1714"
-  soft        | "#5f5850"
+  black       | "#1a1a1a"
+  soft        | "#595959"
   rule        | "#dddddd"
   gray        | "#b3b3b3"
   tan         | "#d9c3a5"

@@ -16,7 +16,7 @@ test "each style keeps the others" {
   tab.click("Top 15")
   tab.click("Narrow")
   tab.click("Mono")
-  expect tab.attribute(css(".bar[fill='#1a1714']"), "width") == "142"
+  expect tab.attribute(css(".bar[fill='#1a1a1a']"), "width") == "142"
   expect tab.count(css(".bar[fill='#b3b3b3']")) == 14
 }
 

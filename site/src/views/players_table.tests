@@ -38,3 +38,15 @@ test "a star from before the records is short of the minimum, and then outside t
   tab.click("1990s")
   expect tab.texts(css(".verdict")) == ["He didn’t play in 1990–1999."]
 }
+
+test "the table's headings follow the rate" {
+  tab = open_tab("/?chart=blocks-1974-2026-per_36-games_400-top_10-wide-color")
+  expect tab.texts(css("th")) == ["Player", "Place", "Blocks", "Minutes", "Per 36 minutes"]
+  expect first_row(tab) == ["Anders Holm", "No. 1", "1,387", "11,968", "4.17"]
+}
+
+test "a card's bars are to scale" {
+  // Okafor had 2.9118 a game in 1970, and 4.7632 in 1979.
+  bars = open_tab("/").bounding_boxes(css(".player-card .length"))
+  expect (bars[0].width / bars[9].width - 0.6113).abs() < 0.001
+}

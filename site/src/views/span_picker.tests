@@ -71,3 +71,20 @@ test "she can cross a gap by moving one end and then the other" {
   tab.type("To", "1981")
   expect offer(tab) == "" and subhead(tab) == "Steals per game, 1970–1981"
 }
+
+test "a blocked span is outlined where it would fall" {
+  tab = open_tab("/")
+  tab.click("1960s, blocked by measure")
+  cells = tab.bounding_boxes(css(".track-scoring .cell"))
+  frame = tab.bounding_box(css(".frames .refused"))
+  expect (frame.x - cells[9].x).abs() < 1.0 and (frame.x + frame.width - cells[19].x).abs() < 1.0
+}
+
+test "a field that's too small is counted" {
+  tab = open_tab("/")
+  tab.click("800 games")
+  tab.type("From", "2016")
+  expect offer(tab).contains("Only 3 players would qualify with 800 games in 2016–2026")
+  tab.click("Use 2015–2026 instead")
+  expect figures(tab).size == 6
+}

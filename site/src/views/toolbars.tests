@@ -48,3 +48,16 @@ test "a drag redraws the chart as it goes, and is undone in one step" {
   tab.click("Undo")
   expect subhead(tab) == "Blocks per game, 1968–2026" and tab.value("Final season") == "2026"
 }
+
+test "a change of style, and each finished move of a thumb, is its own step" {
+  tab = open_tab("/")
+  tab.click("Top 5")
+  tab.press_in("First season", "right")
+  tab.press_in("First season", "right")
+  tab.click("Undo")
+  expect subhead(tab) == "Blocks per game, 1969–2026"
+  tab.click("Undo")
+  expect names(tab).size == 5
+  tab.click("Undo")
+  expect names(tab).size == 10
+}

@@ -1,4 +1,4 @@
-import ../records/samples { season }
+import ../records/samples { season, years }
 import ./boards { blocker, blocks, lost_blocks }
 
 test "a footnote owns up to a tie that the chart cuts through" {
@@ -25,4 +25,10 @@ test "it explains the dagger only if a row on show has one" {
   expect footnote(Board(league, blocks(), 1)).size == 1
   expect footnote(Board(league, blocks(), 2))[1]
     == "†Also played in seasons that can’t be counted. The league didn’t count blocks until 1968."
+}
+
+test "seasons that she left out by choice earn no dagger" {
+  var veteran = blocker("Veteran", 10)
+  veteran.lines.insert(0, season(1989, [(:games, 70), (:blocks, 5)]))
+  expect footnote(Board([veteran], Choices { ..blocks(), span: years(1990, 1999) }, 5)).size == 1
 }

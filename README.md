@@ -76,6 +76,8 @@ The exports, the strip of seasons and the fact check are only tested.
   who qualify. A minimum counts only what's inside the span.
 - The per-minute rate is printed per 36 minutes, as basketball usually has it.
 - Only exact ties share a place.
+- A drag, or an arrow key that's held down, is one choice: the span where she lets go. The chart
+  follows the thumb over free spans. Over a blocked one it goes back to where the drag began.
 - A link to a chart that isn't allowed is refused with the reason, and is never mended.
 
 ## The code

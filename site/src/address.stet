@@ -5,8 +5,9 @@ import ./print/layout { Length, Press, Style, Width }
 import ./records/seasons { Span }
 import ./rules/choices { Choices, Measure, Minimum, Rate }
 import ./rules/conflicts
-import ./session { Setup }
+import ./session
 import ./words/reasons
+import ./work { Setup }
 
 fn write(setup: Setup) {
   (choices, style) = (setup.choices, setup.style)

@@ -39,6 +39,14 @@ pub view SeasonsStep() {
 view Slider() {
   var thumbs = Range { low: @asked_for.first, high: @asked_for.last }
 
+  // A key that's held down is a drag too, though each repeat has its own change event.
+  var is_key_down = false
+
+  fn let_go() {
+    @is_key_down = false
+    session.end_slide()
+  }
+
   task follow {
     restart on @asked_for
 
@@ -54,9 +62,14 @@ view Slider() {
     max={last_year}
     value={edit @thumbs}
     on.input={if Span.between(@thumbs.low, @thumbs.high) is some(span) { session.slide_to(span) }}
-    on.change={session.end_slide()}
+    on.change={if not @is_key_down { let_go() }}
+    on.keydown={
+      if event.key.starts_with("Arrow") or event.key.starts_with("Page") { @is_key_down = true }
+    }
+    on.keyup={if @is_key_down { let_go() }}
+    on.focusout={if @is_key_down { let_go() }}
     // A drag that ends where it began has no change event, so the next one has to close it.
-    on.pointerdown={session.end_slide()}
+    on.pointerdown={let_go()}
   />
 }
 

@@ -3,61 +3,102 @@ import extra/undo
 import ./print/layout { Style }
 import ./records/seasons { Span }
 import ./rules/choices { Choices, Pick }
+import ./rules/conflicts { is_allowed }
 import ./rules/desk { Desk }
 
 pub data Setup { choices: Choices, style: Style }
 
 pub type Work {
   pub readonly desk: Desk,
-  pub readonly style: Style,
-  // What she last decided on. The chart only differs from it while she's dragging a thumb.
-  settled: Setup,
+  pub readonly style: Style = Style {},
+  // While she's dragging a thumb, this is the span that she had before.
+  drag_start: Span? = none,
   history: undo.History<Setup>,
 }
+  // A drag always has a chart to go back to.
+  claim if @drag_start is some(span) { is_allowed(@desk.league, Choices { ..@desk.choices, span }) }
+  claim @history.max_steps >= 1
 
-pub fn Work.new(take desk: Desk) -> Work {
-  settled = Setup { choices: desk.choices, style: Style {} }
-  Work { desk, style: settled.style, settled, history: undo.History<Setup>.new() }
-}
+pub fn Work.new(take desk: Desk) -> Work { Work { desk, history: undo.History<Setup>.new() } }
 
 pub fn Work.setup(self) -> Setup { Setup { choices: @desk.choices, style: @style } }
 
+// What she last decided on, which leaves out a drag that's under way.
+fn Work.settled(self) -> Setup {
+  span = @drag_start else @desk.choices.span
+  Setup { choices: Choices { ..@desk.choices, span }, style: @style }
+}
+
+// Whether this is what comes of making that pick from those choices. A free option changes its own
+// choice alone, and a blocked one changes none.
+spec fn Work.has_answered(self, from: Choices, pick: Pick) -> Bool {
+  if is_allowed(@desk.league, from.after(pick)) {
+    @desk.choices == from.after(pick) and @desk.offer is none
+  } else {
+    @desk.choices == from and @desk.offer?.pick == pick
+  }
+}
+
 pub fn Work.choose(edit self, pick: Pick) {
+  claim @has_answered(old @desk.choices, pick)
+  claim @style == old @style and @drag_start is none
+
   @settle()
+  before = @setup()
   @desk.pick(pick)
-  @settle()
+  @remember(before)
 }
 
 // Each move of a drag starts again from where the drag began. So a span that she only passed over
 // is never kept, and no offer is worked out from it.
 pub fn Work.slide_to(edit self, span: Span) {
-  _ = @desk.restore(@settled.choices)
+  claim @has_answered((old @settled()).choices, :seasons(span))
+  claim @settled() == old @settled() and identical(@history, old @history)
+
+  start = @settled().choices
+  _ = @desk.restore(start)
   @desk.pick(:seasons(span))
+  @drag_start = start.span
 }
 
-// Makes the chart on show her decision, which Undo takes back in one step.
+// Ends any drag. However many seasons it passed over, Undo takes it back in one step.
 pub fn Work.settle(edit self) {
-  if @setup() == @settled { return }
-  @history.record(@settled)
-  @settled = @setup()
+  claim identical(@desk, old @desk) and @style == old @style and @drag_start is none
+  claim if @setup() == old @settled() { identical(@history, old @history) }
+
+  @remember(@settled())
+  @drag_start = none
 }
 
 pub fn Work.accept(edit self) {
-  @desk.accept()
+  claim @desk.choices == (old @desk.offer?.fix else old @desk.choices) and @desk.offer is none
+  claim @style == old @style and @drag_start is none
+
   @settle()
+  before = @setup()
+  @desk.accept()
+  @remember(before)
 }
 
-pub fn Work.decline(edit self) { @desk.decline() }
+pub fn Work.decline(edit self) {
+  claim @setup() == old @setup() and @desk.offer is none
+  claim @settled() == old @settled() and identical(@history, old @history)
+
+  @desk.decline()
+}
 
 pub fn Work.restyle(edit self, style: Style) {
+  claim identical(@desk, old @desk) and @style == style
+
   @settle()
+  before = @setup()
   @style = style
-  @settle()
+  @remember(before)
 }
 
-pub fn Work.can_undo(self) -> Bool { @setup() != @settled or @history.can_undo() }
+pub fn Work.can_undo(self) -> Bool { @setup() != @settled() or @history.can_undo() }
 
-pub fn Work.can_redo(self) -> Bool { @setup() == @settled and @history.can_redo() }
+pub fn Work.can_redo(self) -> Bool { @setup() == @settled() and @history.can_redo() }
 
 pub fn Work.step_back(edit self) {
   @settle()
@@ -72,8 +113,48 @@ pub fn Work.step_forward(edit self) {
 
 // Returns false, and changes nothing, if the records can't support it.
 pub fn Work.restore(edit self, wanted: Setup) -> Bool {
+  claim result == is_allowed(@desk.league, wanted.choices)
+  claim if result { @setup() == wanted and @drag_start is none } else { identical(self, old self) }
+
   if not @desk.restore(wanted.choices) { return false }
   @style = wanted.style
-  @settled = wanted
+  @drag_start = none
   true
+}
+
+fn Work.remember(edit self, before: Setup) {
+  if @setup() != before { @history.record(before) }
+}
+
+// The page never calls this. It makes a whole drag, so that a claim can cover one. Wherever the
+// thumb goes on the way, the drag comes to the same as picking the span where it ends.
+pub fn a_drag_is_one_choice(edit work: Work, passed: [Span], end: Span) {
+  require work.drag_start is none
+  claim work.has_answered(old work.desk.choices, :seasons(end))
+  claim if work.setup() == old work.setup() { identical(work.history, old work.history) }
+
+  for span in passed {
+    invariant work.settled() == old work.setup() and identical(work.history, old work.history)
+
+    work.slide_to(span)
+  }
+
+  work.slide_to(end)
+  work.settle()
+}
+
+// Nor does it call this. Undo takes back a pick, with any offer that she accepted for it, and Redo
+// makes it again.
+pub fn undo_takes_back_a_pick(edit work: Work, pick: Pick) -> Bool {
+  claim result
+
+  before = work.setup()
+  work.choose(pick)
+  work.accept()
+  after = work.setup()
+  if after == before { return true }
+  work.step_back()
+  is_undone = work.setup() == before
+  work.step_forward()
+  is_undone and work.setup() == after
 }

@@ -21,6 +21,9 @@ pub type Desk {
   }
 
 pub fn Desk.open(take league: List<Player>, choices: Choices) -> Desk? {
+  claim (result is not none) == is_allowed(league, choices)
+  claim if result is some(desk) { desk.choices == choices and desk.offer is none }
+
   if is_allowed(league, choices) { Desk { league: Frozen.of(league), choices } } else { none }
 }
 
@@ -55,6 +58,7 @@ pub fn Desk.decline(edit self) {
 pub fn Desk.restore(edit self, choices: Choices) -> Bool {
   claim result == is_allowed(@league, choices)
   claim @choices == if result { choices } else { old @choices }
+  claim if result { @offer is none } else { identical(self, old self) }
 
   if not is_allowed(@league, choices) { return false }
   @choices = choices

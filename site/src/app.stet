@@ -2,14 +2,42 @@ import widgets/shortcuts { Command }
 import widgets/toasts
 import widgets/tooltips
 import ./address { AddressKeeper }
+import ./rules/desk { Desk }
 import ./session
 import ./views/chart { Chart }
 import ./views/controls { MeasureStep, MinimumStep, RateStep }
 import ./views/export_menu { ExportMenu }
+import ./views/offer
+import ./views/options
 import ./views/players_table { FactCheck }
 import ./views/span_picker { SeasonsStep }
 import ./views/toolbars { HistoryButtons, StyleButtons }
 import ./words/headline
+import ./work { Work }
+
+// Only the controls can change her choices or her style, and each only in its own way. So nothing
+// else does, such as an export, the fact check or a task that's added later.
+claim never uses Desk.pick except [
+  options.Option,
+  offer.OfferCard,
+  span_picker.YearLists,
+  span_picker.Slider,
+]
+
+claim never uses Desk.accept except [offer.OfferCard]
+
+claim never uses Desk.restore except [
+  Desk.pick,
+  Work.slide_to,
+  Work.step_back,
+  Work.step_forward,
+  address.open_link,
+]
+
+claim never uses Work.slide_to except [span_picker.Slider]
+claim never uses Work.step_back except [HistoryButtons, run]
+claim never uses Work.step_forward except [HistoryButtons, run]
+claim never uses Work.restyle except [StyleButtons]
 
 type Shortcut = undo | redo | decline
 
@@ -20,6 +48,9 @@ const commands: List<Command<Shortcut>> = [
 ]
 
 fn run(shortcut: Shortcut) {
+  claim before session.step_back() { shortcut == :undo }
+  claim before session.step_forward() { shortcut == :redo }
+
   match shortcut {
     :undo => session.step_back()
     :redo => session.step_forward()

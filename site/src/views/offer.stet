@@ -5,6 +5,9 @@ import ../session
 import ../words/reasons
 
 pub view OfferCard(offer: Offer) {
+  // Besides its fix, an offer can only suggest other seasons.
+  claim before session.choose(picked) { picked is :seasons(_) }
+
   live wanted = session.chosen.after(offer.pick)
   live found = conflicts.find(session.league, @wanted)
 

@@ -22,6 +22,8 @@ pub view Step(control: Control, title: Str, hint: Str, children: view()) {
 
 // A blocked option can still be pressed, since that's how she asks what would free it.
 pub view Option(pick: Pick, text: Str) {
+  claim before session.choose(picked) { picked == pick }
+
   live found = conflicts.find(session.league, session.chosen.after(pick))
   live is_blocked = not @found.is_empty()
   live blockers = reasons.blocker_names(@found, pick)

@@ -11,6 +11,10 @@ live refused: Span? = if session.offer?.pick is some(:seasons(span)) { span } el
 live asked_for = @refused else session.chosen.span
 
 fn ask_for(first: Int, last: Int) {
+  claim before session.choose(picked) {
+    picked is :seasons(span) and span.first == first and span.last == last
+  }
+
   if Span.between(first, last) is some(span) { session.choose(:seasons(span)) }
 }
 
@@ -37,6 +41,8 @@ pub view SeasonsStep() {
 }
 
 view Slider() {
+  claim never uses session.choose
+
   var thumbs = Range { low: @asked_for.first, high: @asked_for.last }
 
   // A key that's held down is a drag too, though each repeat has its own change event.
@@ -75,6 +81,8 @@ view Slider() {
 
 // Neither list goes past the other, so choosing one end never moves the other.
 view YearLists() {
+  claim never uses session.choose except [ask_for]
+
   <div class="years" class.refused={@refused is not none}>
     <select
       aria-label="From"

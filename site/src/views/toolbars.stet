@@ -32,6 +32,8 @@ pub view StyleButtons() {
 }
 
 view StyleButton(target: Style, text: Str) {
+  claim before session.restyle(style) { style == target }
+
   <button class="small" aria-pressed={session.style == target} on.click={session.restyle(target)}>
     {text}
   </button>

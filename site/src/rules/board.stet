@@ -30,6 +30,12 @@ pub type Board {
 }
   claim @shown <= @field.size
 
+spec fn has_no_namesakes(league: [Player]) -> Bool {
+  every i in 0..league.size {
+    every j in 0..league.size { i == j or league[i].name() != league[j].name() }
+  }
+}
+
 pub fn Board.new(league: [Player], choices: Choices, length: Size) -> Board {
   spec ranked = ranking.rank(league, choices)
   claim result.choices == choices
@@ -42,6 +48,16 @@ pub fn Board.new(league: [Player], choices: Choices, length: Size) -> Board {
 
   claim every player in league {
     if standing(player, choices) is :incomplete { result.unranked.has(player.name()) }
+  }
+
+  // Nobody else is named as unranked, and nobody is named twice.
+  claim result.unranked == league
+    .filter(player => standing(player, choices) is :incomplete)
+    .map(player => player.name())
+
+  // A reader never finds the same man both in the ranking and among the unranked.
+  claim if has_no_namesakes(league) {
+    every row in result.field { not result.unranked.has(row.name) }
   }
 
   entries = ranking.rank(league, choices)

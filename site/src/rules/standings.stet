@@ -43,14 +43,16 @@ spec fn is_under(player: Player, counted: Stat?, span: Span, least: Int) -> Bool
 
 pub fn standing(player: Player, choices: Choices) -> Standing {
   spec played = player.played_in(choices.span)
-  spec falls_short = is_under(player, choices.qualifier(), choices.span, choices.minimum.amount)
-    or is_under(player, choices.divisor(), choices.span, 1)
+  spec misses_minimum = is_under(player, choices.qualifier(), choices.span, choices.minimum.amount)
+  spec falls_short = misses_minimum or is_under(player, choices.divisor(), choices.span, 1)
   claim (result is :absent) == not played
 
   // A missing figure neither qualifies him nor counts against him.
   claim (result is :qualified(_)) == (played and is_complete(player, choices) and not falls_short)
   claim if result is :short { falls_short }
-  claim if result is :incomplete { not is_complete(player, choices) }
+
+  // The footnote names him for a missing figure, unless he's known to miss the minimum anyway.
+  claim (result is :incomplete) == (not is_complete(player, choices) and not misses_minimum)
 
   // A rate is one sum over another, and not an average of the seasons' own rates.
   claim if result is :qualified(score) {

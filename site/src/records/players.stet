@@ -17,6 +17,15 @@ pub fn Player.played_in(self, span: Span) -> Bool { @lines.any(line => span.has(
 
 // From his first season in the span to his last.
 pub fn Player.seasons_in(self, span: Span) -> Span? {
+  claim (result is not none) == @played_in(span)
+  claim if result is some(career) {
+    span.has(career.first)
+      and span.has(career.last)
+      and @lines.any(line => line.year == career.first)
+      and @lines.any(line => line.year == career.last)
+      and @lines.all(line => span.has(line.year) == career.has(line.year))
+  }
+
   years = @lines.map(line => line.year).filter(year => span.has(year))
   Span.between(try years.min(), try years.max())
 }

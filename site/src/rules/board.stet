@@ -1,5 +1,6 @@
 // The facts of one chart. Its bars, headline and footnote are all made from a Board and from
 // nothing else, so they can't fall out of step with each other.
+import ../records/history
 import ../records/players { Player }
 import ../records/seasons { Span }
 import ./choices { Choices }
@@ -20,6 +21,19 @@ pub fn Row.marked_name(self) -> Text {
   if @outlasts_records { "{@name}†" } else { @name }
 }
 
+// A row has a dagger just if he played in a season when the league lacked the measure, or what it's
+// divided by.
+spec fn Row.describes(self, player: Player, choices: Choices) -> Bool {
+  has_dagger = any line in player.lines {
+    not history.is_recorded(choices.measure.stat, line.year)
+      or (choices.divisor() is some(stat) and not history.is_recorded(stat, line.year))
+  }
+
+  @outlasts_records == has_dagger
+    and @club == player.club
+    and player.seasons_in(choices.span) == @seasons
+}
+
 pub type Board {
   pub readonly choices: Choices,
   // Everyone who qualifies, best first. The chart has room for the first `shown` of them.
@@ -29,6 +43,10 @@ pub type Board {
   pub readonly unranked: List<Text>,
 }
   claim @shown <= @field.size
+  // A better figure has a better place, so only exact ties share one.
+  claim every a in @field {
+    every b in @field { (a.place < b.place) == a.score.beats(b.score) }
+  }
 
 spec fn has_no_namesakes(league: [Player]) -> Bool {
   every i in 0..league.size {
@@ -46,6 +64,8 @@ pub fn Board.new(league: [Player], choices: Choices, length: Size) -> Board {
       and result.field[i].place == ranking.place_of(ranked[i].score, ranked)
   }
 
+  claim every i in 0..ranked.size { result.field[i].describes(league[ranked[i].player], choices) }
+
   claim every player in league {
     if standing(player, choices) is :incomplete { result.unranked.has(player.name()) }
   }
@@ -61,6 +81,15 @@ pub fn Board.new(league: [Player], choices: Choices, length: Size) -> Board {
   }
 
   entries = ranking.rank(league, choices)
+  prove every a in entries {
+    every b in entries {
+      (ranking.place_of(a.score, entries) < ranking.place_of(b.score, entries))
+        == a.score.beats(b.score)
+    }
+  } by {
+    ranking.places_follow_figures(entries, a, b)
+  }
+
   Board {
     choices,
     field: entries.map(entry => row_for(entry, entries, league[entry.player], choices)),
@@ -93,6 +122,13 @@ pub fn Board.place_label(self, row: Row) -> Text {
 
 // How many players are level with the last one shown, and had no room.
 pub fn Board.tied_but_cut(self) -> Int {
+  claim result
+    == if @shown == 0 {
+      0
+    } else {
+      @field[@shown..].count(row => row.score.is_level_with(@field[@shown - 1].score))
+    }
+
   last = @rows().last() else return 0
   @field[@shown..].count(row => row.place == last.place)
 }

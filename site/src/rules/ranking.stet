@@ -47,3 +47,11 @@ pub fn place_of(score: Score, entries: [Entry]) -> Int {
 
   1 + entries.partition_point(entry => entry.score.beats(score))
 }
+
+pub proof fn places_follow_figures(entries: [Entry], a: Entry, b: Entry) {
+  require entries.sorted(is_ahead) and entries.has(a) and entries.has(b)
+  claim (place_of(a.score, entries) < place_of(b.score, entries)) == a.score.beats(b.score)
+
+  // Whoever is listed first in a's place doesn't beat him, so beats b only if he does too.
+  standings.nobody_slips_between(entries[place_of(a.score, entries) - 1].score, a.score, b.score)
+}

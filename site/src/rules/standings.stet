@@ -10,7 +10,17 @@ pub type Divisor = Int where it >= 1
 pub data Score { amount: Count, per: Divisor }
 
 pub fn Score.beats(self, other: Score) -> Bool {
+  claim result == (@amount * other.per > other.amount * @per)
+
   i128(@amount) * other.per > i128(other.amount) * @per
+}
+
+pub spec fn Score.is_level_with(self, other: Score) -> Bool {
+  @amount * other.per == other.amount * @per
+}
+
+pub proof fn nobody_slips_between(high: Score, other: Score, low: Score) {
+  claim if high.beats(low) { high.beats(other) or other.beats(low) }
 }
 
 // These two are only for drawing. A bar starts at zero, so that lengths compare as the figures do.

@@ -14,6 +14,7 @@ pub type Conflict =
   | rate_without_minimum
   | percentage_without_attempts
   | too_few_qualify(Int)
+  | out_of_reach(Stat)  // Even whole careers have too few of these attempts for the minimum.
 
 // The two choices that disagree.
 pub fn Conflict.sides(self) -> (Control, Control) {
@@ -22,6 +23,7 @@ pub fn Conflict.sides(self) -> (Control, Control) {
     :not_a_shot(control) => (:measure, control)
     :rate_without_minimum | :percentage_without_attempts => (:rate, :minimum)
     :too_few_qualify(_) => (:seasons, :minimum)
+    :out_of_reach(_) => (:measure, :minimum)
   }
 }
 
@@ -97,8 +99,17 @@ pub fn find(league: [Player], choices: Choices) -> List<Conflict> {
   // The size of the field means nothing until the rest is sound.
   if not found.is_empty() { return found }
   field = count_qualified(league, choices)
-  if field < smallest_field { found.push(:too_few_qualify(field)) }
-  found
+  if field >= smallest_field { return [] }
+  if out_of_reach(league, choices) is some(attempts) { return [:out_of_reach(attempts)] }
+  [:too_few_qualify(field)]
+}
+
+// The attempts that the minimum counts, if too few players could reach it in any span.
+fn out_of_reach(league: [Player], choices: Choices) -> Stat? {
+  if choices.minimum.unit != :attempts { return none }
+  attempts = try choices.measure.attempts
+  reach_it = league.count(player => player.ceiling(attempts) >= choices.minimum.amount)
+  if reach_it < smallest_field { attempts } else { none }
 }
 
 // The choices that stand in the way of an option of the `touched` control.

@@ -32,3 +32,20 @@ test "a leaderboard takes five players" {
   expect find(List.filled(4, regular), blocks()) == [:too_few_qualify(4)]
   expect find(List.filled(5, regular), blocks()).is_empty()
 }
+
+test "the seasons are to blame for too few attempts only if whole careers have enough" {
+  shooter = player("Shooter", [
+    season(1986, []),
+    season(1990, [(:threes, 9), (:three_attempts, 50)]),
+    season(1991, [(:threes, 9), (:three_attempts, 50)]),
+  ])
+  wanted = Choices {
+    measure: :threes,
+    span: years(1990, 1990),
+    rate: :total,
+    minimum: :attempts_100,
+  }
+
+  expect find(List.filled(5, shooter), wanted) == [:too_few_qualify(0)]
+  expect find(List.filled(4, shooter), wanted) == [:out_of_reach(:three_attempts)]
+}

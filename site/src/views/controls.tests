@@ -69,3 +69,13 @@ test "an offer goes if she declines it, presses Escape or moves on" {
   tab.click("Points")
   expect offer(tab) == "" and subhead(tab) == "Points per game, 1968–2026"
 }
+
+test "a minimum that no seasons could supply is blocked by the measure, and not by the seasons" {
+  tab = open_tab("/?chart=threes-1987-2026-percentage-attempts_2000-top_10-wide-color")
+  tab.click("5,000 attempts, blocked by measure")
+  expect offer(tab)
+    == "“5,000 attempts” is blocked by your measure (Three-pointers). "
+      + "A chart needs 5 players, and fewer than that have 5,000 three-point attempts on record."
+  tab.click("Change measure to Field goals")
+  expect tab.is_visible("Three-pointers, blocked by minimum")
+}

@@ -42,6 +42,10 @@ fn reason(conflict: Conflict, wanted: Choices) -> Text {
       terms = "{wanted.minimum.label()} in {wanted.span.label()}"
       "{who} would qualify with {terms}, and a chart needs {smallest_field}."
     }
+    :out_of_reach(attempts) => {
+      needed = attempts.quantity(wanted.minimum.amount)
+      "A chart needs {smallest_field} players, and fewer than that have {needed} on record."
+    }
   }
 }
 

@@ -55,7 +55,10 @@ pub fn Player.total(self, stat: Stat, span: Span) -> Count? {
   sum
 }
 
-// No span gives him a known total above this. It skips missing figures, so it's never shown or ranked.
+// No span gives him a known total above this. It skips missing figures, so it's never shown or
+// ranked.
 pub fn Player.ceiling(self, stat: Stat) -> Int {
+  claim every span: Span { @lines.sum(line => line.share(stat, span)) <= result }
+
   @lines.sum(line => line.figure(stat) else 0)
 }

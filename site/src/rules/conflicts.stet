@@ -2,7 +2,8 @@
 import ../records/history { Stat }
 import ../records/players { Player }
 import ../records/seasons { Year }
-import ./choices { Choices, Control }
+import ./choices { Choices, Control, Pick }
+import ./clashes { clash, has_clash }
 import ./ranking { count_qualified }
 
 // A list of fewer players than this isn't much of a leaderboard.
@@ -68,7 +69,8 @@ pub fn is_allowed(league: [Player], choices: Choices) -> Bool {
       and choices.minimum.amount >= 50
   }
 
-  claim if result { count_qualified(league, choices) >= 5 }
+  // Nothing is refused without one of these reasons.
+  claim result == (not has_clash(choices) and count_qualified(league, choices) >= 5)
 
   mismatches(choices).is_empty()
     and not has_gap(choices.measure.stat, choices)
@@ -106,6 +108,14 @@ pub fn find(league: [Player], choices: Choices) -> List<Conflict> {
 
 // The attempts that the minimum counts, if too few players could reach it in any span.
 fn out_of_reach(league: [Player], choices: Choices) -> Stat? {
+  claim if result is not none {
+    every other: Choices {
+      if other.measure == choices.measure and other.minimum == choices.minimum {
+        count_qualified(league, other) < 5
+      }
+    }
+  }
+
   if choices.minimum.unit != :attempts { return none }
   attempts = try choices.measure.attempts
   reach_it = league.count(player => player.ceiling(attempts) >= choices.minimum.amount)
@@ -114,9 +124,51 @@ fn out_of_reach(league: [Player], choices: Choices) -> Stat? {
 
 // The choices that stand in the way of an option of the `touched` control.
 pub fn blockers(found: [Conflict], touched: Control) -> List<Control> {
-  claim not result.has(touched)
+  claim every control: Control {
+    result.has(control)
+      == (control != touched and any conflict in found { conflict.involves(control) })
+  }
 
   Control.all.filter(
     control => control != touched and found.any(conflict => conflict.involves(control))
   )
+}
+
+spec fn is_named(control: Control, league: [Player], current: Choices, pick: Pick) -> Bool {
+  blockers(find(league, current.after(pick)), pick.control()).has(control)
+}
+
+pub proof fn names_just_what_clashes(
+  league: [Player],
+  current: Choices,
+  pick: Pick,
+  control: Control,
+) {
+  require is_allowed(league, current) and has_clash(current.after(pick))
+  claim is_named(control, league, current, pick)
+    == clash(current.after(pick), pick.control(), control)
+
+  // She's never sent to change a choice for nothing: no chart has both it and the option.
+  claim if is_named(control, league, current, pick) {
+    every other: Choices {
+      if other.has(pick) and other.has(current.picked(control)) { not is_allowed(league, other) }
+    }
+  }
+}
+
+// If nothing clashes, but too few qualify, that's down to the minimum and one other choice.
+pub proof fn names_what_thins_the_field(
+  league: [Player],
+  current: Choices,
+  pick: Pick,
+  control: Control,
+) {
+  require not has_clash(current.after(pick)) and not is_allowed(league, current.after(pick))
+  claim is_named(control, league, current, pick)
+    == (control != pick.control() and match control {
+      :minimum => true
+      :seasons => out_of_reach(league, current.after(pick)) is none
+      :measure => out_of_reach(league, current.after(pick)) is not none
+      :rate => false
+    })
 }

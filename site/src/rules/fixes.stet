@@ -8,12 +8,37 @@ import ./conflicts { is_allowed, mismatches }
 const per_choice = 10_000
 const new_subject = 1_000
 
+spec fn choices_touched(from: Choices, to: Choices) -> Int {
+  Control.all.count(control => from.picked(control) != to.picked(control))
+}
+
+spec fn steps_taken(from: Choices, to: Choices) -> Int {
+  (from.span.first - to.span.first).abs()
+    + (from.span.last - to.span.last).abs()
+    + (Int(from.measure) - Int(to.measure)).abs()
+    + (Int(from.rate) - Int(to.rate)).abs()
+    + (from.minimum.level - to.minimum.level).abs()
+    + (if from.minimum.unit == to.minimum.unit { 0 } else { 1 })
+}
+
 // A change is smaller if it touches fewer choices. After that, it's smaller if it keeps the
-// measure, since that's what the story is about. After that, it's smaller if it takes fewer steps,
-// where a step is one season, or one place along a list of options.
+// measure, since that's what the story is about. After that, it's smaller if it takes fewer steps.
+spec fn is_smaller(from: Choices, one: Choices, other: Choices) -> Bool {
+  if choices_touched(from, one) != choices_touched(from, other) {
+    choices_touched(from, one) < choices_touched(from, other)
+  } else if (one.measure == from.measure) != (other.measure == from.measure) {
+    one.measure == from.measure
+  } else {
+    steps_taken(from, one) < steps_taken(from, other)
+  }
+}
+
+pub proof fn sizes_are_in_that_order(from: Choices, one: Choices, other: Choices) {
+  claim (size_of_change(from, one) < size_of_change(from, other)) == is_smaller(from, one, other)
+}
+
 pub fn size_of_change(from: Choices, to: Choices) -> Int {
-  claim result / per_choice
-    == Control.all.count(control => from.picked(control) != to.picked(control))
+  claim result / per_choice == choices_touched(from, to)
 
   measure_steps = (Int(from.measure) - Int(to.measure)).abs()
   rate_steps = (Int(from.rate) - Int(to.rate)).abs()
@@ -115,6 +140,17 @@ pub fn smallest_fix(league: [Player], current: Choices, pick: Pick) -> Choices? 
   }
 
   best
+}
+
+// This says the same without the code's own measure of a change.
+pub proof fn no_fix_is_smaller(league: [Player], current: Choices, pick: Pick, other: Choices) {
+  require other.has(pick) and is_allowed(league, other)
+  claim smallest_fix(league, current, pick) is some(fix)
+    and not is_smaller(current.after(pick), other, fix)
+
+  if smallest_fix(league, current, pick) is some(fix) {
+    sizes_are_in_that_order(current.after(pick), other, fix)
+  }
 }
 
 // Every mix of a measure, a rate and a minimum, in the order of `mix_number`.

@@ -12,12 +12,46 @@ type Note =
   | unranked(List<Text>)
   | outlasts_records(Choices)
 
+spec fn Note.is_true_of(self, board: Board) -> Bool {
+  choices = board.choices
+  match self {
+    :minimum(minimum, measure, span) =>
+      minimum == choices.minimum and measure == choices.measure and span == choices.span
+    :field(shown, qualified) => shown == board.rows().size and qualified == board.field.size
+    :tied_but_cut(count) => count == board.tied_but_cut()
+    :method(rate, measure) => rate == choices.rate and measure == choices.measure
+    :unranked(names) => names == board.unranked
+    :outlasts_records(noted) => noted == choices
+  }
+}
+
 // The first paragraph says who and what was counted, and each mark in the chart has another.
 pub fn footnote(board: Board) -> List<Text> {
+  spec choices = board.choices
+  spec cut = board.tied_but_cut()
+  spec has_asterisk = not board.unranked.is_empty()
+  spec has_dagger = any row in board.rows() { row.outlasts_records }
+
+  // It has these sentences, once each, and no others.
+  claim result.size == 1 + Int(has_asterisk) + Int(has_dagger)
+  claim result[0]
+    == sentence(:minimum(choices.minimum, choices.measure, choices.span))
+      + " {sentence(:field(board.rows().size, board.field.size))}"
+      + (if cut > 0 { " {sentence(:tied_but_cut(cut))}" } else { "" })
+      + (if choices.rate != :total {
+        " {sentence(:method(choices.rate, choices.measure))}"
+      } else {
+        ""
+      })
+
+  claim if has_asterisk { result[1] == sentence(:unranked(board.unranked)) }
+  claim if has_dagger { result.last() == sentence(:outlasts_records(choices)) }
+
   [terms(board).map(sentence).join(" ")] + marks(board).map(sentence)
 }
 
 fn terms(board: Board) -> List<Note> {
+  claim every note in result { note.is_true_of(board) }
   claim result.has(:minimum(board.choices.minimum, board.choices.measure, board.choices.span))
   claim result.has(:field(board.rows().size, board.field.size))
   claim result.has(:tied_but_cut(board.tied_but_cut())) == (board.tied_but_cut() > 0)
@@ -35,6 +69,7 @@ fn terms(board: Board) -> List<Note> {
 }
 
 fn marks(board: Board) -> List<Note> {
+  claim every note in result { note.is_true_of(board) }
   claim result.has(:unranked(board.unranked)) == not board.unranked.is_empty()
   claim result.has(:outlasts_records(board.choices))
     == any row in board.rows() { row.outlasts_records }

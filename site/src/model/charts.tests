@@ -1,0 +1,88 @@
+// Compares whole charts with the plain model, without a page, so that it can try many.
+import csv
+import random
+import ../league/archive
+import ../print/formats
+import ../records/history { Stat }
+import ../records/players { Player }
+import ../records/samples { player, season, years }
+import ../rules/board { Board }
+import ../rules/choices { Choices, Control, Measure, Minimum, Rate }
+import ../rules/conflicts
+import ./plain_chart { chart_of }
+import ./plain_rules { at_fault }
+
+// The long spans begin and end beside the gaps. Single seasons have the most ties.
+const long_spans: List<(Int, Int)> = [
+  (1951, 2026), (1951, 1960), (1956, 2026), (1964, 2025), (1968, 2026), (1970, 1981), (1974, 2026),
+  (1979, 2026), (1987, 2026), (1990, 1999),
+]
+
+const spans: List<(Int, Int)> = long_spans + List.filled_by(76, i => (1951 + i, 1951 + i))
+
+// The comparison shows little about any of these unless some chart has it.
+const rarities: List<Text> = [
+  "of all time", "on record", "of 1984*", "of the 1990s", "since 1968", "from 1951 to 1960",
+  " tied as ", "\nT2. ", "1 more player is tied", "more players are tied", "who qualify are shown",
+  "*Not ranked", "in a fire", "strike", "no three-point line",
+]
+
+test "every mix of choices has the model's faults, or else its chart, word for word" {
+  set_time_limit(120s)
+  league = archive.all_players()
+  var unseen = copy rarities, charts = 0
+  for (first, last) in spans {
+    for measure in Measure.all {
+      for rate in Rate.all {
+        for minimum in Minimum.all {
+          choices = Choices { measure, span: years(first, last), rate, minimum }
+          found = conflicts.find(league, choices)
+          expect Control.all.filter(control => found.any(conflict => conflict.involves(control)))
+            == at_fault(league, choices)
+          if not found.is_empty() { continue }
+
+          charts += 1
+          length = [5, 10, 15][charts % 3]
+          (board, expected) = (Board(league, choices, length), chart_of(league, choices, length))
+          text = formats.plain_text(board)
+          expect text == expected.as_text()
+          expect csv.rows(formats.spreadsheet(board), ',') == expected.as_cells()
+          unseen.retain(words => not text.contains(words))
+        }
+      }
+    }
+  }
+
+  expect unseen == []
+}
+
+// With so few different figures, most charts have ties, zeros and holes.
+fn patchy_league(seed: u32) -> List<Player> {
+  var rng = random.new(seed)
+  List.filled_by(12, number => {
+    var lines = [season(1990, []), season(2026, [])]
+    for edit line in lines {
+      for stat in Stat.all {
+        if rng.below(20) > 0 { line.figures[stat] = 800 * rng.below(3) }
+      }
+    }
+
+    player("No{number}", lines[rng.below(2)..])
+  })
+}
+
+test "a league of ties, zeros and lost figures has the model's charts too" (
+  seed: u32,
+  measure: Measure,
+) {
+  league = patchy_league(seed)
+  for rate in Rate.all {
+    for minimum in Minimum.all {
+      choices = Choices { measure, span: years(1990, 2025 + seed % 2), rate, minimum }
+      is_sound = at_fault(league, choices).is_empty()
+      expect conflicts.is_allowed(league, choices) == is_sound
+      if not is_sound { continue }
+      expect formats.plain_text(Board(league, choices, 5)) == chart_of(league, choices, 5).as_text()
+    }
+  }
+}

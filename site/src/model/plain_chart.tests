@@ -1,0 +1,198 @@
+// Every word and figure that a chart should have, by the plain model.
+import ../records/history { Stat }
+import ../records/players { Player }
+import ../rules/choices { Choices, Measure }
+import ./plain_rules { Career, Field, field_of, needs_of }
+
+pub data PlainRow { place: Text, name: Text, club: Text, seasons: Text, figure: Text }
+
+pub data PlainChart { headline: Text, subhead: Text, rows: List<PlainRow>, footnote: List<Text> }
+
+pub fn chart_of(league: [Player], choices: Choices, length: Int) -> PlainChart {
+  var field = field_of(league, choices)
+  field.qualified.sort_with((a, b) => lead(a, b) > 0)
+  ranked = field.qualified
+  shown = ranked[..min(length, ranked.size)]
+  PlainChart {
+    headline: headline(field, choices),
+    subhead: "{title(choices)}, {years(choices.span.first, choices.span.last)}",
+    rows: shown.map(career => row(career, ranked, choices)),
+    footnote: [terms(field, shown, choices)] + marks(field, shown, choices),
+  }
+}
+
+pub fn PlainChart.as_text(self) -> Text {
+  rows = @rows.map(row => "{row.place}. {row.name}, {row.figure}\n").join("")
+  "{@headline}\n{@subhead}\n\n{rows}\n{@footnote.join("\n")}"
+}
+
+pub fn PlainChart.as_cells(self) -> List<List<Text>> {
+  var cells: List<List<Text>> = [["Place", "Player", "Club", "Seasons", @subhead]]
+  for row in @rows {
+    cells.push([row.place, row.name, row.club, row.seasons, row.figure])
+  }
+
+  for paragraph in @footnote { cells.push([paragraph, "", "", "", ""]) }
+  cells
+}
+
+pub fn years(first: Int, last: Int) -> Text {
+  if first == last { "{first}" } else { "{first}–{last}" }
+}
+
+// This is above zero if a is ahead, and zero if they're level.
+fn lead(a: Career, b: Career) -> Int { a.amount * b.per - b.amount * a.per }
+
+fn row(career: Career, ranked: [Career], choices: Choices) -> PlainRow {
+  tie = if ranked.count(other => lead(other, career) == 0) > 1 { "T" } else { "" }
+  PlainRow {
+    place: "{tie}{1 + ranked.count(other => lead(other, career) > 0)}",
+    name: if career.has_dagger { "{career.name}†" } else { career.name },
+    club: career.club,
+    seasons: years(career.first, career.last),
+    figure: match (choices.rate, choices.measure) {
+      (:total, _) => career.amount.with_commas()
+      (:percentage, _) => "{quotient(100 * career.amount, career.per, 1)}%"
+      (rate, measure) => quotient(
+        career.amount * (if rate == :per_36 { 36 } else { 1 }),
+        career.per,
+        if measure is :points | :rebounds | :assists { 1 } else { 2 },
+      )
+    },
+  }
+}
+
+// Divides to one more digit than is printed, and rounds by that digit.
+fn quotient(amount: Int, per: Int, decimals: Int) -> Text {
+  digits = ((amount * 10.pow(decimals + 1) / per + 5) / 10).zero_pad(decimals + 1)
+  "{digits[..digits.size - decimals]}.{digits[digits.size - decimals..]}"
+}
+
+fn noun(stat: Stat) -> Text {
+  match stat {
+    :threes => "three-pointers"
+    :three_attempts => "three-point attempts"
+    :field_goal_attempts => "field-goal attempts"
+    :free_throw_attempts => "free-throw attempts"
+    else => stat.name.replace("_", " ")
+  }
+}
+
+fn title(choices: Choices) -> Text {
+  counted = noun(needs_of(choices).counted)
+  capitalized = "{counted[..1].upper_ascii()}{counted[1..]}"
+  match choices.rate {
+    :total => "Total {counted}"
+    :per_game => "{capitalized} per game"
+    :per_36 => "{capitalized} per 36 minutes"
+    :percentage => "Percentage of {counted} made"
+  }
+}
+
+fn headline(field: Field, choices: Choices) -> Text {
+  opening = ["", "Game for game, ", "Minute for minute, ", ""][Int(choices.rate)]
+  leaders = field.qualified.filter(career => lead(career, field.qualified[0]) == 0)
+  who = if leaders.size > 2 {
+    "{leaders.size} players"
+  } else {
+    leaders.map(career => career.name).join(" and ")
+  }
+
+  verb = match (leaders.size, choices.span.last) {
+    (1, 2026) => "is"
+    (1, _) => "was"
+    (_, 2026) => "tie as"
+    else => "tied as"
+  }
+
+  honor = crown(choices.measure, choices.rate == :percentage)
+  "{opening}{who} {verb} the {honor} {era(choices)}{if field.unranked.is_empty() { "" } else { "*" }}"
+}
+
+table crown(measure: Measure, is_percentage: Bool) -> Str {
+  :threes      | true => "surest three-point shooter"
+  :field_goals | true => "surest shot"
+  :free_throws | true => "surest free-throw shooter"
+  :points      | _    => "top scorer"
+  :rebounds    | _    => "top rebounder"
+  :assists     | _    => "top playmaker"
+  :blocks      | _    => "top shot blocker"
+  :steals      | _    => "top ball thief"
+  :turnovers   | _    => "most turnover-prone player"
+  :threes      | _    => "top three-point scorer"
+  :field_goals | _    => "top shot maker"
+  :free_throws | _    => "top free-throw scorer"
+}
+
+fn era(choices: Choices) -> Text {
+  (needs, first, last) = (needs_of(choices), choices.span.first, choices.span.last)
+  on_record = List.filled_by(76, i => 1951 + i).count(year => needs.can_count(year))
+  match last - first + 1 {
+    76 => "of all time"
+    seasons if seasons == on_record => "on record"
+    1 => "of {first}"
+    10 if last % 10 == 9 => "of the {first}s"
+    _ if last == 2026 => "since {first}"
+    else => "from {first} to {last}"
+  }
+}
+
+fn terms(field: Field, shown: [Career], choices: Choices) -> Text {
+  (needs, span) = (needs_of(choices), years(choices.span.first, choices.span.last))
+  var text = if needs.qualifier is some(stat) {
+    "Minimum {needs.least.with_commas()} {noun(stat)} in {span}."
+  } else {
+    "All players in {span}, with no minimum."
+  }
+
+  size = field.qualified.size
+  text.add(
+    if size > shown.size {
+      " Top {shown.size} of {size} who qualify."
+    } else {
+      " All {size} who qualify are shown."
+    }
+  )
+  cut = field.qualified[shown.size..].count(career => lead(career, shown[shown.size - 1]) == 0)
+  if cut == 1 { text.add(" 1 more player is tied with the last one shown.") }
+  if cut > 1 {
+    text.add(" {cut} more players are tied with the last one shown.")
+  }
+
+  method = match choices.rate {
+    :total => return text
+    :per_game => "divided by total games"
+    :per_36 => "divided by total minutes, times 36"
+    :percentage => "made divided by total attempts"
+  }
+
+  "{text} Total {noun(needs.counted)} {method}, ranked before rounding."
+}
+
+fn marks(field: Field, shown: [Career], choices: Choices) -> List<Text> {
+  var notes = List<Text>()
+  if not field.unranked.is_empty() {
+    notes.push("*Not ranked, because some of their figures are lost: {field.unranked.join(", ")}.")
+  }
+
+  if shown.any(career => career.has_dagger) {
+    needs = needs_of(choices)
+    told = stories.filter(((stat, _)) => stat == needs.counted or needs.divisor == stat)
+    notes.push(
+      "†Also played in seasons that can’t be counted. {told.map(story => story.1).join(" ")}"
+    )
+  }
+
+  notes
+}
+
+const stories: List<(Stat, Text)> = [
+  (:rebounds, "The league didn’t count rebounds until 1956."),
+  (:assists, "The assists for 1961–1963 were lost in a fire at the league office."),
+  (:blocks, "The league didn’t count blocks until 1968."),
+  (:steals, "The league didn’t count steals until 1970."),
+  (:steals, "Nobody counted steals in the scorers’ strike of 1982–1983."),
+  (:minutes, "The league didn’t count minutes until 1974."),
+  (:turnovers, "The league didn’t count turnovers until 1979."),
+  (:threes, "There was no three-point line until 1987."),
+]

@@ -1,0 +1,126 @@
+// A slow, plain model of the rules, written from README.md. It borrows the names of the choices and
+// the players' raw lines, and has to share nothing else with the code that it checks.
+import ../records/history { Stat }
+import ../records/players { Line, Player }
+import ../records/seasons { Span }
+import ../rules/choices { Choices, Control }
+
+pub table was_kept(stat: Stat, year: Int) -> Bool {
+  :assists                   | 1961..=1963                => false
+  :rebounds                  | 1951..=1955                => false
+  :blocks                    | 1951..=1967                => false
+  :steals                    | 1951..=1969 or 1982..=1983 => false
+  :minutes                   | 1951..=1973                => false
+  :turnovers                 | 1951..=1978                => false
+  :threes or :three_attempts | 1951..=1986                => false
+  _                          | _                          => true
+}
+
+pub data Needs {
+  counted: Stat,
+  attempts: Stat?,
+  divisor: Stat?,
+  qualifier: Stat?,
+  unit: Text,
+  least: Int,
+}
+
+pub fn needs_of(choices: Choices) -> Needs {
+  measure = choices.measure.name
+  attempts = Stat.from_name("{measure.first_bytes(measure.size - 1)}_attempts")
+  (unit, least) = choices.minimum.name.cut('_')
+  Needs {
+    counted: Stat.from_name(measure) else panic("each measure is a statistic"),
+    attempts,
+    divisor: match choices.rate {
+      :total => none
+      :per_game => :games
+      :per_36 => :minutes
+      :percentage => attempts
+    },
+    qualifier: if unit == "attempts" { attempts } else { Stat.from_name(unit) },
+    unit,
+    least: least?.to_int() else 0,
+  }
+}
+
+pub fn Needs.can_count(self, year: Int) -> Bool {
+  was_kept(@counted, year) and was_kept(@divisor else @counted, year)
+}
+
+pub data Career {
+  name: Text,
+  club: Text,
+  first: Int,
+  last: Int,
+  amount: Int,
+  per: Int,
+  has_dagger: Bool,
+}
+
+// Those who qualify are in the league's order.
+pub data Field { qualified: List<Career> = [], unranked: List<Text> = [] }
+
+fn add_up(lines: [Line], stat: Stat, span: Span) -> Int? {
+  var sum = 0
+  for line in lines {
+    if span.first <= line.year <= span.last { sum += try line.figures.get(stat) }
+  }
+
+  sum
+}
+
+pub fn field_of(league: [Player], choices: Choices) -> Field {
+  (needs, span) = (needs_of(choices), choices.span)
+  var field = Field {}
+  for player in league {
+    years = player.lines.map(line => line.year).filter(year => span.first <= year <= span.last)
+    if years.is_empty() { continue }
+    reached = if needs.qualifier is some(stat) { add_up(player.lines, stat, span) } else { some(0) }
+    if reached is some(count) and count < needs.least { continue }
+    name = "{player.given_name} {player.surname}"
+    divisor = if needs.divisor is some(stat) { add_up(player.lines, stat, span) } else { some(1) }
+    (some(_), some(amount), some(per)) = (
+      reached,
+      add_up(player.lines, needs.counted, span),
+      divisor,
+    ) else {
+      field.unranked.push(name)
+      continue
+    }
+
+    if per == 0 { continue }
+    has_dagger = player.lines.any(line => not needs.can_count(line.year))
+    (first, last) = (years[0], years[years.size - 1])
+    field.qualified.push(Career { name, club: player.club, first, last, amount, per, has_dagger })
+  }
+
+  field
+}
+
+// Each choice that has a part in a fault. A sound chart has none.
+pub fn at_fault(league: [Player], choices: Choices) -> List<Control> {
+  needs = needs_of(choices)
+  var faults = List<Control>()
+  for year in choices.span.first..=choices.span.last {
+    if not was_kept(needs.counted, year) { faults.extend([:seasons, :measure]) }
+
+    // A gap in the attempts is the measure's fault alone, since another kind of shot would have
+    // them.
+    if was_kept(:minutes, year) { continue }
+    if needs.divisor == :minutes { faults.extend([:seasons, :rate]) }
+    if needs.qualifier == :minutes { faults.extend([:seasons, :minimum]) }
+  }
+
+  if choices.rate != :total and needs.divisor is none { faults.extend([:measure, :rate]) }
+  if needs.least > 0 and needs.qualifier is none { faults.extend([:measure, :minimum]) }
+  if choices.rate != :total and needs.least == 0 { faults.extend([:rate, :minimum]) }
+  if choices.rate == :percentage and needs.unit != "attempts" { faults.extend([:rate, :minimum]) }
+  if not faults.is_empty() { return Control.all.filter(control => faults.has(control)) }
+
+  if field_of(league, choices).qualified.size >= 5 { return [] }
+  widest = Span { first: if choices.measure == :threes { 1987 } else { 1951 }, last: 2026 }
+  is_hopeless = needs.unit == "attempts"
+    and field_of(league, Choices { ..choices, span: widest }).qualified.size < 5
+  if is_hopeless { [:measure, :minimum] } else { [:seasons, :minimum] }
+}

@@ -1,0 +1,227 @@
+// Uses every control at random, and compares the page with the plain model after each step.
+import csv
+import random { Rng }
+import test_tabs { BrowserTab, becomes_true, css, open_tab }
+import ../league/archive
+import ../records/players { Player }
+import ../records/samples
+import ../records/seasons { Span }
+import ../rules/choices { Choices, Control, Measure, Minimum, Pick, Rate }
+import ../views/reading
+import ./plain_chart { PlainChart, chart_of }
+import ./plain_rules { at_fault }
+
+with test_tabs
+
+data Shown { choices: Choices, length: Int }
+
+// What the editor has asked for so far.
+type Editor {
+  league: List<Player>,
+  shown: Shown,
+  earlier: List<Shown> = [],
+  later: List<Shown> = [],
+  refused: Pick? = none,
+}
+
+fn with_pick(choices: Choices, pick: Pick) -> (Control, Choices) {
+  match pick {
+    :measure(measure) => (:measure, Choices { ..choices, measure })
+    :seasons(span) => (:seasons, Choices { ..choices, span })
+    :rate(rate) => (:rate, Choices { ..choices, rate })
+    :minimum(minimum) => (:minimum, Choices { ..choices, minimum })
+  }
+}
+
+fn Editor.blockers(self, pick: Pick) -> List<Text> {
+  (touched, wanted) = with_pick(@shown.choices, pick)
+  at_fault(@league, wanted).filter(control => control != touched).map(control => "{control.name}")
+}
+
+fn Editor.move_to(edit self, shown: Shown) {
+  if shown == @shown { return }
+  @earlier.push(@shown)
+  @later.clear()
+  @shown = shown
+}
+
+fn Editor.ask_for(edit self, pick: Pick) {
+  @refused = if @blockers(pick).is_empty() { none } else { pick }
+  if @refused is none {
+    @move_to(Shown { ..@shown, choices: with_pick(@shown.choices, pick).1 })
+  }
+}
+
+fn seasons(first: Int, last: Int) -> Pick { :seasons(samples.years(first, last)) }
+
+// These are in the order of the page.
+fn all_options() -> List<Pick> {
+  Measure.all.map(measure => Pick.measure(measure))
+    + [seasons(1951, 2026), seasons(1951, 1959)]
+    + List.filled_by(6, i => seasons(1960 + 10 * i, 1969 + 10 * i))
+    + [seasons(2020, 2026), seasons(2026, 2026)]
+    + Rate.all.map(rate => Pick.rate(rate))
+    + Minimum.all.map(minimum => Pick.minimum(minimum))
+}
+
+// Reads words such as "Per game" or "1974–2026".
+fn pick_called(words: Str) -> Pick {
+  (first, last) = words.cut_text("–")
+  if first.to_int() is some(year) { return seasons(year, last?.to_int() else year) }
+  all_options().first_where(option => option.label() == words) else panic("there's no such option")
+}
+
+// She expects just what the button says.
+fn Editor.answer_offer(edit self, tab: BrowserTab, button: Str) {
+  tab.click(button)
+  refused = @refused.take() else panic("there's no offer")
+  if button.strip_prefix("Use ") is some(rest) { @ask_for(pick_called(rest.cut(' ').0)) }
+  if button.strip_prefix("Change ") is some(changes) {
+    var choices = with_pick(@shown.choices, refused).1
+    for change in changes.replace(" and ", ", ").split_text(", ") {
+      words = change.cut_text(" to ").1 else panic("that isn't a change")
+      choices = with_pick(choices, pick_called(words)).1
+    }
+
+    @move_to(Shown { ..@shown, choices })
+  }
+}
+
+fn Editor.take_a_step(edit self, tab: BrowserTab, edit rng: Rng) {
+  if @refused is not none and rng.below(4) > 0 {
+    buttons = tab.texts(css(".offer button"))
+    return @answer_offer(tab, buttons[rng.below(2) * rng.below(buttons.size)])
+  }
+
+  thumbs = @thumbs()
+  match rng.below(16) {
+    0 | 1 => {
+      first = 1951 + rng.below(thumbs.last - 1950)
+      tab.type(["From", "First season"][rng.below(2)], "{first}")
+      @ask_for(seasons(first, thumbs.last))
+    }
+    2 | 3 => {
+      last = 2026 - rng.below(2027 - thumbs.first)
+      tab.type(["To", "Final season"][rng.below(2)], "{last}")
+      @ask_for(seasons(thumbs.first, last))
+    }
+    4 | 5 => {
+      length = 5 + 5 * rng.below(3)
+      tab.click("Top {length}")
+      @move_to(Shown { ..@shown, length })
+    }
+    6..=8 => if not @later.is_empty() and rng.below(3) > 0 { @redo(tab) } else { @undo(tab) }
+    9 if rng.below(2) == 0 => {
+      tab.reload()
+      self = Editor { league: @league, shown: @shown }
+    }
+    else => {
+      pick = all_options()[rng.below(all_options().size)]
+      section = ["Measure", "Seasons", "Rate", "Minimum"][Int(pick.control())]
+      position = all_options().filter(other => other.control() == pick.control()).find(pick)
+        else panic("it's an option")
+      tab.click(css("section[aria-label={section}] .option:nth-of-type({position + 1})"))
+      @ask_for(pick)
+    }
+  }
+}
+
+fn Editor.undo(edit self, tab: BrowserTab) {
+  shown = @earlier.pop() else return
+  tab.click("Undo")
+  @later.push(replace(edit @shown, shown))
+  @refused = none
+}
+
+fn Editor.redo(edit self, tab: BrowserTab) {
+  shown = @later.pop() else return
+  tab.click("Redo")
+  @earlier.push(replace(edit @shown, shown))
+  @refused = none
+}
+
+fn Editor.thumbs(self) -> Span {
+  if @refused is some(:seasons(span)) { span } else { @shown.choices.span }
+}
+
+fn expect_controls(tab: BrowserTab, editor: Editor) {
+  (options, texts) = (all_options(), tab.texts(css(".option > span")))
+  var locks = List<Text>(), locked = List<Text>(), pressed = List<Text>()
+  expect texts.size == options.size
+  for i, pick in options {
+    blockers = editor.blockers(pick)
+    if with_pick(editor.shown.choices, pick).1 == editor.shown.choices { pressed.push(texts[i]) }
+    if blockers.is_empty() { continue }
+    locked.push(texts[i])
+    locks.push("by {blockers.join(", ")}")
+  }
+
+  expect tab.texts(css(".option.blocked > span")) == locked
+  expect tab.texts(css(".option small")) == locks
+  expect reading.pressed(tab) == pressed
+  (first, last) = ("{editor.thumbs().first}", "{editor.thumbs().last}")
+  expect tab.value("From") == first and tab.value("First season") == first
+  expect tab.value("To") == last and tab.value("Final season") == last
+  expect tab.is_disabled("Undo") == editor.earlier.is_empty()
+  expect tab.is_disabled("Redo") == editor.later.is_empty()
+  expect tab.count(css(".offer")) == Int(editor.refused is not none)
+  if editor.refused is some(pick) {
+    verdict = tab.texts(css(".offer strong"))[0]
+    named =
+      Control.all.map(control => "{control.name}").filter(name => verdict.contains(" {name} ("))
+    expect named == editor.blockers(pick)
+  }
+}
+
+fn expect_chart(tab: BrowserTab, chart: PlainChart) {
+  expect reading.headline(tab) == chart.headline
+  expect reading.subhead(tab) == chart.subhead
+  expect tab.texts(css(".chart-place")) == chart.rows.map(row => row.place)
+  expect reading.names(tab) == chart.rows.map(row => row.name)
+  expect tab.texts(css(".chart-career")) == chart.rows.map(row => "{row.club}, {row.seasons}")
+  expect reading.figures(tab) == chart.rows.map(row => row.figure)
+  expect reading.footnote(tab) == chart.footnote.join(" ")
+}
+
+fn expect_exports(tab: BrowserTab, chart: PlainChart) {
+  count = tab.downloads().size
+  for item in ["Copy as text", "CSV for a spreadsheet", "SVG for print"] {
+    tab.click("Export")
+    tab.click(item)
+  }
+
+  expect becomes_true(20s, () => tab.downloads().size == count + 2)
+  expect tab.copied() == chart.as_text()
+  expect csv.rows(tab.downloads()[count].text(), ',') == chart.as_cells()
+  expect lines_of(tab.downloads()[count + 1].text()) == tab.texts(css(".chart text"))
+}
+
+fn lines_of(svg: Str) -> List<Text> {
+  pieces = svg.split_text("</text>").list()
+  pieces[..pieces.size - 1].map(piece => "{piece.cut_last('>').1 else panic("it has no tag")}")
+}
+
+test "whatever she does, the page shows just what she asked for" {
+  set_time_limit(240s)
+  var rng = random.new(each(1, 2, 3, 4))
+  tab = open_tab("/")
+  opening = Choices {
+    measure: :blocks,
+    span: samples.years(1968, 2026),
+    rate: :per_game,
+    minimum: :games_400,
+  }
+
+  var editor = Editor {
+    league: archive.all_players(),
+    shown: Shown { choices: opening, length: 10 },
+  }
+
+  for step in 0..60 {
+    editor.take_a_step(tab, edit rng)
+    chart = chart_of(editor.league, editor.shown.choices, editor.shown.length)
+    expect_chart(tab, chart)
+    if step % 5 == 0 { expect_exports(tab, chart) }
+    expect_controls(tab, editor)
+  }
+}

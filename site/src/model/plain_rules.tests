@@ -122,5 +122,8 @@ pub fn at_fault(league: [Player], choices: Choices) -> List<Control> {
   widest = Span { first: if choices.measure == :threes { 1987 } else { 1951 }, last: 2026 }
   is_hopeless = needs.unit == "attempts"
     and field_of(league, Choices { ..choices, span: widest }).qualified.size < 5
-  if is_hopeless { [:measure, :minimum] } else { [:seasons, :minimum] }
+  if is_hopeless { return [:measure, :minimum] }
+  can_ask_less = choices.rate != :percentage
+    or field_of(league, Choices { ..choices, minimum: :attempts_100 }).qualified.size >= 5
+  if can_ask_less { [:seasons, :minimum] } else { [:measure, :seasons, :minimum] }
 }

@@ -15,21 +15,19 @@ pub type Conflict =
   | rate_without_minimum
   | percentage_without_attempts
   | too_few_qualify(Int)
-  | out_of_reach(Stat)  // Even whole careers have too few of these attempts for the minimum.
+  | too_few_shooters(Int)  // Too few qualify for a percentage, and no lower minimum would do.
+  | out_of_reach(Stat)     // Even whole careers have too few of these attempts for the minimum.
 
-// The two choices that disagree.
-pub fn Conflict.sides(self) -> (Control, Control) {
-  match self {
-    :unrecorded(control, _) => (control, :seasons)
-    :not_a_shot(control) => (:measure, control)
-    :rate_without_minimum | :percentage_without_attempts => (:rate, :minimum)
-    :too_few_qualify(_) => (:seasons, :minimum)
-    :out_of_reach(_) => (:measure, :minimum)
-  }
-}
-
+// Whether this is one of the choices that disagree.
 pub fn Conflict.involves(self, control: Control) -> Bool {
-  @sides().0 == control or @sides().1 == control
+  match self {
+    :unrecorded(needy, _) => control == needy or control == :seasons
+    :not_a_shot(needy) => control == needy or control == :measure
+    :rate_without_minimum | :percentage_without_attempts => control is :rate | :minimum
+    :too_few_qualify(_) => control is :seasons | :minimum
+    :too_few_shooters(_) => control is :measure | :seasons | :minimum
+    :out_of_reach(_) => control is :measure | :minimum
+  }
 }
 
 // The conflicts among the measure, the rate and the minimum, which no span could settle.
@@ -103,7 +101,14 @@ pub fn find(league: [Player], choices: Choices) -> List<Conflict> {
   field = count_qualified(league, choices)
   if field >= smallest_field { return [] }
   if out_of_reach(league, choices) is some(attempts) { return [:out_of_reach(attempts)] }
+  if lacks_shooters(league, choices) { return [:too_few_shooters(field)] }
   [:too_few_qualify(field)]
+}
+
+// Whether too few qualify for a percentage even with the lowest minimum that it can have.
+fn lacks_shooters(league: [Player], choices: Choices) -> Bool {
+  choices.rate == :percentage
+    and count_qualified(league, Choices { ..choices, minimum: :attempts_100 }) < smallest_field
 }
 
 // The attempts that the minimum counts, if too few players could reach it in any span.
@@ -156,7 +161,18 @@ pub proof fn names_just_what_clashes(
   }
 }
 
-// If nothing clashes, but too few qualify, that's down to the minimum and one other choice.
+// If nothing clashes but too few qualify, that's down to the seasons and the minimum. The measure
+// takes the place of the seasons if no span would do, and joins them if no minimum would.
+spec fn thins_the_field(control: Control, league: [Player], choices: Choices) -> Bool {
+  if out_of_reach(league, choices) is not none {
+    control is :measure | :minimum
+  } else if lacks_shooters(league, choices) {
+    control is :measure | :seasons | :minimum
+  } else {
+    control is :seasons | :minimum
+  }
+}
+
 pub proof fn names_what_thins_the_field(
   league: [Player],
   current: Choices,
@@ -165,10 +181,5 @@ pub proof fn names_what_thins_the_field(
 ) {
   require not has_clash(current.after(pick)) and not is_allowed(league, current.after(pick))
   claim is_named(control, league, current, pick)
-    == (control != pick.control() and match control {
-      :minimum => true
-      :seasons => out_of_reach(league, current.after(pick)) is none
-      :measure => out_of_reach(league, current.after(pick)) is not none
-      :rate => false
-    })
+    == (control != pick.control() and thins_the_field(control, league, current.after(pick)))
 }

@@ -43,3 +43,39 @@ test "two changes are offered before three" {
 test "nothing is offered when nothing would work" {
   expect smallest_fix([], blocks(), :seasons(all_time)) is none
 }
+
+fn label(choices: Choices) -> Text {
+  Control.all.map(control => choices.picked(control).label()).join(" ")
+}
+
+// Where choices clash, this is proved. Where too few qualify, it depends on the league.
+test "an offer for a field that's too small changes a choice that was named" {
+  set_time_limit(300s)
+  league = archive.all_players()
+  spans = [
+    all_time,
+    years(1987, 2026),
+    years(1990, 1999),
+    years(1984, 1984),
+    years(1987, 1987),
+    years(2026, 2026),
+  ]
+  picks = Measure.all.map(measure => Pick.measure(measure))
+    + spans.map(span => Pick.seasons(span))
+    + Rate.all.map(rate => Pick.rate(rate))
+    + Minimum.all.map(minimum => Pick.minimum(minimum))
+  var misleading = ""
+  for current in spans.flat_map(every_mix).filter(choices => is_allowed(league, choices)) {
+    for pick in picks {
+      found = conflicts.find(league, current.after(pick))
+      if found is not [:too_few_qualify(_) | :too_few_shooters(_) | :out_of_reach(_)] { continue }
+      offered = smallest_fix(league, current, pick) else panic("there's always a way out")
+      named = conflicts.blockers(found, pick.control())
+      if named.all(control => offered.picked(control) == current.picked(control)) {
+        misleading.add("{label(current)}, then {pick.label()}, offers {label(offered)}\n")
+      }
+    }
+  }
+
+  expect misleading == ""
+}

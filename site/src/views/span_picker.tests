@@ -88,3 +88,13 @@ test "a field that's too small is counted" {
   tab.click("Use 2015–2026 instead")
   expect figures(tab).size == 6
 }
+
+test "a season with too few shooters names the measure, since no minimum would free it" {
+  tab = open_tab("/?chart=threes-1987-2026-percentage-attempts_100-top_10-wide-color")
+  minimum = each("100 attempts", "500 attempts")
+  tab.click(minimum)
+  tab.type("To", "1987")
+  expect offer(tab)
+    .starts_with("“1987” is blocked by your measure (Three-pointers) and minimum ({minimum}).")
+  expect tab.is_visible("Change measure to Field goals")
+}

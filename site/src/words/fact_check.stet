@@ -49,6 +49,16 @@ fn lacking(line: Line, choices: Choices) -> List<Stat> {
 pub data Season { key year: Int, score: Score?, note: Text }
 
 pub fn season_by_season(player: Player, choices: Choices) -> List<Season> {
+  // A season whose figure is missing is listed, and never with a score, such as zero.
+  claim result.size == player.lines.size
+  claim every i, line in player.lines {
+    result[i].year == line.year
+      and if result[i].score is not none {
+        line.figures.has(choices.measure.stat)
+          and if choices.divisor() is some(stat) { line.figures.has(stat) }
+      }
+  }
+
   player.lines.map(line => {
     year = line.year
     alone = Choices { ..choices, span: Span { first: year, last: year }, minimum: :anyone }

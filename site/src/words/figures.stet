@@ -13,12 +13,19 @@ fn decimal_places(choices: Choices) -> Int {
   if choices.rate == :percentage or is_large { 1 } else { 2 }
 }
 
-// A half rounds up. This works in whole numbers, since a float would round 1.005 down.
+// The score times `scale`, to the nearest whole number, with a half rounded up. This works in whole
+// numbers, since a float would round 1.005 down.
+fn rounded(score: Score, scale: Size) -> Int {
+  claim (2 * result - 1) * score.per <= 2 * score.amount * scale < (2 * result + 1) * score.per
+
+  (2 * score.amount * scale + score.per) / (2 * score.per)
+}
+
 pub fn figure(score: Score, choices: Choices) -> Text {
   if choices.rate == :total { return score.amount.with_commas() }
   places = decimal_places(choices)
   unit = 10.pow(places)
-  units = (2 * score.amount * multiplier(choices.rate) * unit + score.per) / (2 * score.per)
+  units = rounded(score, multiplier(choices.rate) * unit)
   sign = if choices.rate == :percentage { "%" } else { "" }
   "{units / unit}.{(units % unit).zero_pad(places)}{sign}"
 }

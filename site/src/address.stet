@@ -7,7 +7,7 @@ import ./rules/choices { Choices, Measure, Minimum, Rate }
 import ./rules/conflicts
 import ./session
 import ./words/reasons
-import ./work { Setup }
+import ./work { Setup, Work }
 
 fn write(setup: Setup) {
   (choices, style) = (setup.choices, setup.style)
@@ -38,6 +38,8 @@ fn parse(chart: Str) -> Setup? {
 
 // A link is never mended, since she might then take a different chart for the one that was sent.
 fn open_link(chart: Str) {
+  claim before Work.restore(_, opened) { parse(chart) == opened }
+
   setup = parse(chart) else return turn_down("Part of it is missing or misspelled.")
   if session.restore(setup) { return }
   turn_down(reasons.reasons(conflicts.find(session.league, setup.choices), setup.choices))

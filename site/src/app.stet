@@ -48,8 +48,8 @@ const commands: List<Command<Shortcut>> = [
 ]
 
 fn run(shortcut: Shortcut) {
-  claim before session.step_back() { shortcut == :undo }
-  claim before session.step_forward() { shortcut == :redo }
+  claim before Work.step_back(_) { shortcut == :undo }
+  claim before Work.step_forward(_) { shortcut == :redo }
 
   match shortcut {
     :undo => session.step_back()

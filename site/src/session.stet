@@ -1,4 +1,5 @@
-// What the editor is working on. Every change to it goes through the functions here.
+// What the editor is working on. Every change to it goes through the functions here, and
+// work.stet says what each may do.
 import ./league/archive
 import ./print/layout { Style }
 import ./records/seasons { Span }

@@ -1,12 +1,12 @@
 import ../rules/conflicts
-import ../rules/desk { Offer }
+import ../rules/desk { Desk, Offer }
 import ../rules/fixes
 import ../session
 import ../words/reasons
 
 pub view OfferCard(offer: Offer) {
   // Besides its fix, an offer can only suggest other seasons.
-  claim before session.choose(picked) { picked is :seasons(_) }
+  claim before Desk.pick(_, picked) { picked is :seasons(_) }
 
   live wanted = session.chosen.after(offer.pick)
   live found = conflicts.find(session.league, @wanted)

@@ -2,6 +2,7 @@
 import icons { Icon }
 import ../rules/choices { Control, Pick }
 import ../rules/conflicts
+import ../rules/desk { Desk }
 import ../session
 import ../words/reasons
 import ./offer { OfferCard }
@@ -22,7 +23,7 @@ pub view Step(control: Control, title: Str, hint: Str, children: view()) {
 
 // A blocked option can still be pressed, since that's how she asks what would free it.
 pub view Option(pick: Pick, text: Str) {
-  claim before session.choose(picked) { picked == pick }
+  claim before Desk.pick(_, picked) { picked == pick }
 
   live found = conflicts.find(session.league, session.chosen.after(pick))
   live is_blocked = not @found.is_empty()

@@ -1,5 +1,6 @@
 import widgets/range_slider { Range }
 import ../records/seasons { Span, all_time, first_year, last_year }
+import ../rules/desk { Desk }
 import ../session
 import ./options { Option, Step }
 import ./strip { Strip }
@@ -11,7 +12,7 @@ live refused: Span? = if session.offer?.pick is some(:seasons(span)) { span } el
 live asked_for = @refused else session.chosen.span
 
 fn ask_for(first: Int, last: Int) {
-  claim before session.choose(picked) {
+  claim before Desk.pick(_, picked) {
     picked is :seasons(span) and span.first == first and span.last == last
   }
 

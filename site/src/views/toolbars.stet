@@ -1,6 +1,7 @@
 import icons { Icon }
 import ../print/layout { Length, Press, Style, Width }
 import ../session
+import ../work { Work }
 
 pub view HistoryButtons() {
   <div>
@@ -32,7 +33,7 @@ pub view StyleButtons() {
 }
 
 view StyleButton(target: Style, text: Str) {
-  claim before session.restyle(style) { style == target }
+  claim before Work.restyle(_, style) { style == target }
 
   <button class="small" aria-pressed={session.style == target} on.click={session.restyle(target)}>
     {text}

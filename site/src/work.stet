@@ -134,6 +134,7 @@ pub fn a_drag_is_one_choice(edit work: Work, passed: [Span], end: Span) {
   claim if work.setup() == old work.setup() { identical(work.history, old work.history) }
 
   for span in passed {
+    // No move touches what she had decided on, so the last one starts from there too.
     invariant work.settled() == old work.setup() and identical(work.history, old work.history)
 
     work.slide_to(span)

@@ -129,6 +129,7 @@ pub fn smallest_fix(league: [Player], current: Choices, pick: Pick) -> Choices? 
   // Starting from a good answer lets the loop pass over most of the others unexamined.
   var best = closer(none, wanted, league, wanted, pick)
   for done, trial in trials {
+    // The best so far is a real fix, and none among the mixes that are done is closer.
     invariant if best is some(fix) { fix.has(pick) and is_allowed(league, fix) }
     invariant every other: Choices {
       if mix_number(other) < done and other.has(pick) and is_allowed(league, other) {

@@ -31,39 +31,74 @@ Chromium. These commands need Node 22.15 or later, and some of the tests need Ch
 
 ## The rules, and how each is checked
 
-The proofs cover the rules' functions, for any list of players and for calls that return. No proof
-covers what a view draws, or which function a button calls.
+The proofs hold for any list of players, and for calls that return. They take the tables of gaps,
+measures and minimums as given. No proof covers what a view draws.
 
 **A figure that nobody recorded never counts as zero.**
-Proved: the choices never include a season in which the league lacked a statistic that they need,
-and a player with a needed figure missing is never ranked. Only tested: which statistics each rate
-and minimum need, that sound choices aren't refused, and that a player's card shows a missing season
-as missing.
+- Proved: the choices never include a season in which the league lacked a statistic that they need.
+  A player with a needed figure missing is never ranked, and the list of seasons for his card has no
+  figure for a season that lacks one.
+- Only tested: which statistics each measure, rate and minimum need, and that the archive has just
+  the gaps above.
 
 **Career rates come from summed totals.**
-Proved: a player's figure is his sum over the span, divided for a rate by another such sum. The
-ranking has everyone who qualifies, once each, in order of the exact fractions. Only tested:
-scaling, rounding and the lengths of the bars.
+- Proved: a player's figure is his sum over the span, divided for a rate by another such sum. The
+  ranking has everyone who qualifies, once each, in order of the exact fractions, and only exact ties
+  share a place. Rounding goes to the nearest, with a half going up.
+- Only tested: multiplying by 36 or 100, printing the digits, and the lengths of the bars.
+
+**Only what the records can't support is blocked.**
+- Proved: choices are allowed just when no two of them clash and five players qualify.
+  rules/clashes.stet lists the clashes.
 
 **A blocked option names what blocks it, and offers the smallest change.**
-Proved: at least one other choice is always named. The offer includes the option, is allowed, and is
-no larger than any other change that would work, and there's an offer whenever one exists. Only
-tested: that the right choices are named, the wording, and that in this league one always exists.
+- Proved: another choice is always named. An option that clashes names just the choices that it
+  clashes with, and no chart has both it and one of those. If too few qualify, it names the minimum
+  and the seasons, less its own control, and only leaves out the seasons if no span would do.
+- Proved: the offer includes the option and is allowed, no change that would work is smaller in the
+  order given below, and there's an offer whenever one exists.
+- Only tested: when too few qualify, that the measure is named at the right times, and that the offer
+  changes a choice that was named (from six spans). Also the wording, and that in this league an
+  offer always exists.
 
 **None of her choices changes without her say.**
-Proved: picking a free option changes just that choice, and picking a blocked one or declining an
-offer changes none. Accepting applies exactly the offer, which is never out of date. Choices from a
-link or from Undo are taken whole or not at all. Only tested: the buttons, the slider, Undo's
-history, and reading a link.
+- Proved: picking a free option changes just that choice. Picking a blocked one, declining an offer
+  or changing the style changes none. Accepting applies exactly the offer, which is never out of date.
+  A whole drag comes to the same as picking the span where it ends, and if that changes nothing, it
+  leaves Undo and Redo alone. Undo takes back the latest pick, and Redo makes it again. Choices from
+  a link or from Undo are taken whole or not at all.
+- Proved or checked by the compiler, for every handler and task: only the options, an offer, the
+  slider, the lists of years, the style buttons, Undo, Redo and opening a link can take those steps
+  (app.stet). An option can only ask for its own pick, and a link only for what was read from it.
+- Only tested: which event in a control takes its step, the years that the slider and the lists pass
+  on, telling when a drag has ended, the rest of Undo's history, and reading and writing a link.
 
 **The footnote describes exactly the chart on show.**
-The bars, the headline and the footnote are all made from one value. Proved: the footnote's list of
-facts has that value's minimum, span and counts, and has the method, a tie that was cut, the unranked
-players and the dagger just when each applies. Only tested: the sentences, the headline, who gets a
-dagger, that nobody is wrongly listed as unranked, and counting a cut tie. One test makes 120 random
-choices, and rebuilds each chart from its printed words with a separate, plain model.
+- The bars, the headline and the footnote are all made from one value, a Board.
+- Proved: the footnote has one sentence for that value's minimum and span, and one for its counts. It
+  has one each for a cut tie, the method, the unranked players and the dagger, just when each applies,
+  and has nothing else.
+- Proved: the unranked are just those who lack a needed figure and aren't known to miss the minimum.
+  None of them is also ranked, as long as no two players share a name. A cut tie counts just those who
+  are level with the last row and have no room. A row has a dagger just if he played in a season
+  when the league lacked the measure, or what it's divided by.
+- Only tested: each sentence's words, the headline, and that no two players share a name.
 
-The exports, the strip of seasons and the fact check are only tested.
+The exports, the strip of seasons and the rest of the fact check are only tested. Two things are
+checked at run time, and panic if they're false: that the opening chart is allowed, and any index or
+sum that the compiler couldn't show to be safe.
+
+### The model
+
+site/src/model has a plain version of the rules and of every word on a chart, which shares none of
+the code that it checks.
+
+- charts.tests compares it with every mix of measure, rate and minimum over 86 spans, and with small
+  generated leagues that are full of ties, zeros and lost figures.
+- sessions.tests takes 240 random steps on the page, with any span, each length, offers, Undo, Redo
+  and reloads. After each it checks the chart's words and every option's lock, and after every fifth
+  the text, the CSV and the SVG's words. Of the PNG, only the name and the width are ever tested.
+- reader.tests makes 120 random choices, and rebuilds each chart from its printed words.
 
 ## What was decided where the brief is silent
 
@@ -72,8 +107,12 @@ The exports, the strip of seasons and the fact check are only tested.
   or a change in the minimum's unit.
 - A player whose club lost a needed figure is left unranked, even if the rest of his career is known.
   The footnote names him, unless he's known to miss the minimum, and the headline gets an asterisk.
+  That's only known if none of the figures that the minimum counts is missing.
 - A rate needs a minimum, a percentage needs a minimum of attempts, and a chart needs five players
   who qualify. A minimum counts only what's inside the span.
+- When too few would qualify, the seasons and the minimum block each other. If even whole careers
+  have too few attempts, the measure is named in place of the seasons. If a percentage has too few
+  even at 100 attempts, the measure is named beside them.
 - The per-minute rate is printed per 36 minutes, as basketball usually has it.
 - Only exact ties share a place.
 - A drag, or an arrow key that's held down, is one choice: the span where she lets go. The chart
@@ -84,8 +123,9 @@ The exports, the strip of seasons and the fact check are only tested.
 
 It's all in site/src. records/ has the seasons, the gaps and a player's totals, and league/ invents
 the players from a fixed seed. rules/ has the choices, the ranking and the search for a fix. words/
-writes the sentences, and print/ lays out the chart. None of those has any state. session.stet holds
-the editor's work, address.stet keeps it in the address, and views/ draws it.
+writes the sentences, and print/ lays out the chart. work.stet has the editor's work and the steps
+that change it. None of those has any state. session.stet holds that work, address.stet keeps it in
+the address, and views/ draws it.
 
 The page uses Stet's look, data table, range slider, menu, toasts, tooltips, shortcuts, icons and
 undo. It leaves out two parts that might have fitted. The combobox isn't needed, since the table's

@@ -94,3 +94,38 @@ test "a finger's drag is one choice too" {
   tab.click("Leave it")
   expect subhead(tab) == "Blocks per game, 2000–2026"
 }
+
+test "a second finger on the slider doesn't end the first one's drag" {
+  tab = since_2000()
+  middle = tab.bounding_box(css(".slider")).height / 2.0
+  tab.finger_down(css(".slider"), offset_of(tab, 2000), middle)
+  tab.finger_move(css(".slider"), offset_of(tab, 1977), middle)
+  tab.finger_down(css(".slider"), offset_of(tab, 2026) + 16.0, middle, finger: 2)
+  tab.finger_up(finger: 2)
+  tab.finger_move(css(".slider"), offset_of(tab, 1955), middle)
+  expect offer(tab).starts_with("“1955–2026” is blocked")
+  expect subhead(tab) == "Blocks per game, 2000–2026"
+}
+
+test "a held key's drag ends if the focus leaves before the key comes up" {
+  tab = since_2000()
+  tab.focus("First season")
+  tab.key_down("left")
+  tab.focus("Total")
+  tab.key_up("left")
+  tab.press_in("First season", "home")
+  tab.click("Leave it")
+  expect subhead(tab) == "Blocks per game, 1999–2026"
+}
+
+test "each drag starts from where the last one ended" {
+  tab = since_2000()
+  for years in [[1977, 2000], [1977, 1990], [1977, 1955]] {
+    drag_through(tab, years)
+    tab.pointer_up()
+  }
+
+  expect subhead(tab) == "Blocks per game, 1990–2026"
+  tab.click("Undo")
+  expect subhead(tab) == "Blocks per game, 2000–2026" and tab.is_disabled("Undo")
+}

@@ -69,14 +69,13 @@ view Slider() {
     max={last_year}
     value={edit @thumbs}
     on.input={if Span.between(@thumbs.low, @thumbs.high) is some(span) { session.slide_to(span) }}
+    // A drag that ends where it began has no change event, but then it has nothing to settle.
     on.change={if not @is_key_down { let_go() }}
     on.keydown={
       if event.key.starts_with("Arrow") or event.key.starts_with("Page") { @is_key_down = true }
     }
     on.keyup={if @is_key_down { let_go() }}
     on.focusout={if @is_key_down { let_go() }}
-    // A drag that ends where it began has no change event, so the next one has to close it.
-    on.pointerdown={let_go()}
   />
 }
 

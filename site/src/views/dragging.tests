@@ -8,6 +8,9 @@ fn since_2000() -> BrowserTab {
   open_tab("/?chart=blocks-2000-2026-per_game-games_400-top_10-wide-color")
 }
 
+// Asking about layout moves a test to Chromium, whose own handling of keys is what's being tried.
+fn use_chromium(tab: BrowserTab) { _ = tab.bounding_box(css(".slider")) }
+
 // How far along the slider the first thumb is for this year. Each thumb is 16 pixels wide.
 fn offset_of(tab: BrowserTab, year: Int) -> F64 {
   8.0 + (tab.bounding_box(css(".slider")).width - 32.0) * F64(year - 1951) / 75.0
@@ -128,4 +131,27 @@ test "each drag starts from where the last one ended" {
   expect subhead(tab) == "Blocks per game, 1990–2026"
   tab.click("Undo")
   expect subhead(tab) == "Blocks per game, 2000–2026" and tab.is_disabled("Undo")
+}
+
+test "lifting one of two fingers doesn't end the other's drag" {
+  tab = since_2000()
+  middle = tab.bounding_box(css(".slider")).height / 2.0
+  tab.finger_down(css(".slider"), offset_of(tab, 2000), middle)
+  tab.finger_move(css(".slider"), offset_of(tab, 1977), middle)
+  tab.finger_down(css(".slider"), offset_of(tab, 2026) + 16.0, middle, finger: 2)
+  tab.finger_move(css(".slider"), offset_of(tab, 2015) + 16.0, middle, finger: 2)
+  tab.finger_up(finger: 2)
+  tab.finger_move(css(".slider"), offset_of(tab, 1955), middle)
+  tab.finger_up()
+  expect offer(tab).starts_with("“1955–2015” is blocked")
+  expect subhead(tab) == "Blocks per game, 2000–2026"
+}
+
+test "typing a blocked year in a list doesn't keep the year that its first digit chose" {
+  tab = open_tab("/?chart=blocks-1990-2026-per_game-games_400-top_10-wide-color")
+  use_chromium(tab)
+  for digit in ["1", "9", "5", "5"] { tab.press_in("From", digit) }
+  expect offer(tab).starts_with("“1955–2026” is blocked")
+  tab.click("Leave it")
+  expect subhead(tab) == "Blocks per game, 1990–2026" and tab.is_disabled("Undo")
 }

@@ -1,5 +1,6 @@
 // A whole drag is one choice: the span where she lets go.
-import test_tabs { BrowserTab, css, open_tab }
+import random
+import test_tabs { BrowserTab, css, open_tab, wait }
 import ./reading { offer, subhead }
 
 with test_tabs
@@ -154,4 +155,92 @@ test "typing a blocked year in a list doesn't keep the year that its first digit
   expect offer(tab).starts_with("“1955–2026” is blocked")
   tab.click("Leave it")
   expect subhead(tab) == "Blocks per game, 1990–2026" and tab.is_disabled("Undo")
+}
+
+type Gesture =
+  | mouse
+  | mouse_and_key
+  | two_fingers
+  | interrupted_finger
+  | key_on_thumb
+  | key_in_list
+  | typing_in_list
+  | pick_from_list
+
+// Takes the first season to another year, by way of 1999 or of the years between, and lets go.
+fn move_by(tab: BrowserTab, gesture: Gesture, from: Int, to: Int) {
+  slider = css(".slider")
+  middle = tab.bounding_box(slider).height / 2.0
+  match gesture {
+    :mouse | :mouse_and_key => {
+      drag_through(tab, [1999])
+      if gesture == :mouse_and_key { tab.press("left") }
+
+      // Her hand has strayed off the slider by the time she lets go.
+      tab.point_at(slider, offset_of(tab, to), middle - 60.0)
+      tab.pointer_up()
+    }
+    :two_fingers | :interrupted_finger => {
+      tab.finger_down(slider, offset_of(tab, from), middle)
+      tab.finger_move(slider, offset_of(tab, 1999), middle)
+      if gesture == :two_fingers {
+        tab.finger_down(slider, offset_of(tab, 2026) + 16.0, middle, finger: 2)
+        tab.finger_up(finger: 2)
+      }
+
+      tab.finger_move(slider, offset_of(tab, to), middle)
+      if gesture == :two_fingers { tab.finger_up() } else { tab.cancel_touch() }
+    }
+    :key_on_thumb =>
+      hold(tab, "First season", if to < from { "left" } else { "right" }, (to - from).abs())
+    :key_in_list => hold(tab, "From", if to < from { "up" } else { "down" }, (to - from).abs())
+    :typing_in_list => {
+      for digit in "{to}".chars { tab.press_in("From", "{digit}") }
+      wait(2s)
+    }
+    :pick_from_list => tab.type("From", "{to}")
+  }
+}
+
+// She brushes another key on the way.
+fn hold(tab: BrowserTab, control: Str, key: Str, steps: Int) {
+  tab.focus(control)
+  tab.key_down(key)
+  tab.press("shift")
+  for _ in 1..steps { tab.key_repeat(key) }
+  tab.key_up(key)
+}
+
+test "however she moves a season, it's one choice of the year where she stops" {
+  set_time_limit(240s)
+  tab = open_tab("/?chart=blocks-1971-2026-per_game-games_400-top_10-wide-color")
+  use_chromium(tab)
+  var rng = random.new(each(1, 2))
+  var gestures = Gesture.all.flat_map(gesture => [(gesture, true), (gesture, false)])
+  rng.shuffle(edit gestures)
+
+  var year = 1971, earlier = List<Int>()
+  for (gesture, is_free) in gestures {
+    // Blocks were counted from 1968.
+    to = if is_free { 1968 + (year - 1968 + 2 + rng.below(7)) % 10 } else { 1967 - rng.below(3) }
+
+    // This makes the browser forget any digits that were typed before.
+    if gesture == :typing_in_list { tab.focus("Total") }
+    move_by(tab, gesture, year, to)
+    if is_free {
+      earlier.push(replace(edit year, to))
+    } else {
+      expect offer(tab).starts_with("“{to}–2026” is blocked")
+      tab.press("escape")
+    }
+
+    expect (gesture, subhead(tab)) == (gesture, "Blocks per game, {year}–2026")
+  }
+
+  for undone in earlier.reversed() {
+    tab.click("Undo")
+    expect subhead(tab) == "Blocks per game, {undone}–2026"
+  }
+
+  expect tab.is_disabled("Undo")
 }

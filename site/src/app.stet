@@ -7,6 +7,7 @@ import ./session
 import ./views/chart { Chart }
 import ./views/controls { MeasureStep, MinimumStep, RateStep }
 import ./views/export_menu { ExportMenu }
+import ./views/grip
 import ./views/offer
 import ./views/options
 import ./views/players_table { FactCheck }
@@ -20,8 +21,7 @@ import ./work { Work }
 claim never uses Desk.pick except [
   options.Option,
   offer.OfferCard,
-  span_picker.YearLists,
-  span_picker.Slider,
+  Work.slide_to,
 ]
 
 claim never uses Desk.accept except [offer.OfferCard]
@@ -34,7 +34,9 @@ claim never uses Desk.restore except [
   address.open_link,
 ]
 
-claim never uses Work.slide_to except [span_picker.Slider]
+claim never uses Work.slide_to except [span_picker.ask_for]
+claim never uses span_picker.ask_for except [span_picker.Slider, span_picker.YearLists]
+claim never uses session.end_slide except [grip.end_unless_held]
 claim never uses Work.step_back except [HistoryButtons, run]
 claim never uses Work.step_forward except [HistoryButtons, run]
 claim never uses Work.restyle except [StyleButtons]

@@ -2,6 +2,7 @@ import widgets/range_slider { Range }
 import ../records/seasons { Span, all_time, first_year, last_year }
 import ../rules/desk { Desk }
 import ../session
+import ./grip
 import ./options { Option, Step }
 import ./strip { Strip }
 
@@ -16,8 +17,10 @@ fn ask_for(first: Int, last: Int) {
     picked is :seasons(span) and span.first == first and span.last == last
   }
 
-  if Span.between(first, last) is some(span) { session.choose(:seasons(span)) }
+  session.slide_to(Span.between(first, last) else panic("neither end can pass the other"))
 }
+
+fn is_step_key(key: Str) -> Bool { key.starts_with("Arrow") or key.starts_with("Page") }
 
 fn decade(start: Int) -> Span {
   Span.between(max(start, first_year), min(start + 9, last_year))
@@ -42,17 +45,7 @@ pub view SeasonsStep() {
 }
 
 view Slider() {
-  claim never uses session.choose
-
   var thumbs = Range { low: @asked_for.first, high: @asked_for.last }
-
-  // A key that's held down is a drag too, though each repeat has its own change event.
-  var is_key_down = false
-
-  fn let_go() {
-    @is_key_down = false
-    session.end_slide()
-  }
 
   task follow {
     restart on @asked_for
@@ -68,22 +61,41 @@ view Slider() {
     min={first_year}
     max={last_year}
     value={edit @thumbs}
-    on.input={if Span.between(@thumbs.low, @thumbs.high) is some(span) { session.slide_to(span) }}
-    // A drag that ends where it began has no change event, but then it has nothing to settle.
-    on.change={if not @is_key_down { let_go() }}
-    on.keydown={
-      if event.key.starts_with("Arrow") or event.key.starts_with("Page") { @is_key_down = true }
-    }
-    on.keyup={if @is_key_down { let_go() }}
-    on.focusout={if @is_key_down { let_go() }}
+    on.input={ask_for(@thumbs.low, @thumbs.high)}
+    on.change={grip.end_unless_held()}
+    on.pointerdown={if event.button == 0 { grip.hold(:pointer(event.id)) }}
+    on.pointerup={grip.release(:pointer(event.id))}
+    on.pointercancel={grip.release(:pointer(event.id))}
+    on.keydown={if is_step_key(event.key) { grip.hold(:key(event.key)) }}
+    // A Mac sends no keyup for a key that comes up while Command is held.
+    on.keyup={if event.key == "Meta" { grip.release_keys() } else { grip.release(:key(event.key)) }}
+    on.focusout={grip.release_keys()}
   />
 }
 
 // Neither list goes past the other, so choosing one end never moves the other.
 view YearLists() {
-  claim never uses session.choose except [ask_for]
+  // A list moves at each digit of a year, and starts on a new year after a second's pause. The
+  // pause ends an arrow's hold too, since a list that has opened keeps the keyup to itself.
+  action hold_until_pause() {
+    restart if running
 
-  <div class="years" class.refused={@refused is not none}>
+    grip.hold(:typing)
+    await sleep(1s)
+    grip.release(:typing)
+  }
+
+  <div
+    class="years"
+    class.refused={@refused is not none}
+    on.change={grip.end_unless_held()}
+    on.keydown={
+      if is_step_key(event.key) and not event.repeat { grip.release(:typing) }
+      if is_step_key(event.key) or event.key.to_int() is not none { hold_until_pause() }
+    }
+    on.keyup={if is_step_key(event.key) { grip.release(:typing) }}
+    on.focusout={grip.release(:typing)}
+  >
     <select
       aria-label="From"
       value={Int(@asked_for.first)}

@@ -98,3 +98,12 @@ test "a season with too few shooters names the measure, since no minimum would f
     .starts_with("“1987” is blocked by your measure (Three-pointers) and minimum ({minimum}).")
   expect tab.is_visible("Change measure to Field goals")
 }
+
+test "the rate is named when the minutes that it needs are what leaves too few" {
+  // Five men played 800 games in 1983–1994, and one of them was a Comet in 1984.
+  tab = open_tab("/?chart=blocks-1983-2026-per_36-games_800-top_10-wide-color")
+  tab.type("To", "1994")
+  expect tab.is_visible("Change rate to Per game")
+  expect offer(tab)
+    .starts_with("“1983–1994” is blocked by your rate (Per 36 minutes) and minimum (800 games).")
+}

@@ -183,3 +183,16 @@ pub proof fn names_what_thins_the_field(
   claim is_named(control, league, current, pick)
     == (control != pick.control() and thins_the_field(control, league, current.after(pick)))
 }
+
+// If changing one other choice would free the option, that choice is named. So an offer of one
+// change is always about a choice that she was told of.
+pub proof fn names_whatever_would_free_it(
+  league: [Player],
+  current: Choices,
+  pick: Pick,
+  change: Pick,
+) {
+  require not is_allowed(league, current.after(pick)) and change.control() != pick.control()
+  require is_allowed(league, current.after(pick).after(change))
+  claim is_named(change.control(), league, current, pick)
+}

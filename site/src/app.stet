@@ -18,11 +18,7 @@ import ./work { Work }
 
 // Only the controls can change her choices or her style, and each only in its own way. So nothing
 // else does, such as an export, the fact check or a task that's added later.
-claim never uses Desk.pick except [
-  options.Option,
-  offer.OfferCard,
-  Work.slide_to,
-]
+claim never uses Desk.pick except [options.Option, offer.OfferCard, Work.slide_to]
 
 claim never uses Desk.accept except [offer.OfferCard]
 

@@ -3,7 +3,7 @@
 import ../records/history { Stat }
 import ../records/players { Line, Player }
 import ../records/seasons { Span }
-import ../rules/choices { Choices, Control }
+import ../rules/choices { Choices, Control, Measure, Rate }
 
 pub table was_kept(stat: Stat, year: Int) -> Bool {
   :assists                   | 1961..=1963                => false
@@ -98,8 +98,7 @@ pub fn field_of(league: [Player], choices: Choices) -> Field {
   field
 }
 
-// Each choice that has a part in a fault. A sound chart has none.
-pub fn at_fault(league: [Player], choices: Choices) -> List<Control> {
+fn clashing(choices: Choices) -> List<Control> {
   needs = needs_of(choices)
   var faults = List<Control>()
   for year in choices.span.first..=choices.span.last {
@@ -116,14 +115,27 @@ pub fn at_fault(league: [Player], choices: Choices) -> List<Control> {
   if needs.least > 0 and needs.qualifier is none { faults.extend([:measure, :minimum]) }
   if choices.rate != :total and needs.least == 0 { faults.extend([:rate, :minimum]) }
   if choices.rate == :percentage and needs.unit != "attempts" { faults.extend([:rate, :minimum]) }
-  if not faults.is_empty() { return Control.all.filter(control => faults.has(control)) }
+  Control.all.filter(control => faults.has(control))
+}
 
-  if field_of(league, choices).qualified.size >= 5 { return [] }
+fn is_sound(league: [Player], choices: Choices) -> Bool {
+  clashing(choices).is_empty() and field_of(league, choices).qualified.size >= 5
+}
+
+// Each choice that has a part in a fault. A sound chart has none.
+pub fn at_fault(league: [Player], choices: Choices) -> List<Control> {
+  if not clashing(choices).is_empty() { return clashing(choices) }
+  if is_sound(league, choices) { return [] }
   widest = Span { first: if choices.measure == :threes { 1987 } else { 1951 }, last: 2026 }
-  is_hopeless = needs.unit == "attempts"
+  is_hopeless = needs_of(choices).unit == "attempts"
     and field_of(league, Choices { ..choices, span: widest }).qualified.size < 5
   if is_hopeless { return [:measure, :minimum] }
   can_ask_less = choices.rate != :percentage
     or field_of(league, Choices { ..choices, minimum: :attempts_100 }).qualified.size >= 5
-  if can_ask_less { [:seasons, :minimum] } else { [:measure, :seasons, :minimum] }
+  Control.all.filter(control => match control {
+    :measure => not can_ask_less
+      or Measure.all.any(measure => is_sound(league, Choices { ..choices, measure }))
+    :rate => Rate.all.any(rate => is_sound(league, Choices { ..choices, rate }))
+    else => true
+  })
 }

@@ -2,21 +2,23 @@
 import ../records/history { Stat }
 import ../records/players { Player }
 import ../records/seasons { Year }
-import ./choices { Choices, Control, Pick }
+import ./choices { Choices, Control, Measure, Pick, Rate }
 import ./clashes { clash, has_clash }
 import ./ranking { count_qualified }
 
 // A list of fewer players than this isn't much of a leaderboard.
 pub const smallest_field = 5
 
+// The seasons and the minimum always have a part in a field that's too small.
+pub data SmallField { qualified: Int, blames_measure: Bool = false, blames_rate: Bool = false }
+
 pub type Conflict =
   | unrecorded(Control, Stat)  // The control needs a statistic that has a gap in the span.
   | not_a_shot(Control)        // The control needs attempts, and the measure has none.
   | rate_without_minimum
   | percentage_without_attempts
-  | too_few_qualify(Int)
-  | too_few_shooters(Int)  // Too few qualify for a percentage, and no lower minimum would do.
-  | out_of_reach(Stat)     // Even whole careers have too few of these attempts for the minimum.
+  | too_few_qualify(SmallField)
+  | out_of_reach(Stat)  // Even whole careers have too few of these attempts for the minimum.
 
 // Whether this is one of the choices that disagree.
 pub fn Conflict.involves(self, control: Control) -> Bool {
@@ -24,8 +26,11 @@ pub fn Conflict.involves(self, control: Control) -> Bool {
     :unrecorded(needy, _) => control == needy or control == :seasons
     :not_a_shot(needy) => control == needy or control == :measure
     :rate_without_minimum | :percentage_without_attempts => control is :rate | :minimum
-    :too_few_qualify(_) => control is :seasons | :minimum
-    :too_few_shooters(_) => control is :measure | :seasons | :minimum
+    :too_few_qualify(field) => match control {
+      :measure => field.blames_measure
+      :rate => field.blames_rate
+      :seasons | :minimum => true
+    }
     :out_of_reach(_) => control is :measure | :minimum
   }
 }
@@ -98,11 +103,15 @@ pub fn find(league: [Player], choices: Choices) -> List<Conflict> {
 
   // The size of the field means nothing until the rest is sound.
   if not found.is_empty() { return found }
-  field = count_qualified(league, choices)
-  if field >= smallest_field { return [] }
+  qualified = count_qualified(league, choices)
+  if qualified >= smallest_field { return [] }
   if out_of_reach(league, choices) is some(attempts) { return [:out_of_reach(attempts)] }
-  if lacks_shooters(league, choices) { return [:too_few_shooters(field)] }
-  [:too_few_qualify(field)]
+
+  // Another kind of shot may have more attempts, and another measure or rate fewer lost figures.
+  blames_measure = lacks_shooters(league, choices)
+    or Measure.all.any(measure => is_allowed(league, Choices { ..choices, measure }))
+  blames_rate = Rate.all.any(rate => is_allowed(league, Choices { ..choices, rate }))
+  [:too_few_qualify(SmallField { qualified, blames_measure, blames_rate })]
 }
 
 // Whether too few qualify for a percentage even with the lowest minimum that it can have.
@@ -162,14 +171,18 @@ pub proof fn names_just_what_clashes(
 }
 
 // If nothing clashes but too few qualify, that's down to the seasons and the minimum. The measure
-// takes the place of the seasons if no span would do, and joins them if no minimum would.
+// takes the place of the seasons if no span would do, and joins them if no minimum would. The
+// measure and the rate also join them if another would do.
 spec fn thins_the_field(control: Control, league: [Player], choices: Choices) -> Bool {
   if out_of_reach(league, choices) is not none {
     control is :measure | :minimum
-  } else if lacks_shooters(league, choices) {
-    control is :measure | :seasons | :minimum
   } else {
-    control is :seasons | :minimum
+    match control {
+      :measure => lacks_shooters(league, choices)
+        or any measure: Measure { is_allowed(league, Choices { ..choices, measure }) }
+      :rate => any rate: Rate { is_allowed(league, Choices { ..choices, rate }) }
+      :seasons | :minimum => true
+    }
   }
 }
 

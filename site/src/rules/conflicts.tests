@@ -29,7 +29,7 @@ test "only a total can do without a minimum" {
 
 test "a leaderboard takes five players" {
   regular = player("Regular", [season(1990, [(:blocks, 9), (:games, 400)])])
-  expect find(List.filled(4, regular), blocks()) == [:too_few_qualify(4)]
+  expect find(List.filled(4, regular), blocks()) == [:too_few_qualify(SmallField { qualified: 4 })]
   expect find(List.filled(5, regular), blocks()).is_empty()
 }
 
@@ -46,6 +46,6 @@ test "the seasons are to blame for too few attempts only if whole careers have e
     minimum: :attempts_100,
   }
 
-  expect find(List.filled(5, shooter), wanted) == [:too_few_qualify(0)]
+  expect find(List.filled(5, shooter), wanted) == [:too_few_qualify(SmallField { qualified: 0 })]
   expect find(List.filled(4, shooter), wanted) == [:out_of_reach(:three_attempts)]
 }

@@ -68,7 +68,7 @@ test "an offer for a field that's too small changes a choice that was named" {
   for current in spans.flat_map(every_mix).filter(choices => is_allowed(league, choices)) {
     for pick in picks {
       found = conflicts.find(league, current.after(pick))
-      if found is not [:too_few_qualify(_) | :too_few_shooters(_) | :out_of_reach(_)] { continue }
+      if found is not [:too_few_qualify(_) | :out_of_reach(_)] { continue }
       offered = smallest_fix(league, current, pick) else panic("there's always a way out")
       named = conflicts.blockers(found, pick.control())
       if named.all(control => offered.picked(control) == current.picked(control)) {

@@ -37,7 +37,8 @@ fn reason(conflict: Conflict, wanted: Choices) -> Text {
     :rate_without_minimum => "A rate needs a minimum, or one lucky night could top the chart."
     :percentage_without_attempts =>
       "A percentage needs a minimum of attempts, or one lucky shot could top the chart."
-    :too_few_qualify(count) | :too_few_shooters(count) => {
+    :too_few_qualify(field) => {
+      count = field.qualified
       who = if count == 0 { "Nobody" } else { "Only {count.with_noun("player", "players")}" }
       terms = "{wanted.minimum.label()} in {wanted.span.label()}"
       "{who} would qualify with {terms}, and a chart needs {smallest_field}."

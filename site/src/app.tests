@@ -1,6 +1,6 @@
 // The figures in the page tests were worked out from the archive's raw lines, outside this program.
 import test_tabs { css, open_tab }
-import ./views/reading { figures, footnote, headline, names, subhead }
+import ./views/reading { figures, footnote, headline, names, offer, subhead }
 
 with test_tabs
 
@@ -23,6 +23,19 @@ test "the page opens on the best shot blockers" {
       + "*Not ranked, because some of their figures are lost: "
       + "Hank Sobczak, Ray Marsh, Earl Rourke, Quentin Winslow, Dexter Cardenas. "
       + "†Also played in seasons that can’t be counted. The league didn’t count blocks until 1968."
+}
+
+test "a count of those who qualify says so if it leaves out men with lost figures" {
+  // Eleven played 800 games, and the eleventh is Dexter Cardenas.
+  tab = open_tab("/?chart=blocks-1970-1985-total-games_800-top_10-wide-color")
+  expect footnote(tab).contains("All 10 who qualify and can be ranked are shown.")
+
+  tab.visit("/?chart=blocks-1968-1985-total-games_800-top_10-wide-color")
+  tab.type("To", "1979")
+  expect offer(tab).ends_with(
+    "Only 3 players would qualify with 800 games in 1968–1979, "
+      + "not counting 2 whose figures are lost, and a chart needs 5."
+  )
 }
 
 test "the bars are drawn to scale" {

@@ -9,6 +9,7 @@ import ../records/samples { player, season, years }
 import ../rules/board { Board }
 import ../rules/choices { Choices, Control, Measure, Minimum, Rate }
 import ../rules/conflicts
+import ../words/reasons
 import ./plain_chart { chart_of }
 import ./plain_rules { at_fault }
 
@@ -84,5 +85,42 @@ test "a league of ties, zeros and lost figures has the model's charts too" (
       if not is_sound { continue }
       expect formats.plain_text(Board(league, choices, 5)) == chart_of(league, choices, 5).as_text()
     }
+  }
+}
+
+test "a bare count of those who qualify is everyone who reaches the minimum" (
+  seed: u32,
+  measure: Measure,
+) {
+  league = patchy_league(seed)
+  choices = Choices {
+    measure,
+    span: years(1990, 2025 + seed % 2),
+    rate: :total,
+    minimum: :games_800,
+  }
+
+  reach_it = league.count(
+    man => man.lines.any(
+      line => line.year <= choices.span.last
+        and line.figures.get(:games) is some(games)
+        and games >= 800
+    )
+  )
+
+  found = conflicts.find(league, choices)
+  words = if found.is_empty() {
+    formats.plain_text(Board(league, choices, each(5, 15)))
+  } else {
+    reasons.reasons(found, choices).replace(" with 800 games in {choices.span.label()}", "")
+  }
+
+  for count in 0..=league.size {
+    bare = [
+      " {count} who qualify.",
+      " {count} who qualify are",
+      " {count} players would qualify, and",
+    ]
+    if bare.any(phrase => words.contains(phrase)) { expect count == reach_it }
   }
 }

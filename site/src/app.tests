@@ -18,7 +18,7 @@ test "the page opens on the best shot blockers" {
   // Medina began in 1961, but only the seasons that count are shown.
   expect tab.texts(css(".chart-career"))[6] == "Sentinels, 1968–1975"
   expect footnote(tab)
-    == "Minimum 400 games in 1968–2026. Top 10 of 245 who qualify. "
+    == "Minimum 400 games in 1968–2026. Top 10 of 245 who qualify and can be ranked. "
       + "Total blocks divided by total games, ranked before rounding. "
       + "*Not ranked, because some of their figures are lost: "
       + "Hank Sobczak, Ray Marsh, Earl Rourke, Quentin Winslow, Dexter Cardenas. "

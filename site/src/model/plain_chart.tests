@@ -146,11 +146,12 @@ fn terms(field: Field, shown: [Career], choices: Choices) -> Text {
   }
 
   size = field.qualified.size
+  proviso = if field.unranked.is_empty() { "" } else { " and can be ranked" }
   text.add(
     if size > shown.size {
-      " Top {shown.size} of {size} who qualify."
+      " Top {shown.size} of {size} who qualify{proviso}."
     } else {
-      " All {size} who qualify are shown."
+      " All {size} who qualify{proviso} are shown."
     }
   )
   cut = field.qualified[shown.size..].count(career => lead(career, shown[shown.size - 1]) == 0)

@@ -5,12 +5,18 @@ import ../records/seasons { Year }
 import ./choices { Choices, Control, Measure, Pick, Rate }
 import ./clashes { clash, has_clash }
 import ./ranking { count_qualified }
+import ./standings { standing }
 
 // A list of fewer players than this isn't much of a leaderboard.
 pub const smallest_field = 5
 
 // The seasons and the minimum always have a part in a field that's too small.
-pub data SmallField { qualified: Int, blames_measure: Bool = false, blames_rate: Bool = false }
+pub data SmallField {
+  qualified: Int,
+  unranked: Int = 0,
+  blames_measure: Bool = false,
+  blames_rate: Bool = false,
+}
 
 pub type Conflict =
   | unrecorded(Control, Stat)  // The control needs a statistic that has a gap in the span.
@@ -111,7 +117,8 @@ pub fn find(league: [Player], choices: Choices) -> List<Conflict> {
   blames_measure = lacks_shooters(league, choices)
     or Measure.all.any(measure => is_allowed(league, Choices { ..choices, measure }))
   blames_rate = Rate.all.any(rate => is_allowed(league, Choices { ..choices, rate }))
-  [:too_few_qualify(SmallField { qualified, blames_measure, blames_rate })]
+  unranked = league.count(player => standing(player, choices) is :incomplete)
+  [:too_few_qualify(SmallField { qualified, unranked, blames_measure, blames_rate })]
 }
 
 // Whether too few qualify for a percentage even with the lowest minimum that it can have.

@@ -32,7 +32,7 @@ test "a blocked option names its blocker, and changes nothing until she agrees" 
   expect names(tab)[..3] == ["Anders Holm", "Moses Okafor†", "Emeka Diallo"]
   expect figures(tab)[..3] == ["4.17", "3.82", "3.21"]
   expect footnote(tab)
-    == "Minimum 400 games in 1974–2026. Top 10 of 212 who qualify. "
+    == "Minimum 400 games in 1974–2026. Top 10 of 212 who qualify and can be ranked. "
       + "Total blocks divided by total minutes, times 36, ranked before rounding. "
       + "*Not ranked, because some of their figures are lost: "
       + "Royal Haskins, Lamar Sloat, Keith Corliss, Abe Gentry, Joel Loftus. "

@@ -6,7 +6,7 @@ import ../rules/choices { Choices, Measure, Minimum, Rate }
 // One thing that a footnote says.
 type Note =
   | minimum(Minimum, Measure, Span)
-  | field(shown: Int, qualified: Int)
+  | field(shown: Int, ranked: Int, has_unranked: Bool)
   | tied_but_cut(Int)
   | method(Rate, Measure)
   | unranked(List<Text>)
@@ -17,7 +17,9 @@ spec fn Note.is_true_of(self, board: Board) -> Bool {
   match self {
     :minimum(minimum, measure, span) =>
       minimum == choices.minimum and measure == choices.measure and span == choices.span
-    :field(shown, qualified) => shown == board.rows().size and qualified == board.field.size
+    :field(shown, ranked, has_unranked) => shown == board.rows().size
+      and ranked == board.field.size
+      and has_unranked == not board.unranked.is_empty()
     :tied_but_cut(count) => count == board.tied_but_cut()
     :method(rate, measure) => rate == choices.rate and measure == choices.measure
     :unranked(names) => names == board.unranked
@@ -36,7 +38,7 @@ pub fn footnote(board: Board) -> List<Text> {
   claim result.size == 1 + Int(has_asterisk) + Int(has_dagger)
   claim result[0]
     == sentence(:minimum(choices.minimum, choices.measure, choices.span))
-      + " {sentence(:field(board.rows().size, board.field.size))}"
+      + " {sentence(:field(board.rows().size, board.field.size, has_asterisk))}"
       + (if cut > 0 { " {sentence(:tied_but_cut(cut))}" } else { "" })
       + (if choices.rate != :total {
         " {sentence(:method(choices.rate, choices.measure))}"
@@ -53,7 +55,7 @@ pub fn footnote(board: Board) -> List<Text> {
 fn terms(board: Board) -> List<Note> {
   claim every note in result { note.is_true_of(board) }
   claim result.has(:minimum(board.choices.minimum, board.choices.measure, board.choices.span))
-  claim result.has(:field(board.rows().size, board.field.size))
+  claim result.has(:field(board.rows().size, board.field.size, not board.unranked.is_empty()))
   claim result.has(:tied_but_cut(board.tied_but_cut())) == (board.tied_but_cut() > 0)
   claim result.has(:method(board.choices.rate, board.choices.measure))
     == (board.choices.rate != :total)
@@ -61,7 +63,7 @@ fn terms(board: Board) -> List<Note> {
   choices = board.choices
   var notes: List<Note> = [
     :minimum(choices.minimum, choices.measure, choices.span),
-    :field(board.shown, board.field.size),
+    :field(board.shown, board.field.size, not board.unranked.is_empty()),
   ]
   if board.tied_but_cut() > 0 { notes.push(:tied_but_cut(board.tied_but_cut())) }
   if choices.rate != :total { notes.push(:method(choices.rate, choices.measure)) }
@@ -84,8 +86,15 @@ fn sentence(note: Note) -> Text {
   match note {
     :minimum(:anyone, _, span) => "All players in {span.label()}, with no minimum."
     :minimum(minimum, measure, span) => "Minimum {requirement(minimum, measure)} in {span.label()}."
-    :field(shown, qualified) if shown == qualified => "All {qualified} who qualify are shown."
-    :field(shown, qualified) => "Top {shown} of {qualified} who qualify."
+    :field(shown, ranked, has_unranked) => {
+      // The count leaves out the unranked, though they may well have met the minimum.
+      who = if has_unranked { "who qualify and can be ranked" } else { "who qualify" }
+      if shown == ranked {
+        "All {ranked} {who} are shown."
+      } else {
+        "Top {shown} of {ranked} {who}."
+      }
+    }
     :tied_but_cut(count) =>
       "{count.with_noun("more player is", "more players are")} tied with the last one shown."
     :method(rate, measure) => "{formula(rate, measure.stat.noun)}, ranked before rounding."

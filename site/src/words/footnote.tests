@@ -12,7 +12,7 @@ test "a footnote owns up to a tie that the chart cuts through" {
 test "it names those with lost figures, unless they missed the minimum anyway" {
   league = [blocker("Ash", 90), lost_blocks("Lost", 50), lost_blocks("Brief", 49)]
   expect footnote(Board(league, blocks(), 5)) == [
-    "Minimum 50 games in 1968–2026. All 1 who qualify are shown. "
+    "Minimum 50 games in 1968–2026. All 1 who qualify and can be ranked are shown. "
       + "Total blocks divided by total games, ranked before rounding.",
     "*Not ranked, because some of their figures are lost: Al Lost.",
   ]

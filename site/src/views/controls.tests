@@ -15,6 +15,17 @@ test "a free option rewrites the chart at once" {
   expect footnote(tab).starts_with("All players in 1968–2026, with no minimum.")
 }
 
+test "a headline gives the minimum if the biggest total missed it" {
+  // Truitt had 1,049 blocks in the 1980s, and Moses Okafor had 1,374 in under 400 games.
+  tab = open_tab("/")
+  tab.click("1980s")
+  tab.click("Total")
+  expect headline(tab)
+    == "Among those with 400 games, Darnell Truitt was the top shot blocker of the 1980s"
+  tab.click("200 games")
+  expect headline(tab) == "Moses Okafor was the top shot blocker of the 1980s"
+}
+
 test "a blocked option names its blocker, and changes nothing until she agrees" {
   tab = open_tab("/")
   tab.click("Per 36 minutes, blocked by seasons")

@@ -6,12 +6,14 @@ import ../print/formats
 import ../records/history { Stat }
 import ../records/players { Player }
 import ../records/samples { player, season, years }
+import ../records/seasons { Year }
 import ../rules/board { Board }
 import ../rules/choices { Choices, Control, Measure, Minimum, Rate }
 import ../rules/conflicts
+import ../words/headline { headline }
 import ../words/reasons
 import ./plain_chart { chart_of }
-import ./plain_rules { at_fault }
+import ./plain_rules { at_fault, needs_of, surviving }
 
 // The long spans begin and end beside the gaps. Single seasons have the most ties.
 const long_spans: List<(Int, Int)> = [
@@ -122,5 +124,33 @@ test "a bare count of those who qualify is everyone who reaches the minimum" (
       " {count} players would qualify, and",
     ]
     if bare.any(phrase => words.contains(phrase)) { expect count == reach_it }
+  }
+}
+
+test "the records never contradict the headline of a chart of totals" (
+  first: Year,
+  length: u8,
+  measure: Measure,
+) {
+  set_time_limit(120s)
+  league = archive.all_players()
+  span = years(first, min(first + length % 20, 2026))
+  for minimum in Minimum.all {
+    choices = Choices { measure, span, rate: :total, minimum }
+    if not conflicts.is_allowed(league, choices) { continue }
+    board = Board(league, choices, 5)
+    (words, needs) = (headline(board), needs_of(choices))
+    for man in league {
+      if surviving(man, needs.counted, span) < board.field[0].score.amount { continue }
+
+      // He has as many as the leader, so the headline has to crown him or to set him aside.
+      is_set_aside = if board.unranked.has(man.name()) {
+        words.ends_with("*")
+      } else {
+        words.contains("with {needs.least.with_commas()} ")
+      }
+
+      expect is_set_aside or board.leaders().any(row => row.name == man.name())
+    }
   }
 }

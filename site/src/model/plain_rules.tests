@@ -70,6 +70,16 @@ fn add_up(lines: [Line], stat: Stat, span: Span) -> Int? {
   sum
 }
 
+// What he's known to have had, whatever was lost.
+pub fn surviving(player: Player, stat: Stat, span: Span) -> Int {
+  var sum = 0
+  for line in player.lines {
+    if span.first <= line.year <= span.last and line.figures.get(stat) is some(figure) { sum += figure }
+  }
+
+  sum
+}
+
 pub fn field_of(league: [Player], choices: Choices) -> Field {
   (needs, span) = (needs_of(choices), choices.span)
   var field = Field {}

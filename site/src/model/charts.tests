@@ -27,7 +27,7 @@ const spans: List<(Int, Int)> = long_spans + List.filled_by(76, i => (1951 + i, 
 const rarities: List<Text> = [
   "of all time", "on record", "of 1984*", "of the 1990s", "since 1968", "from 1951 to 1960",
   " tied as ", "\nT2. ", "1 more player is tied", "more players are tied", "who qualify are shown",
-  "*Not ranked", "in a fire", "strike", "no three-point line",
+  "*Not ranked", "in a fire", "strike", "no three-point line", "Among those with", "can be ranked",
 ]
 
 test "every mix of choices has the model's faults, or else its chart, word for word" {

@@ -90,7 +90,15 @@ fn title(choices: Choices) -> Text {
 }
 
 fn headline(field: Field, choices: Choices) -> Text {
-  opening = ["", "Game for game, ", "Minute for minute, ", ""][Int(choices.rate)]
+  needs = needs_of(choices)
+  is_clear = field.totals_below_minimum.all(total => total < field.qualified[0].amount)
+  among = if is_clear {
+    ""
+  } else {
+    "Among those with {needs.least.with_commas()} {needs.unit}, "
+  }
+
+  opening = [among, "Game for game, ", "Minute for minute, ", ""][Int(choices.rate)]
   leaders = field.qualified.filter(career => lead(career, field.qualified[0]) == 0)
   who = if leaders.size > 2 {
     "{leaders.size} players"

@@ -59,7 +59,11 @@ pub data Career {
 }
 
 // Those who qualify are in the league's order.
-pub data Field { qualified: List<Career> = [], unranked: List<Text> = [] }
+pub data Field {
+  qualified: List<Career> = [],
+  unranked: List<Text> = [],
+  totals_below_minimum: List<Int> = [],
+}
 
 fn add_up(lines: [Line], stat: Stat, span: Span) -> Int? {
   var sum = 0
@@ -74,7 +78,9 @@ fn add_up(lines: [Line], stat: Stat, span: Span) -> Int? {
 pub fn surviving(player: Player, stat: Stat, span: Span) -> Int {
   var sum = 0
   for line in player.lines {
-    if span.first <= line.year <= span.last and line.figures.get(stat) is some(figure) { sum += figure }
+    if span.first <= line.year <= span.last and line.figures.get(stat) is some(figure) {
+      sum += figure
+    }
   }
 
   sum
@@ -87,7 +93,11 @@ pub fn field_of(league: [Player], choices: Choices) -> Field {
     years = player.lines.map(line => line.year).filter(year => span.first <= year <= span.last)
     if years.is_empty() { continue }
     reached = if needs.qualifier is some(stat) { add_up(player.lines, stat, span) } else { some(0) }
-    if reached is some(count) and count < needs.least { continue }
+    if reached is some(count) and count < needs.least {
+      field.totals_below_minimum.push(surviving(player, needs.counted, span))
+      continue
+    }
+
     name = "{player.given_name} {player.surname}"
     divisor = if needs.divisor is some(stat) { add_up(player.lines, stat, span) } else { some(1) }
     (some(_), some(amount), some(per)) = (

@@ -55,6 +55,13 @@ pub fn Player.total(self, stat: Stat, span: Span) -> Count? {
   sum
 }
 
+// He had at least this many, whatever his missing figures were. It's never shown or ranked.
+pub fn Player.at_least(self, stat: Stat, span: Span) -> Int {
+  claim if @total(stat, span) is some(total) { result == total }
+
+  @lines.sum(line => if span.has(line.year) { line.figure(stat) else 0 } else { 0 })
+}
+
 // No span gives him a known total above this. It skips missing figures, so it's never shown or
 // ranked.
 pub fn Player.ceiling(self, stat: Stat) -> Int {

@@ -41,6 +41,8 @@ pub type Board {
   pub readonly shown: Size,
   // The players who can't be placed, because one of their figures is missing.
   pub readonly unranked: List<Text>,
+  // In a chart of totals, someone who missed the minimum has as many as the leader.
+  pub readonly minimum_decides_leader: Bool,
 }
   claim @shown <= @field.size
   // A better figure has a better place, so only exact ties share one.
@@ -80,6 +82,12 @@ pub fn Board.new(league: [Player], choices: Choices, length: Size) -> Board {
     every row in result.field { not result.unranked.has(row.name) }
   }
 
+  claim result.minimum_decides_leader
+    == (choices.rate == :total and not ranked.is_empty() and any player in league {
+      standing(player, choices) is :short
+        and player.at_least(choices.measure.stat, choices.span) >= result.field[0].score.amount
+    })
+
   entries = ranking.rank(league, choices)
   prove every a in entries {
     every b in entries {
@@ -97,7 +105,18 @@ pub fn Board.new(league: [Player], choices: Choices, length: Size) -> Board {
     unranked: league
       .filter(player => standing(player, choices) is :incomplete)
       .map(player => player.name()),
+    minimum_decides_leader: entries.first() is some(leader)
+      and has_rival_below_minimum(leader.score, league, choices),
   }
+}
+
+// A rate's minimum is there to discount a short career, but a total stands however short it was.
+fn has_rival_below_minimum(best: Score, league: [Player], choices: Choices) -> Bool {
+  choices.rate == :total
+    and league.any(
+      player => standing(player, choices) is :short
+        and player.at_least(choices.measure.stat, choices.span) >= best.amount
+    )
 }
 
 fn row_for(entry: Entry, entries: [Entry], player: Player, choices: Choices) -> Row {

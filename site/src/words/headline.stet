@@ -8,17 +8,20 @@ pub fn headline(board: Board) -> Text {
 
   // The asterisk sends the reader to the players who couldn't be ranked.
   caveat = if board.unranked.is_empty() { "" } else { "*" }
-  "{opening(choices.rate)}{subject(board)} the {crown(choices.measure, choices.rate)} {era(choices)}{caveat}"
+  "{opening(board)}{subject(board)} the {crown(choices.measure, choices.rate)} {era(choices)}{caveat}"
 }
 
 pub fn subhead(board: Board) -> Text {
   "{figures.title(board.choices)}, {board.choices.span.label()}"
 }
 
-table opening(rate: Rate) -> Str {
-  :per_game             => "Game for game, "
-  :per_36               => "Minute for minute, "
-  :total or :percentage => ""
+fn opening(board: Board) -> Text {
+  match board.choices.rate {
+    :per_game => "Game for game, "
+    :per_36 => "Minute for minute, "
+    :total if board.minimum_decides_leader => "Among those with {board.choices.minimum.label()}, "
+    :total | :percentage => ""
+  }
 }
 
 fn subject(board: Board) -> Text {

@@ -1,4 +1,4 @@
-import ../records/samples { years }
+import ../records/samples { player, season, years }
 import ./boards { blocker, blocks, lost_blocks }
 
 test "a headline claims only the history that its span covers" {
@@ -25,4 +25,14 @@ test "a tie at the top crowns everyone in it, even those with no room in the cha
 test "a headline has an asterisk if someone couldn't be ranked" {
   expect headline(Board([blocker("Ash", 90), lost_blocks("Lost", 80)], blocks(), 5))
     == "Game for game, Al Ash is the top shot blocker on record*"
+}
+
+test "a rival below the minimum counts if what survives of his total matches the leader's" {
+  rival =
+    player("Brief", [season(1990, [(:blocks, 90), (:games, 20)]), season(1991, [(:games, 20)])])
+  totals = Choices { ..blocks(), rate: :total }
+  expect headline(Board([blocker("Ash", 90), rival], totals, 5))
+    == "Among those with 50 games, Al Ash is the top shot blocker on record"
+  expect headline(Board([blocker("Ash", 91), rival], totals, 5))
+    == "Al Ash is the top shot blocker on record"
 }

@@ -41,7 +41,12 @@ fn reason(conflict: Conflict, wanted: Choices) -> Text {
       count = field.qualified
       who = if count == 0 { "Nobody" } else { "Only {count.with_noun("player", "players")}" }
       terms = "{wanted.minimum.label()} in {wanted.span.label()}"
-      lost = if field.unranked == 0 { "" } else { ", not counting {field.unranked} whose figures are lost" }
+      lost = if field.unranked == 0 {
+        ""
+      } else {
+        ", not counting {field.unranked} whose figures are lost"
+      }
+
       "{who} would qualify with {terms}{lost}, and a chart needs {smallest_field}."
     }
     :out_of_reach(attempts) => {

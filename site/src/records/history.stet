@@ -74,6 +74,10 @@ pub fn Gap.explanation(self) -> Text {
   }
 }
 
+pub fn LostPage.explanation(self) -> Text {
+  "One club, the {@club}, lost its {@stat.noun} for {@year}."
+}
+
 // Gaps that have the same explanation, as three-pointers and their attempts do, share one sentence.
 pub fn explain(found: [Gap]) -> Text {
   var sentences = List<Text>()

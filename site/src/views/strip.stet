@@ -55,6 +55,13 @@ view Frame(span: Span, ...div) {
   ></div>
 }
 
+// All that a row's marks have to say, for someone who can't point at them.
+fn story_of(stat: Stat) -> Text {
+  sentences = history.gaps_in(stat, all_time).map(gap => gap.explanation())
+    + history.lost_pages.filter(page => page.stat == stat).map(page => page.explanation())
+  if sentences.is_empty() { "Kept in every season." } else { sentences.join(" ") }
+}
+
 view TrackRow(track: Track) {
   live is_needed = Stat.all.any(stat => track_of(stat) == track and session.chosen.relies_on(stat))
   live gaps = history.gaps_in(track.stat, all_time)
@@ -64,7 +71,9 @@ view TrackRow(track: Track) {
     <div
       class="cells"
       role="img"
-      aria-label={if @gaps.is_empty() { "Kept in every season." } else { history.explain(@gaps) }}
+      tabindex="0"
+      aria-label={story_of(track.stat)}
+      data-tip={story_of(track.stat)}
     >
       for year in first_year..=last_year {
         if history.is_recorded(track.stat, year) {
@@ -94,7 +103,7 @@ view Cell(stat: Stat, year: Int, is_counted: Bool) {
     class="cell"
     class.counted={is_counted}
     class.torn={@lost is not none}
-    data-tip={@lost.map(page => "One club, the {page.club}, lost its {stat.noun} for {year}.")}
+    data-tip={@lost.map(page => page.explanation())}
   ></span>
 }
 

@@ -36,6 +36,7 @@ claim never uses session.end_slide except [grip.end_unless_held]
 claim never uses Work.step_back except [HistoryButtons, run]
 claim never uses Work.step_forward except [HistoryButtons, run]
 claim never uses Work.restyle except [StyleButtons]
+claim never uses Work.new except [session.current]
 
 type Shortcut = undo | redo | decline
 

@@ -103,12 +103,16 @@ pub fn Work.can_redo(self) -> Bool { @setup() == @settled() and @history.can_red
 pub fn Work.step_back(edit self) {
   @settle()
   var earlier = @setup()
-  if @history.undo(edit earlier) { _ = @restore(earlier) }
+  if @history.undo(edit earlier) { @revisit(earlier) }
 }
 
 pub fn Work.step_forward(edit self) {
   var later = @setup()
-  if @can_redo() and @history.redo(edit later) { _ = @restore(later) }
+  if @can_redo() and @history.redo(edit later) { @revisit(later) }
+}
+
+fn Work.revisit(edit self, setup: Setup) {
+  if not @restore(setup) { panic("the history has only charts that were allowed") }
 }
 
 // Returns false, and changes nothing, if the records can't support it.

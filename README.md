@@ -16,6 +16,21 @@ Chromium. These commands need Node 22.15 or later, and some of the tests need Ch
     stet test           # runs the tests
     stet release        # writes the site to site/dist
 
+## Questions for the owner
+
+1. **Should a man be ranked when his surviving minutes already pass the minimum?** Please settle this
+   before a release. Today he isn't, and that can change a headline. For field goals per game in the
+   1980s, 50 games crowns Royal Haskins. 1,500 minutes crowns Desmond Vale, with an asterisk, because
+   Haskins lost 1984, though he has 17,581 other minutes. Ranking him would mean using a sum that
+   skips a lost figure as a floor, which may or may not offend the rule about zeros. It would also
+   free a few charts that now have too small a field.
+2. **Should an option that clashes also name what would block it next?** With field goals for all
+   time and 5,000 attempts, "Three-pointers" names only the seasons. Its offer changes the minimum
+   too, and says so, but doesn't say why.
+3. **Should the dagger's note give only the gaps that the men on show played in?** It gives every gap
+   in the measure and the rate. So beside Moses Okafor, who began in 1970, it can say that blocks
+   weren't counted until 1968.
+
 ## The records
 
 | Statistic | Kept from | Missing for everyone | Missing for one club |
@@ -55,11 +70,12 @@ measures and minimums as given. No proof covers what a view draws.
 - Proved: another choice is always named. An option that clashes names just the choices that it
   clashes with, and no chart has both it and one of those. If too few qualify, it names the minimum
   and the seasons, less its own control, and only leaves out the seasons if no span would do.
+- Proved: if changing one other choice would free the option, that choice is named.
 - Proved: the offer includes the option and is allowed, no change that would work is smaller in the
   order given below, and there's an offer whenever one exists.
-- Only tested: when too few qualify, that the measure is named at the right times, and that the offer
-  changes a choice that was named (from six spans). Also the wording, and that in this league an
-  offer always exists.
+- Only tested: when too few qualify, the other times that the measure is named, and that an offer of
+  several changes includes a choice that was named (from six spans). Also the wording and its counts,
+  and that in this league an offer always exists.
 
 **None of her choices changes without her say.**
 - Proved: picking a free option changes just that choice. Picking a blocked one, declining an offer
@@ -69,7 +85,8 @@ measures and minimums as given. No proof covers what a view draws.
   a link or from Undo are taken whole or not at all.
 - Proved or checked by the compiler, for every handler and task: only the options, an offer, the
   slider, the lists of years, the style buttons, Undo, Redo and opening a link can take those steps
-  (app.stet). An option can only ask for its own pick, and a link only for what was read from it.
+  (app.stet), and nothing can start her work afresh. An option can only ask for its own pick, and a
+  link only for what was read from it.
 - Only tested: which event in a control takes its step, the years that the slider and the lists pass
   on, telling when a drag has ended, the rest of Undo's history, and reading and writing a link.
 
@@ -82,11 +99,13 @@ measures and minimums as given. No proof covers what a view draws.
   None of them is also ranked, as long as no two players share a name. A cut tie counts just those who
   are level with the last row and have no room. A row has a dagger just if he played in a season
   when the league lacked the measure, or what it's divided by.
-- Only tested: each sentence's words, the headline, and that no two players share a name.
+- Only tested: each sentence's words, the headline, that the records never contradict the headline of
+  a chart of totals, and that no two players share a name.
 
-The exports, the strip of seasons and the rest of the fact check are only tested. Two things are
-checked at run time, and panic if they're false: that the opening chart is allowed, and any index or
-sum that the compiler couldn't show to be safe.
+The exports, the strip of seasons and the rest of the fact check are only tested. These things are
+checked at run time, and panic if they're false: that the opening chart and each step of Undo are
+allowed, that the ends of a span never cross, and any index or sum that the compiler couldn't show to
+be safe.
 
 ### The model
 
@@ -107,16 +126,22 @@ the code that it checks.
   or a change in the minimum's unit.
 - A player whose club lost a needed figure is left unranked, even if the rest of his career is known.
   The footnote names him, unless he's known to miss the minimum, and the headline gets an asterisk.
-  That's only known if none of the figures that the minimum counts is missing.
+  That's only known if none of the figures that the minimum counts is missing. A count of those who
+  qualify leaves him out, and says so.
+- If a man who missed the minimum is known to have as big a total as the leader, the headline begins
+  with the minimum, as in "Among those with 400 games". A rate's headline never does.
 - A rate needs a minimum, a percentage needs a minimum of attempts, and a chart needs five players
   who qualify. A minimum counts only what's inside the span.
 - When too few would qualify, the seasons and the minimum block each other. If even whole careers
   have too few attempts, the measure is named in place of the seasons. If a percentage has too few
-  even at 100 attempts, the measure is named beside them.
+  even at 100 attempts, the measure is named beside them. So is the measure or the rate, if another
+  would give five players.
 - The per-minute rate is printed per 36 minutes, as basketball usually has it.
 - Only exact ties share a place.
-- A drag, or an arrow key that's held down, is one choice: the span where she lets go. The chart
-  follows the thumb over free spans. Over a blocked one it goes back to where the drag began.
+- A drag is one choice: the span where she lets go, with her last finger if she uses two. So is an
+  arrow key that's held down, on a thumb or in a list of years, and a year that's typed in a list,
+  which ends after a second's pause. The chart follows her over free spans. Over a blocked one it goes
+  back to where she began.
 - A link to a chart that isn't allowed is refused with the reason, and is never mended.
 
 ## The code

@@ -30,6 +30,21 @@ test "a lost figure shows as lost, and never as zero" {
     == ["He has 1,322 blocks in 439 games for 1973–2026, which comes to 3.01."]
 }
 
+test "surviving minutes are given as a floor, and never as a shortfall" {
+  tab = open_tab("/?chart=field_goals-1980-1989-per_game-minutes_1500-top_10-wide-color")
+  look_up(tab, "Royal Haskins")
+  expect tab.texts(css(".verdict"))[0].ends_with(
+    "which comes to 9.73. He qualifies with at least 17,581 minutes, "
+      + "though the record of his minutes for 1984 is lost."
+  )
+
+  tab.click("12,000 minutes")
+  look_up(tab, "Joel Loftus")
+  expect first_row(tab) == ["Joel Loftus", "", "", "", "Figures lost"]
+  expect tab.texts(css(".verdict"))
+    == ["He can’t be ranked, because nobody has his minutes for 1984."]
+}
+
 test "a star from before the records is short of the minimum, and then outside the span" {
   tab = open_tab("/")
   look_up(tab, "Otis Pembrook")

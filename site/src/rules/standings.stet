@@ -83,3 +83,29 @@ pub fn standing(player: Player, choices: Choices) -> Standing {
   per = player.total(divisor, span) else return :incomplete
   if per == 0 { :short } else { :qualified(Score { amount, per }) }
 }
+
+// Whether `found` is the same career, with any of its lost figures filled in, at any values.
+spec fn fills_in(found: Player, player: Player) -> Bool {
+  found.lines.size == player.lines.size and every i, line in player.lines {
+    found.lines[i].year == line.year and every stat: Stat {
+      if line.figures.has(stat) { found.lines[i].figures.get(stat) == line.figures.get(stat) }
+    }
+  }
+}
+
+// Nobody is ranked, or ruled out, unless it would be just the same whatever the lost figures were.
+pub proof fn lost_figures_overturn_nothing(player: Player, found: Player, choices: Choices) {
+  require fills_in(found, player)
+  claim standing(player, choices) is :incomplete
+    or standing(found, choices) == standing(player, choices)
+}
+
+// A lost figure never counts against a man. If he qualifies in some of the seasons, nothing lost
+// in the others keeps him off the chart, unless his figure itself can't be worked out.
+pub proof fn a_minimum_once_met_stays_met(player: Player, choices: Choices, part: Span) {
+  require choices.span.has(part.first) and choices.span.has(part.last)
+  require standing(player, Choices { ..choices, span: part }) is :qualified(_)
+  require player.has_all(choices.measure.stat, choices.span)
+  require if choices.divisor() is some(stat) { player.has_all(stat, choices.span) }
+  claim standing(player, choices) is :qualified(_)
+}

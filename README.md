@@ -18,16 +18,10 @@ Chromium. These commands need Node 22.15 or later, and some of the tests need Ch
 
 ## Questions for the owner
 
-1. **Should a man be ranked when his surviving minutes already pass the minimum?** Please settle this
-   before a release. Today he isn't, and that can change a headline. For field goals per game in the
-   1980s, 50 games crowns Royal Haskins. 1,500 minutes crowns Desmond Vale, with an asterisk, because
-   Haskins lost 1984, though he has 17,581 other minutes. Ranking him would mean using a sum that
-   skips a lost figure as a floor, which may or may not offend the rule about zeros. It would also
-   free a few charts that now have too small a field.
-2. **Should an option that clashes also name what would block it next?** With field goals for all
+1. **Should an option that clashes also name what would block it next?** With field goals for all
    time and 5,000 attempts, "Three-pointers" names only the seasons. Its offer changes the minimum
    too, and says so, but doesn't say why.
-3. **Should the dagger's note give only the gaps that the men on show played in?** It gives every gap
+2. **Should the dagger's note give only the gaps that the men on show played in?** It gives every gap
    in the measure and the rate. So beside Moses Okafor, who began in 1970, it can say that blocks
    weren't counted until 1968.
 
@@ -51,10 +45,20 @@ measures and minimums as given. No proof covers what a view draws.
 
 **A figure that nobody recorded never counts as zero.**
 - Proved: the choices never include a season in which the league lacked a statistic that they need.
-  A player with a needed figure missing is never ranked, and the list of seasons for his card has no
-  figure for a season that lacks one.
+  A player who lacks a figure for the measure, or for what it's divided by, is never ranked, and the
+  list of seasons for his card has no figure for a season that lacks one.
 - Only tested: which statistics each measure, rate and minimum need, and that the archive has just
   the gaps above.
+
+**A lost figure never counts against a man, and nobody is ranked unless he would qualify, with the
+same figure, whatever the lost ones were.**
+- Proved: a man who played is ranked just when his surviving figures inside the span reach the
+  minimum, the measure and what it's divided by are complete, and he has something to divide by. If
+  some are lost and the rest fall short, he's named as unranked, and is never taken to have missed it.
+- Proved: whatever values were found for his lost figures, a man who's ranked would keep his figure,
+  and one who missed the minimum would still miss it.
+- Only tested: the words of his fact check, which gives the surviving sum as "at least", and the
+  seasons that are lost.
 
 **Career rates come from summed totals.**
 - Proved: a player's figure is his sum over the span, divided for a rate by another such sum. The
@@ -95,7 +99,8 @@ measures and minimums as given. No proof covers what a view draws.
 - Proved: the footnote has one sentence for that value's minimum and span, and one for its counts. It
   has one each for a cut tie, the method, the unranked players and the dagger, just when each applies,
   and has nothing else.
-- Proved: the unranked are just those who lack a needed figure and aren't known to miss the minimum.
+- Proved: the unranked are just those whose figure can't be worked out, or who may or may not have met
+  the minimum, less those who are known to miss it.
   None of them is also ranked, as long as no two players share a name. A cut tie counts just those who
   are level with the last row and have no room. A row has a dagger just if he played in a season
   when the league lacked the measure, or what it's divided by.
@@ -124,10 +129,9 @@ the code that it checks.
 - A change is smaller if it touches fewer choices, then if it keeps the measure, and then if it takes
   fewer steps. A step is one season, one place along the measures or the rates, one level of minimum,
   or a change in the minimum's unit.
-- A player whose club lost a needed figure is left unranked, even if the rest of his career is known.
-  The footnote names him, unless he's known to miss the minimum, and the headline gets an asterisk.
-  That's only known if none of the figures that the minimum counts is missing. A count of those who
-  qualify leaves him out, and says so.
+- If a lost figure leaves a player unranked, the footnote names him, unless he's known to miss the
+  minimum, and the headline gets an asterisk. That's only known if none of the figures that the
+  minimum counts is missing. A count of those who qualify leaves him out, and says so.
 - If a man who missed the minimum is known to have as big a total as the leader, the headline begins
   with the minimum, as in "Among those with 400 games". A rate's headline never does.
 - A rate needs a minimum, a percentage needs a minimum of attempts, and a chart needs five players

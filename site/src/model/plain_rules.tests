@@ -100,8 +100,9 @@ pub fn field_of(league: [Player], choices: Choices) -> Field {
 
     name = "{player.given_name} {player.surname}"
     divisor = if needs.divisor is some(stat) { add_up(player.lines, stat, span) } else { some(1) }
-    (some(_), some(amount), some(per)) = (
-      reached,
+    has_met_it = needs.qualifier is not some(stat) or surviving(player, stat, span) >= needs.least
+    (true, some(amount), some(per)) = (
+      has_met_it,
       add_up(player.lines, needs.counted, span),
       divisor,
     ) else {

@@ -78,7 +78,8 @@ fn work_out(terms: Terms) -> (List<(Text, F64)>, List<Text>) {
     reached = add_up(lines, terms.qualifier)
     if lines.is_empty() or (reached is some(count) and count < terms.least) { continue }
     divisor = if terms.divisor is some(stat) { add_up(lines, stat) } else { some(1) }
-    if reached is not none
+    surviving = lines.filter_map(line => line.figures.get(terms.qualifier)).sum()
+    if surviving >= terms.least
         and add_up(lines, terms.counted) is some(amount)
         and divisor is some(per) {
       ranked.push((player.name(), F64(amount) * terms.scale / F64(per)))

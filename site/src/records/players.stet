@@ -37,7 +37,7 @@ pub spec fn Player.has_all(self, stat: Stat, span: Span) -> Bool {
   }
 }
 
-// What a line adds to a sum. Claims use this only beside `has_all`.
+// What a line adds to a sum. Without `has_all`, such a sum is only a floor.
 pub spec fn Line.share(self, stat: Stat, span: Span) -> Int {
   if span.has(@year) and @figures.get(stat) is some(figure) { figure } else { 0 }
 }
@@ -55,9 +55,11 @@ pub fn Player.total(self, stat: Stat, span: Span) -> Count? {
   sum
 }
 
-// He had at least this many, whatever his missing figures were. It's never shown or ranked.
+// He had at least this many, whatever his missing figures were. It's never ranked, and is only
+// shown with the words "at least".
 pub fn Player.at_least(self, stat: Stat, span: Span) -> Int {
   claim if @total(stat, span) is some(total) { result == total }
+  claim result == @lines.sum(line => line.share(stat, span))
 
   @lines.sum(line => if span.has(line.year) { line.figure(stat) else 0 } else { 0 })
 }

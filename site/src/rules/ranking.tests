@@ -34,6 +34,17 @@ test "missing minutes neither divide a figure nor fail a minimum" {
   expect standing(untimed, per_game().after(:minimum(:minutes_1500))) == :incomplete
 }
 
+test "surviving minutes meet a minimum by reaching it, inside the span" {
+  minutes = each(1_499, 1_500)
+  comet = player("Comet", [
+    season(1989, [(:blocks, 9), (:games, 80), (:minutes, 3_000)]),
+    season(1990, [(:blocks, 1), (:games, 80), (:minutes, minutes)]),
+    season(1991, [(:blocks, 2), (:games, 70)]),
+  ])
+  expect standing(comet, per_game().after(:minimum(:minutes_1500)))
+    == if minutes == 1_500 { :qualified(Score { amount: 3, per: 150 }) } else { :incomplete }
+}
+
 test "the minimum is met by reaching it, inside the span" {
   expect standing(blocker("Just", 1, 50), per_game()) is :qualified(_)
   earlier = player("Earlier", [

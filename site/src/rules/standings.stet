@@ -33,16 +33,23 @@ pub fn Score.share_of(self, best: Score) -> F64 {
 pub type Standing =
   | absent      // He didn't play in the span.
   | short       // He missed the minimum, or has nothing to divide by.
-  | incomplete  // A figure that's needed to place him is missing.
+  | incomplete  // A lost figure leaves his score unknown, or whether he met the minimum.
   | qualified(Score)
 
 spec fn summed(player: Player, stat: Stat, span: Span) -> Int {
   player.lines.sum(line => line.share(stat, span))
 }
 
+// Whether he has every figure for the measure, and for whatever it's divided by.
 spec fn is_complete(player: Player, choices: Choices) -> Bool {
-  every stat: Stat {
-    if choices.relies_on(stat) { player.has_all(stat, choices.span) }
+  player.has_all(choices.measure.stat, choices.span)
+    and if choices.divisor() is some(stat) { player.has_all(stat, choices.span) }
+}
+
+// Whether his surviving figures reach the minimum.
+spec fn meets_minimum(player: Player, choices: Choices) -> Bool {
+  if choices.qualifier() is some(stat) {
+    summed(player, stat, choices.span) >= choices.minimum.amount
   }
 }
 
@@ -55,14 +62,15 @@ pub fn standing(player: Player, choices: Choices) -> Standing {
   spec played = player.played_in(choices.span)
   spec misses_minimum = is_under(player, choices.qualifier(), choices.span, choices.minimum.amount)
   spec falls_short = misses_minimum or is_under(player, choices.divisor(), choices.span, 1)
+  spec can_be_placed = is_complete(player, choices) and meets_minimum(player, choices)
   claim (result is :absent) == not played
 
   // A missing figure neither qualifies him nor counts against him.
-  claim (result is :qualified(_)) == (played and is_complete(player, choices) and not falls_short)
+  claim (result is :qualified(_)) == (played and can_be_placed and not falls_short)
   claim if result is :short { falls_short }
 
   // The footnote names him for a missing figure, unless he's known to miss the minimum anyway.
-  claim (result is :incomplete) == (not is_complete(player, choices) and not misses_minimum)
+  claim (result is :incomplete) == (not can_be_placed and not misses_minimum)
 
   // A rate is one sum over another, and not an average of the seasons' own rates.
   claim if result is :qualified(score) {
@@ -74,8 +82,11 @@ pub fn standing(player: Player, choices: Choices) -> Standing {
   span = choices.span
   if not player.played_in(span) { return :absent }
   if choices.qualifier() is some(qualifier) {
-    reached = player.total(qualifier, span) else return :incomplete
-    if reached < choices.minimum.amount { return :short }
+    match player.total(qualifier, span) {
+      some(reached) => if reached < choices.minimum.amount { return :short }
+      // Whatever was lost could only add to what survives.
+      none => if player.at_least(qualifier, span) < choices.minimum.amount { return :incomplete }
+    }
   }
 
   amount = player.total(choices.measure.stat, span) else return :incomplete
@@ -93,11 +104,24 @@ spec fn fills_in(found: Player, player: Player) -> Bool {
   }
 }
 
+proof fn found_figures_only_add(player: Player, found: Player, stat: Stat, span: Span) {
+  require fills_in(found, player)
+  claim summed(found, stat, span) >= summed(player, stat, span)
+  claim if player.has_all(stat, span) {
+    found.has_all(stat, span) and summed(found, stat, span) == summed(player, stat, span)
+  }
+}
+
 // Nobody is ranked, or ruled out, unless it would be just the same whatever the lost figures were.
 pub proof fn lost_figures_overturn_nothing(player: Player, found: Player, choices: Choices) {
   require fills_in(found, player)
   claim standing(player, choices) is :incomplete
     or standing(found, choices) == standing(player, choices)
+
+  span = choices.span
+  found_figures_only_add(player, found, choices.measure.stat, span)
+  if choices.divisor() is some(stat) { found_figures_only_add(player, found, stat, span) }
+  if choices.qualifier() is some(stat) { found_figures_only_add(player, found, stat, span) }
 }
 
 // A lost figure never counts against a man. If he qualifies in some of the seasons, nothing lost

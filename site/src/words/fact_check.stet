@@ -14,9 +14,11 @@ pub fn verdict(player: Player, choices: Choices) -> Text {
     :short => shortfall(player, choices) else "He has nothing to divide by in {span}."
     :incomplete =>
       "He can’t be ranked, because nobody has his {with_and(missing(player, choices))}."
-    :qualified(score) if choices.rate == :total => "He has {working(score, choices)} for {span}."
-    :qualified(score) =>
-      "He has {working(score, choices)} for {span}, which comes to {figure(score, choices)}."
+    :qualified(score) => {
+      rate = if choices.rate == :total { "" } else { ", which comes to {figure(score, choices)}" }
+      record = "He has {working(score, choices)} for {span}{rate}."
+      if despite_losses(player, choices) is some(why) { "{record} {why}" } else { record }
+    }
   }
 }
 
@@ -36,9 +38,23 @@ fn shortfall(player: Player, choices: Choices) -> Text? {
   "He has {reached} in {choices.span.label()}, and needs {choices.minimum.amount.with_commas()}."
 }
 
+// Why a man qualifies, if some of the figures that the minimum counts are lost.
+fn despite_losses(player: Player, choices: Choices) -> Text? {
+  qualifier = try choices.qualifier()
+  lost = player.lines.filter(line => choices.span.has(line.year) and line.figure(qualifier) is none)
+  if lost.is_empty() { return none }
+  years = with_and(lost.map(line => "{line.year}"))
+  "He qualifies with at least {qualifier.quantity(player.at_least(qualifier, choices.span))}, "
+    + "though the record of his {qualifier.noun} for {years} is lost."
+}
+
+// The lost figures that keep him off the chart. A minimum that he has met needs no more of them.
 fn missing(player: Player, choices: Choices) -> List<Text> {
+  has_met_it = choices.qualifier() is some(qualifier)
+    and player.at_least(qualifier, choices.span) >= choices.minimum.amount
+  unsettled = if has_met_it { Choices { ..choices, minimum: :anyone } } else { choices }
   lines = player.lines.filter(line => choices.span.has(line.year))
-  lines.flat_map(line => lacking(line, choices).map(stat => "{stat.noun} for {line.year}"))
+  lines.flat_map(line => lacking(line, unsettled).map(stat => "{stat.noun} for {line.year}"))
 }
 
 fn lacking(line: Line, choices: Choices) -> List<Stat> {

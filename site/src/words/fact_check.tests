@@ -1,0 +1,25 @@
+import ../records/samples { player, season }
+import ./boards { blocks }
+
+fn comet() -> Player {
+  player("Comet", [
+    season(1967, [(:games, 80)]),
+    season(1990, [(:blocks, 10), (:games, 80), (:minutes, 1_500)]),
+    season(1991, [(:blocks, 20), (:games, 80)]),
+    season(1992, [(:blocks, 30)]),
+  ])
+}
+
+test "he's said to qualify despite each season that's lost inside the span" {
+  expect verdict(comet(), Choices { ..blocks(), rate: :total, minimum: :minutes_1500 })
+    == "He has 60 blocks for 1968–2026. He qualifies with at least 1,500 minutes, "
+      + "though the record of his minutes for 1991 and 1992 is lost."
+}
+
+test "lost minutes are only blamed if they keep him off the chart" {
+  expect missing(comet(), Choices { ..blocks(), minimum: :minutes_1500 }) == ["games for 1992"]
+  expect missing(comet(), Choices { ..blocks(), minimum: :minutes_6000 })
+    == ["minutes for 1991", "games for 1992", "minutes for 1992"]
+  expect missing(comet(), Choices { ..blocks(), rate: :per_36, minimum: :minutes_1500 })
+    == ["minutes for 1991", "minutes for 1992"]
+}

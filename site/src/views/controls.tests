@@ -90,3 +90,27 @@ test "a minimum that no seasons could supply is blocked by the measure, and not 
   tab.click("Change measure to Field goals")
   expect tab.is_visible("Three-pointers, blocked by minimum")
 }
+
+test "a card goes on to name the minimum that its offer would cut" {
+  tab = open_tab("/?chart=field_goals-1951-2026-percentage-attempts_5000-top_10-wide-color")
+  tab.click("Three-pointers, blocked by seasons")
+  expect tab.texts(css(".asked-for small")) == ["by seasons"]
+  expect offer(tab)
+    == "“Three-pointers” is blocked by your seasons (1951–2026). "
+      + "There was no three-point line until 1987. "
+      + "If you only changed seasons to 1987–2026, "
+      + "it would be blocked by your minimum (5,000 attempts). "
+      + "A chart needs 5 players, and fewer than that have 5,000 three-point attempts on record."
+  expect tab.is_visible("Change seasons to 1987–2026 and minimum to 2,000 attempts")
+}
+
+test "a card goes on to name the seasons that its offer would widen" {
+  tab = open_tab("/?chart=field_goals-2026-2026-percentage-attempts_100-top_10-wide-color")
+  tab.click("6,000 minutes, blocked by rate")
+  expect offer(tab)
+    == "“6,000 minutes” is blocked by your rate (Shooting %). "
+      + "A percentage needs a minimum of attempts, or one lucky shot could top the chart. "
+      + "If you only changed rate to Per 36 minutes, it would be blocked by your seasons (2026). "
+      + "Nobody would qualify with 6,000 minutes in 2026, and a chart needs 5."
+  expect tab.is_visible("Change seasons to 2024–2026 and rate to Per 36 minutes")
+}

@@ -24,7 +24,7 @@ type Editor {
   refused: Pick? = none,
 }
 
-fn with_pick(choices: Choices, pick: Pick) -> (Control, Choices) {
+pub fn with_pick(choices: Choices, pick: Pick) -> (Control, Choices) {
   match pick {
     :measure(measure) => (:measure, Choices { ..choices, measure })
     :seasons(span) => (:seasons, Choices { ..choices, span })
@@ -55,7 +55,7 @@ fn Editor.ask_for(edit self, pick: Pick) {
 fn seasons(first: Int, last: Int) -> Pick { :seasons(samples.years(first, last)) }
 
 // These are in the order of the page.
-fn all_options() -> List<Pick> {
+pub fn all_options() -> List<Pick> {
   Measure.all.map(measure => Pick.measure(measure))
     + [seasons(1951, 2026), seasons(1951, 1959)]
     + List.filled_by(6, i => seasons(1960 + 10 * i, 1969 + 10 * i))
@@ -71,6 +71,22 @@ fn pick_called(words: Str) -> Pick {
   all_options().first_where(option => option.label() == words) else panic("there's no such option")
 }
 
+// Reads words such as "seasons to 1974–2026 and rate to Total".
+pub fn changes_in(words: Str) -> List<Pick> {
+  words
+    .replace(" and ", ", ")
+    .split_text(", ")
+    .list()
+    .map(change => pick_called(change.cut_text(" to ").1 else panic("that isn't a change")))
+}
+
+pub fn press_option(tab: BrowserTab, pick: Pick) {
+  section = ["Measure", "Seasons", "Rate", "Minimum"][Int(pick.control())]
+  position = all_options().filter(other => other.control() == pick.control()).find(pick)
+    else panic("it's an option")
+  tab.click(css("section[aria-label={section}] .option:nth-of-type({position + 1})"))
+}
+
 // She expects just what the button says.
 fn Editor.answer_offer(edit self, tab: BrowserTab, button: Str) {
   tab.click(button)
@@ -78,11 +94,7 @@ fn Editor.answer_offer(edit self, tab: BrowserTab, button: Str) {
   if button.strip_prefix("Use ") is some(rest) { @ask_for(pick_called(rest.cut(' ').0)) }
   if button.strip_prefix("Change ") is some(changes) {
     var choices = with_pick(@shown.choices, refused).1
-    for change in changes.replace(" and ", ", ").split_text(", ") {
-      words = change.cut_text(" to ").1 else panic("that isn't a change")
-      choices = with_pick(choices, pick_called(words)).1
-    }
-
+    for change in changes_in(changes) { choices = with_pick(choices, change).1 }
     @move_to(Shown { ..@shown, choices })
   }
 }
@@ -117,10 +129,7 @@ fn Editor.take_a_step(edit self, tab: BrowserTab, edit rng: Rng) {
     }
     else => {
       pick = all_options()[rng.below(all_options().size)]
-      section = ["Measure", "Seasons", "Rate", "Minimum"][Int(pick.control())]
-      position = all_options().filter(other => other.control() == pick.control()).find(pick)
-        else panic("it's an option")
-      tab.click(css("section[aria-label={section}] .option:nth-of-type({position + 1})"))
+      press_option(tab, pick)
       @ask_for(pick)
     }
   }

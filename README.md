@@ -18,10 +18,7 @@ Chromium. These commands need Node 22.15 or later, and some of the tests need Ch
 
 ## Questions for the owner
 
-1. **Should an option that clashes also name what would block it next?** With field goals for all
-   time and 5,000 attempts, "Three-pointers" names only the seasons. Its offer changes the minimum
-   too, and says so, but doesn't say why.
-2. **Should the dagger's note give only the gaps that the men on show played in?** It gives every gap
+1. **Should the dagger's note give only the gaps that the men on show played in?** It gives every gap
    in the measure and the rate. So beside Moses Okafor, who began in 1970, it can say that blocks
    weren't counted until 1968.
 
@@ -80,6 +77,15 @@ same figure, whatever the lost ones were.**
 - Only tested: when too few qualify, the other times that the measure is named, and that an offer of
   several changes includes a choice that was named (from six spans). Also the wording and its counts,
   and that in this league an offer always exists.
+
+**An offer's card names every choice that the offer would change, and says why.**
+- After the choices on the option's own label, the card goes on to each other choice that the offer
+  changes. It gives her present value, and the reason that the offered chart would be blocked if that
+  one choice stayed as she has it.
+- Proved: the list of those further choices has just the ones that the offer changes and the label
+  doesn't name. Keeping any one of them would block the offered chart, for a reason that involves it.
+- Only tested: that the card draws that list, and its words, on 30 random offers of several changes
+  (model/offers.tests).
 
 **None of her choices changes without her say.**
 - Proved: picking a free option changes just that choice. Picking a blocked one, declining an offer

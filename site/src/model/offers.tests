@@ -39,7 +39,8 @@ fn follow_link(tab: BrowserTab, choices: Choices) {
 // What the page says is wrong with a link to that chart.
 fn refusal(tab: BrowserTab, choices: Choices) -> Text {
   follow_link(tab, choices)
-  tab.texts(css(".toast"))[0].cut_text("can’t be shown. ").1 else panic("it gives no reason")
+  toast = tab.texts(css(".toast"))[0].strip_suffix(" ×") else panic("it has no button to close it")
+  toast.cut_text("can’t be shown. ").1 else panic("it gives no reason")
 }
 
 test "a card names every choice that its offer would change, and says why" {

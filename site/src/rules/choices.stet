@@ -110,6 +110,10 @@ pub fn Choices.picked(self, control: Control) -> Pick {
 
 pub fn Choices.has(self, pick: Pick) -> Bool { @picked(pick.control()) == pick }
 
+pub fn Choices.differences(self, other: Choices) -> List<Control> {
+  Control.all.filter(control => @picked(control) != other.picked(control))
+}
+
 pub fn Choices.after(self, pick: Pick) -> Choices {
   claim result.has(pick)
   claim every control: Control {

@@ -155,7 +155,7 @@ pub fn blockers(found: [Conflict], touched: Control) -> List<Control> {
   )
 }
 
-spec fn is_named(control: Control, league: [Player], current: Choices, pick: Pick) -> Bool {
+pub spec fn is_named(control: Control, league: [Player], current: Choices, pick: Pick) -> Bool {
   blockers(find(league, current.after(pick)), pick.control()).has(control)
 }
 

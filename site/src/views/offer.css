@@ -9,5 +9,6 @@
 }
 
 p { margin: 0 }
+.further { margin-top: 0.5rem }
 .answers { display: flex; flex-wrap: wrap; gap: 0.375rem; margin-top: 0.5rem }
 button { max-width: 100%; height: auto; padding-block: 0.375rem; white-space: normal }

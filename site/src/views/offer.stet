@@ -1,6 +1,7 @@
 import ../rules/conflicts
 import ../rules/desk { Desk, Offer }
 import ../rules/fixes
+import ../rules/obstacles
 import ../session
 import ../words/reasons
 
@@ -21,6 +22,12 @@ pub view OfferCard(offer: Offer) {
   <div id="offer" class="offer" role="alert" tabindex="-1">
     <p><strong>{reasons.verdict(@found, session.chosen, offer.pick)}</strong></p>
     <p>{reasons.reasons(@found, @wanted)}</p>
+    if offer.fix is some(fix) {
+      for obstacle in obstacles.further(session.league, session.chosen, offer.pick, fix) {
+        <p class="further"><strong>{reasons.further_verdict(obstacle, @wanted)}</strong></p>
+        <p>{reasons.reasons(obstacle.found, obstacle.kept)}</p>
+      }
+    }
     <div class="answers">
       if offer.fix is some(fix) {
         <button class="primary small" on.click={session.accept_offer()}>

@@ -2,6 +2,7 @@
 import ../records/history
 import ../rules/choices { Choices, Control, Pick }
 import ../rules/conflicts { Conflict, blockers, smallest_field }
+import ../rules/obstacles { Obstacle }
 
 pub fn with_and(items: [Text]) -> Text {
   if items.size < 2 { return items.join("") }
@@ -14,9 +15,18 @@ pub fn blocker_names(found: [Conflict], pick: Pick) -> Text {
 }
 
 pub fn verdict(found: [Conflict], current: Choices, pick: Pick) -> Text {
-  named = blockers(found, pick.control())
-    .map(control => "{control.name} ({current.picked(control).label()})")
+  named = blockers(found, pick.control()).map(control => with_value(control, current))
   "“{pick.label()}” is blocked by your {with_and(named)}."
+}
+
+// It begins with the offer's other changes, since the reason that follows takes them as made.
+pub fn further_verdict(obstacle: Obstacle, wanted: Choices) -> Text {
+  "If you only changed {changes(wanted, obstacle.kept)}, "
+    + "it would be blocked by your {with_value(obstacle.control, wanted)}."
+}
+
+fn with_value(control: Control, choices: Choices) -> Text {
+  "{control.name} ({choices.picked(control).label()})"
 }
 
 // Each reason once, though it may be behind several conflicts.
@@ -57,9 +67,10 @@ fn reason(conflict: Conflict, wanted: Choices) -> Text {
 }
 
 // Spells out every change that a fix makes beyond what she asked for.
-pub fn proposal(wanted: Choices, fix: Choices) -> Text {
-  changed = Control.all.filter(control => wanted.picked(control) != fix.picked(control))
-  "Change {with_and(changed.map(control => "{control.name} to {fix.picked(control).label()}"))}"
+pub fn proposal(wanted: Choices, fix: Choices) -> Text { "Change {changes(wanted, fix)}" }
+
+fn changes(from: Choices, to: Choices) -> Text {
+  with_and(from.differences(to).map(control => "{control.name} to {to.picked(control).label()}"))
 }
 
 expect with_and(["a"]) == "a" and with_and(["a", "b", "c"]) == "a, b and c"

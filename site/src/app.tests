@@ -1,5 +1,5 @@
 // The figures in the page tests were worked out from the archive's raw lines, outside this program.
-import test_tabs { css, open_tab }
+import test_tabs { BrowserTab, css, open_tab }
 import ./views/reading { figures, footnote, headline, names, offer, subhead }
 
 with test_tabs
@@ -36,6 +36,32 @@ test "a count of those who qualify says so if it leaves out men with lost figure
     "Only 3 players would qualify with 800 games in 1968–1979, "
       + "not counting 2 whose figures are lost, and a chart needs 5."
   )
+}
+
+fn daggered(tab: BrowserTab) -> List<Text> { names(tab).filter(name => name.ends_with("†")) }
+
+const also_played = "†Also played in seasons that can’t be counted."
+
+test "the dagger's note gives a gap in the measure only if a man on show played in it" {
+  strike = "Nobody counted steals in the scorers’ strike of 1982–1983."
+
+  // Lark began in 1980.
+  tab = open_tab("/?chart=steals-1984-2026-per_game-games_400-top_10-wide-color")
+  expect daggered(tab) == ["Isaiah Lark†"]
+  expect footnote(tab).ends_with("{also_played} {strike}")
+
+  // Tibbs began in 1968, and Cardenas played in 1982.
+  tab.visit("/?chart=steals-1970-1981-per_game-games_400-top_10-wide-color")
+  expect daggered(tab).has("Cleon Tibbs†") and daggered(tab).has("Dexter Cardenas†")
+  expect footnote(tab)
+    .ends_with("{also_played} The league didn’t count steals until 1970. {strike}")
+}
+
+test "the dagger's note can give just the gap in what the measure is divided by" {
+  // Okafor began in 1970, when blocks were counted and minutes weren't.
+  tab = open_tab("/?chart=blocks-1974-2026-per_36-games_400-top_10-wide-color")
+  expect daggered(tab) == ["Moses Okafor†"]
+  expect footnote(tab).ends_with("{also_played} The league didn’t count minutes until 1974.")
 }
 
 test "the bars are drawn to scale" {

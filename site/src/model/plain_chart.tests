@@ -186,22 +186,26 @@ fn marks(field: Field, shown: [Career], choices: Choices) -> List<Text> {
 
   if shown.any(career => career.has_dagger) {
     needs = needs_of(choices)
-    told = stories.filter(((stat, _)) => stat == needs.counted or needs.divisor == stat)
+    played = shown.flat_map(career => career.played)
+    told = stories
+      .filter(((stat, _, _, _)) => stat == needs.counted or needs.divisor == stat)
+      .filter(((_, first, last, _)) => played.any(year => first <= year <= last))
     notes.push(
-      "†Also played in seasons that can’t be counted. {told.map(story => story.1).join(" ")}"
+      "†Also played in seasons that can’t be counted. {told.map(story => story.3).join(" ")}"
     )
   }
 
   notes
 }
 
-const stories: List<(Stat, Text)> = [
-  (:rebounds, "The league didn’t count rebounds until 1956."),
-  (:assists, "The assists for 1961–1963 were lost in a fire at the league office."),
-  (:blocks, "The league didn’t count blocks until 1968."),
-  (:steals, "The league didn’t count steals until 1970."),
-  (:steals, "Nobody counted steals in the scorers’ strike of 1982–1983."),
-  (:minutes, "The league didn’t count minutes until 1974."),
-  (:turnovers, "The league didn’t count turnovers until 1979."),
-  (:threes, "There was no three-point line until 1987."),
+// Each has the first and last seasons of its gap.
+const stories: List<(Stat, Int, Int, Text)> = [
+  (:rebounds, 1951, 1955, "The league didn’t count rebounds until 1956."),
+  (:assists, 1961, 1963, "The assists for 1961–1963 were lost in a fire at the league office."),
+  (:blocks, 1951, 1967, "The league didn’t count blocks until 1968."),
+  (:steals, 1951, 1969, "The league didn’t count steals until 1970."),
+  (:steals, 1982, 1983, "Nobody counted steals in the scorers’ strike of 1982–1983."),
+  (:minutes, 1951, 1973, "The league didn’t count minutes until 1974."),
+  (:turnovers, 1951, 1978, "The league didn’t count turnovers until 1979."),
+  (:threes, 1951, 1986, "There was no three-point line until 1987."),
 ]

@@ -56,6 +56,8 @@ pub data Career {
   amount: Int,
   per: Int,
   has_dagger: Bool,
+  // Every season that he played, inside the span or not.
+  played: List<Int>,
 }
 
 // Those who qualify are in the league's order.
@@ -113,7 +115,8 @@ pub fn field_of(league: [Player], choices: Choices) -> Field {
     if per == 0 { continue }
     has_dagger = player.lines.any(line => not needs.can_count(line.year))
     (first, last) = (years[0], years[years.size - 1])
-    field.qualified.push(Career { name, club: player.club, first, last, amount, per, has_dagger })
+    played = player.lines.map(line => Int(line.year))
+    field.qualified.push(Career { name, club: player.club, first, last, amount, per, has_dagger, played })
   }
 
   field

@@ -16,12 +16,6 @@ Chromium. These commands need Node 22.15 or later, and some of the tests need Ch
     stet test           # runs the tests
     stet release        # writes the site to site/dist
 
-## Questions for the owner
-
-1. **Should the dagger's note give only the gaps that the men on show played in?** It gives every gap
-   in the measure and the rate. So beside Moses Okafor, who began in 1970, it can say that blocks
-   weren't counted until 1968.
-
 ## The records
 
 | Statistic | Kept from | Missing for everyone | Missing for one club |
@@ -112,6 +106,11 @@ same figure, whatever the lost ones were.**
   when the league lacked the measure, or what it's divided by.
 - Only tested: each sentence's words, the headline, that the records never contradict the headline of
   a chart of totals, and that no two players share a name.
+
+**The dagger's note gives exactly the gaps that the men on show played in.**
+- Proved: the note is made from just those gaps, in the measure or in what it's divided by, that have
+  a season in which a man in the rows on show played.
+- Only tested: the sentence for each gap, and their order.
 
 The exports, the strip of seasons and the rest of the fact check are only tested. These things are
 checked at run time, and panic if they're false: that the opening chart and each step of Undo are

@@ -116,7 +116,16 @@ pub fn field_of(league: [Player], choices: Choices) -> Field {
     has_dagger = player.lines.any(line => not needs.can_count(line.year))
     (first, last) = (years[0], years[years.size - 1])
     played = player.lines.map(line => Int(line.year))
-    field.qualified.push(Career { name, club: player.club, first, last, amount, per, has_dagger, played })
+    field.qualified.push(Career {
+      name,
+      club: player.club,
+      first,
+      last,
+      amount,
+      per,
+      has_dagger,
+      played,
+    })
   }
 
   field

@@ -73,8 +73,7 @@ fn pick_called(words: Str) -> Pick {
 
 // Reads words such as "seasons to 1974–2026 and rate to Total".
 pub fn changes_in(words: Str) -> List<Pick> {
-  words
-    .replace(" and ", ", ")
+  words.replace(" and ", ", ")
     .split_text(", ")
     .list()
     .map(change => pick_called(change.cut_text(" to ").1 else panic("that isn't a change")))

@@ -1,6 +1,6 @@
 // The facts of one chart. Its bars, headline and footnote are all made from a Board and from
 // nothing else, so they can't fall out of step with each other.
-import ../records/history
+import ../records/history { Gap }
 import ../records/players { Player }
 import ../records/seasons { Span }
 import ./choices { Choices }
@@ -13,12 +13,19 @@ pub data Row {
   club: Text,
   seasons: Span,
   score: Score,
-  // He also played in seasons when the league had no such figures.
-  outlasts_records: Bool,
+  // The gaps that he played in, of the measure or of what it's divided by.
+  gaps: List<Gap>,
 }
 
+pub fn Row.outlasts_records(self) -> Bool { not @gaps.is_empty() }
+
 pub fn Row.marked_name(self) -> Text {
-  if @outlasts_records { "{@name}†" } else { @name }
+  if @outlasts_records() { "{@name}†" } else { @name }
+}
+
+spec fn touches(gap: Gap, player: Player, choices: Choices) -> Bool {
+  (gap.stat == choices.measure.stat or choices.divisor() == gap.stat)
+    and any line in player.lines { gap.span.first <= line.year <= gap.span.last }
 }
 
 // A row has a dagger just if he played in a season when the league lacked the measure, or what it's
@@ -29,7 +36,8 @@ spec fn Row.describes(self, player: Player, choices: Choices) -> Bool {
       or (choices.divisor() is some(stat) and not history.is_recorded(stat, line.year))
   }
 
-  @outlasts_records == has_dagger
+  @outlasts_records() == has_dagger
+    and (every gap in history.gaps { @gaps.has(gap) == touches(gap, player, choices) })
     and @club == player.club
     and player.seasons_in(choices.span) == @seasons
 }
@@ -120,19 +128,39 @@ fn has_rival_below_minimum(best: Score, league: [Player], choices: Choices) -> B
 }
 
 fn row_for(entry: Entry, entries: [Entry], player: Player, choices: Choices) -> Row {
+  claim result.describes(player, choices)
+
   Row {
     place: ranking.place_of(entry.score, entries),
     name: player.name(),
     club: player.club,
     seasons: player.seasons_in(choices.span) else panic("whoever qualifies has played in the span"),
     score: entry.score,
-    outlasts_records: player.lines.any(line => not choices.is_measurable_in(line.year)),
+    gaps: gaps_played_in(player, choices),
   }
+}
+
+fn gaps_played_in(player: Player, choices: Choices) -> List<Gap> {
+  claim result.is_empty() == every line in player.lines { choices.is_measurable_in(line.year) }
+
+  history.gaps.filter(
+    gap => (gap.stat == choices.measure.stat or choices.divisor() == gap.stat)
+      and player.played_in(gap.span)
+  )
 }
 
 pub fn Board.rows(self) -> [Row] { @field[..@shown] }
 
 pub fn Board.leaders(self) -> List<Row> { @field.filter(row => row.place == 1) }
+
+// The gaps that the men on show played in, in the order of `history.gaps`.
+pub fn Board.gaps(self) -> List<Gap> {
+  claim every gap: Gap {
+    result.has(gap) == (history.gaps.has(gap) and any row in @rows() { row.gaps.has(gap) })
+  }
+
+  history.gaps.filter(gap => @rows().any(row => row.gaps.has(gap)))
+}
 
 // A shared place is written as "T3".
 pub fn Board.place_label(self, row: Row) -> Text {

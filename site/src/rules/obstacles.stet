@@ -40,6 +40,7 @@ pub proof fn every_change_has_a_reason(
 ) {
   require smallest_fix(league, current, pick) == fix
   require control != pick.control() and fix.picked(control) != current.picked(control)
+
   spec kept = fix.after(current.picked(control))
   claim blockers(find(league, kept), pick.control()).has(control)
 

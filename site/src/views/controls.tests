@@ -47,8 +47,7 @@ test "a blocked option names its blocker, and changes nothing until she agrees" 
       + "Total blocks divided by total minutes, times 36, ranked before rounding. "
       + "*Not ranked, because some of their figures are lost: "
       + "Royal Haskins, Lamar Sloat, Keith Corliss, Abe Gentry, Joel Loftus. "
-      + "†Also played in seasons that can’t be counted. The league didn’t count blocks until 1968. "
-      + "The league didn’t count minutes until 1974."
+      + "†Also played in seasons that can’t be counted. The league didn’t count minutes until 1974."
 }
 
 test "an offer of two changes spells out both" {

@@ -1,7 +1,7 @@
-import ../records/history
+import ../records/history { Gap }
 import ../records/seasons { Span }
 import ../rules/board { Board }
-import ../rules/choices { Choices, Measure, Minimum, Rate }
+import ../rules/choices { Measure, Minimum, Rate }
 
 // One thing that a footnote says.
 type Note =
@@ -10,7 +10,7 @@ type Note =
   | tied_but_cut(Int)
   | method(Rate, Measure)
   | unranked(List<Text>)
-  | outlasts_records(Choices)
+  | outlasts_records(List<Gap>)
 
 spec fn Note.is_true_of(self, board: Board) -> Bool {
   choices = board.choices
@@ -23,7 +23,7 @@ spec fn Note.is_true_of(self, board: Board) -> Bool {
     :tied_but_cut(count) => count == board.tied_but_cut()
     :method(rate, measure) => rate == choices.rate and measure == choices.measure
     :unranked(names) => names == board.unranked
-    :outlasts_records(noted) => noted == choices
+    :outlasts_records(gaps) => gaps == board.gaps()
   }
 }
 
@@ -32,7 +32,7 @@ pub fn footnote(board: Board) -> List<Text> {
   spec choices = board.choices
   spec cut = board.tied_but_cut()
   spec has_asterisk = not board.unranked.is_empty()
-  spec has_dagger = any row in board.rows() { row.outlasts_records }
+  spec has_dagger = any row in board.rows() { row.outlasts_records() }
 
   // It has these sentences, once each, and no others.
   claim result.size == 1 + Int(has_asterisk) + Int(has_dagger)
@@ -47,7 +47,7 @@ pub fn footnote(board: Board) -> List<Text> {
       })
 
   claim if has_asterisk { result[1] == sentence(:unranked(board.unranked)) }
-  claim if has_dagger { result.last() == sentence(:outlasts_records(choices)) }
+  claim if has_dagger { result.last() == sentence(:outlasts_records(board.gaps())) }
 
   [terms(board).map(sentence).join(" ")] + marks(board).map(sentence)
 }
@@ -73,12 +73,12 @@ fn terms(board: Board) -> List<Note> {
 fn marks(board: Board) -> List<Note> {
   claim every note in result { note.is_true_of(board) }
   claim result.has(:unranked(board.unranked)) == not board.unranked.is_empty()
-  claim result.has(:outlasts_records(board.choices))
-    == any row in board.rows() { row.outlasts_records }
+  claim result.has(:outlasts_records(board.gaps()))
+    == any row in board.rows() { row.outlasts_records() }
 
   var notes = List<Note>()
   if not board.unranked.is_empty() { notes.push(:unranked(board.unranked)) }
-  if board.rows().any(row => row.outlasts_records) { notes.push(:outlasts_records(board.choices)) }
+  if board.rows().any(row => row.outlasts_records()) { notes.push(:outlasts_records(board.gaps())) }
   notes
 }
 
@@ -99,8 +99,8 @@ fn sentence(note: Note) -> Text {
       "{count.with_noun("more player is", "more players are")} tied with the last one shown."
     :method(rate, measure) => "{formula(rate, measure.stat.noun)}, ranked before rounding."
     :unranked(names) => "*Not ranked, because some of their figures are lost: {names.join(", ")}."
-    :outlasts_records(choices) =>
-      "†Also played in seasons that can’t be counted. {missing_records(choices)}"
+    :outlasts_records(gaps) =>
+      "†Also played in seasons that can’t be counted. {history.explain(gaps)}"
   }
 }
 
@@ -119,10 +119,4 @@ fn formula(rate: Rate, noun: Str) -> Text {
     :per_36 => "Total {noun} divided by total minutes, times 36"
     :percentage => "Total {noun} made divided by total attempts"
   }
-}
-
-fn missing_records(choices: Choices) -> Text {
-  gaps =
-    history.gaps.filter(gap => gap.stat == choices.measure.stat or choices.divisor() == gap.stat)
-  history.explain(gaps)
 }

@@ -1,4 +1,5 @@
-import ../records/samples { season, years }
+import ../records/samples { player, season, years }
+import ../rules/choices { Choices }
 import ./boards { blocker, blocks, lost_blocks }
 
 test "a footnote owns up to a tie that the chart cuts through" {
@@ -25,6 +26,17 @@ test "it explains the dagger only if a row on show has one" {
   expect footnote(Board(league, blocks(), 1)).size == 1
   expect footnote(Board(league, blocks(), 2))[1]
     == "†Also played in seasons that can’t be counted. The league didn’t count blocks until 1968."
+}
+
+test "a gap is explained only if a man on show played in one of its seasons" {
+  // The leader's career spans the strike, but he sat it out.
+  leader = player("Leader", [season(1969, []), season(1990, [(:steals, 9), (:games, 80)])])
+  striker = player("Striker", [season(1983, []), season(1990, [(:steals, 1), (:games, 80)])])
+  steals = Choices { ..blocks(), measure: :steals, span: years(1984, 2026) }
+  note = "†Also played in seasons that can’t be counted. The league didn’t count steals until 1970."
+  expect footnote(Board([leader, striker], steals, 1))[1] == note
+  expect footnote(Board([leader, striker], steals, 2))[1]
+    == "{note} Nobody counted steals in the scorers’ strike of 1982–1983."
 }
 
 test "seasons that she left out by choice earn no dagger" {

@@ -1,4 +1,5 @@
 import test_tabs { BrowserTab, TestFile, becomes_true, css, open_tab }
+import ./reading { footnote }
 
 with test_tabs
 
@@ -7,10 +8,11 @@ fn shooters() -> BrowserTab {
 }
 
 fn download(tab: BrowserTab, item: Str) -> TestFile {
+  earlier = tab.downloads().size
   tab.click("Export")
   tab.click(item)
-  expect becomes_true(20s, () => tab.downloads().size == 1)
-  tab.downloads()[0]
+  expect becomes_true(20s, () => tab.downloads().size == earlier + 1)
+  tab.downloads()[earlier]
 }
 
 test "the copied text is the chart on show, even while an offer is open" {
@@ -49,4 +51,20 @@ test "the CSV has the rows and the footnote" {
 test "the PNG is three times the chart's width" {
   file = download(shooters(), "PNG for the web")
   expect file.name == "threes-percentage-1987-2026.png" and file.body.be32(16) == 1260
+}
+
+test "two charts that differ only in their footnotes have different PNGs" {
+  set_time_limit(120s)
+  tab = open_tab("/?chart=points-1951-2026-total-games_50-top_10-wide-color")
+  other_lines = css(".chart text:not(.chart-footnote)")
+  (lines, png) = (tab.texts(other_lines), download(tab, "PNG for the web").body)
+  expect footnote(tab) == "Minimum 50 games in 1951–2026. Top 10 of 503 who qualify."
+
+  // A difference would show nothing if every export were different.
+  expect download(tab, "PNG for the web").body == png
+
+  tab.click("200 games")
+  expect footnote(tab) == "Minimum 200 games in 1951–2026. Top 10 of 435 who qualify."
+  expect tab.texts(other_lines) == lines
+  expect download(tab, "PNG for the web").body != png
 }

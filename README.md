@@ -16,6 +16,12 @@ Chromium. These commands need Node 22.15 or later, and some of the tests need Ch
     stet test           # runs the tests
     stet release        # writes the site to site/dist
 
+## A question for the owner
+
+**Does "an exported chart has everything" cover the CSV and the copied text?** It's taken to mean the
+SVG and the PNG. The other two have the ranking and the whole footnote, but the CSV has no headline,
+the text has no clubs or careers, and neither has the source.
+
 ## The records
 
 | Statistic | Kept from | Missing for everyone | Missing for one club |
@@ -100,10 +106,10 @@ same figure, whatever the lost ones were.**
   has one each for a cut tie, the method, the unranked players and the dagger, just when each applies,
   and has nothing else.
 - Proved: the unranked are just those whose figure can't be worked out, or who may or may not have met
-  the minimum, less those who are known to miss it.
-  None of them is also ranked, as long as no two players share a name. A cut tie counts just those who
-  are level with the last row and have no room. A row has a dagger just if he played in a season
-  when the league lacked the measure, or what it's divided by.
+  the minimum, less those who are known to miss it. None of them is also ranked, as long as no two
+  players share a name. A cut tie counts just those who are level with the last row and have no room.
+  A row has a dagger just if he played in a season when the league lacked the measure, or what it's
+  divided by.
 - Only tested: each sentence's words, the headline, that the records never contradict the headline of
   a chart of totals, and that no two players share a name.
 
@@ -112,7 +118,12 @@ same figure, whatever the lost ones were.**
   a season in which a man in the rows on show played.
 - Only tested: the sentence for each gap, and their order.
 
-The exports, the strip of seasons and the rest of the fact check are only tested. These things are
+**An exported chart has everything that the chart on show has.**
+- Only tested: the SVG has each line, bar and rule. The PNG's pixels are read back for two charts.
+  Each bar and rule has to be filled, and each line has to have its ink at both ends. No test reads
+  the letters in between, though charts that differ only in their footnotes must have different PNGs.
+
+The CSV, the text, the strip of seasons and the rest of the fact check are only tested. These are
 checked at run time, and panic if they're false: that the opening chart and each step of Undo are
 allowed, that the ends of a span never cross, and any index or sum that the compiler couldn't show to
 be safe.
@@ -126,7 +137,7 @@ the code that it checks.
   generated leagues that are full of ties, zeros and lost figures.
 - sessions.tests takes 240 random steps on the page, with any span, each length, offers, Undo, Redo
   and reloads. After each it checks the chart's words and every option's lock, and after every fifth
-  the text, the CSV and the SVG's words. Of the PNG, only the name and the width are ever tested.
+  the text, the CSV and the SVG's words.
 - reader.tests makes 120 random choices, and rebuilds each chart from its printed words.
 
 ## What was decided where the brief is silent

@@ -1,4 +1,5 @@
 import test_tabs { BrowserTab, TestFile, becomes_true, css, open_tab }
+import ./bitmap { Bitmap }
 import ./reading { footnote }
 
 with test_tabs
@@ -34,12 +35,19 @@ test "the copied text is the chart on show, even while an offer is open" {
     """
 }
 
-test "the SVG has every line of the chart" {
+test "the SVG has every line and every box of the chart" {
   tab = shooters()
   file = download(tab, "SVG for print")
   expect file.name == "threes-percentage-1987-2026.svg"
   for line in tab.texts(css(".chart text")) { expect file.text().contains(">{line}</text>") }
   expect file.text().contains(`width="142" height="19" fill="#c8450c"`)
+  for position in 1..=tab.count(css(".chart rect")) {
+    box = css(".chart rect:nth-of-type({position})")
+    attributes = ["x", "y", "width", "height", "fill"].map(
+      name => "{name}=\"{tab.attribute(box, name) else panic("a box has all of those")}\""
+    )
+    expect file.text().contains("<rect {attributes.join(" ")}")
+  }
 }
 
 test "the CSV has the rows and the footnote" {
@@ -67,4 +75,69 @@ test "two charts that differ only in their footnotes have different PNGs" {
   expect footnote(tab) == "Minimum 200 games in 1951–2026. Top 10 of 435 who qualify."
   expect tab.texts(other_lines) == lines
   expect download(tab, "PNG for the web").body != png
+}
+
+// A box or a line of text in the chart on show, measured in the pixels of its PNG.
+data Part { left: Int, top: Int, right: Int, bottom: Int, ink: List<u8> }
+
+fn parts(tab: BrowserTab, tag: Str, image: Bitmap) -> List<Part> {
+  chart = tab.bounding_box(css(".chart"))
+  scale = F64(image.width) / chart.width
+  var found = List<Part>()
+  for i, box in tab.bounding_boxes(css(".chart {tag}")) {
+    fill =
+      tab.attribute(css(".chart {tag}:nth-of-type({i + 1})"), "fill") else panic("it has no ink")
+    found.push(Part {
+      left: nearest((box.x - chart.x) * scale),
+      top: nearest((box.y - chart.y) * scale),
+      right: nearest((box.x + box.width - chart.x) * scale),
+      bottom: nearest((box.y + box.height - chart.y) * scale),
+      ink: bitmap.opaque(fill),
+    })
+  }
+
+  found
+}
+
+fn nearest(length: F64) -> Int { length.round().to_int() else panic("that isn't a length") }
+
+// An edge may fall partway through a pixel, so this looks just inside and just outside.
+fn Part.is_filled_in(self, image: Bitmap) -> Bool {
+  image.pixel(@right + 1, (@top + @bottom) / 2) != @ink and every y in @top + 1..@bottom - 1 {
+    every x in @left + 1..@right - 1 { image.pixel(x, y) == @ink }
+  }
+}
+
+// Its ink has to come within about a letter of each end. This leaves out its top and bottom, which
+// the lines above and below may reach.
+fn Part.is_written_in(self, image: Bitmap) -> Bool {
+  height = @bottom - @top
+  letter = height / 3
+  every start in [@left, @right - letter] {
+    any x in start..start + letter {
+      any y in @top + height / 4..@bottom - height / 8 { image.pixel(x, y) == @ink }
+    }
+  }
+}
+
+test "the PNG has every bar, rule and line of the chart on show, in its place and its ink" {
+  set_time_limit(120s)
+  tab = open_tab(
+    each(
+      "/?chart=points-1951-2026-total-games_50-top_10-wide-color",
+      "/?chart=blocks-1974-2026-per_36-games_400-top_15-narrow-mono",
+    )
+  )
+  tab.resize(1600, 1000, pixel_ratio: 3.0)
+  image = bitmap.from_png(download(tab, "PNG for the web").body)
+  (boxes, lines) = (parts(tab, "rect", image), parts(tab, "text", image))
+  expect boxes.size > 20 and lines.size > 40
+  expect boxes.filter(box => not box.is_filled_in(image)) == []
+
+  var missing = List<Text>()
+  for i, words in tab.texts(css(".chart text")) {
+    if not lines[i].is_written_in(image) { missing.push(words) }
+  }
+
+  expect missing == []
 }

@@ -123,10 +123,11 @@ same figure, whatever the lost ones were.**
   Each bar and rule has to be filled, and each line has to have its ink at both ends. No test reads
   the letters in between, though charts that differ only in their footnotes must have different PNGs.
 
-The CSV, the text, the strip of seasons and the rest of the fact check are only tested. These are
-checked at run time, and panic if they're false: that the opening chart and each step of Undo are
-allowed, that the ends of a span never cross, and any index or sum that the compiler couldn't show to
-be safe.
+The CSV, the text, the strip of seasons and the rest of the fact check are only tested.
+
+These things are checked at run time, and panic if they're false: that the opening chart and each step
+of Undo are allowed, that the ends of a span never cross, and any index or sum that the compiler
+couldn't show to be safe.
 
 ### The model
 

@@ -23,6 +23,7 @@ pub fn Row.marked_name(self) -> Text {
   if @outlasts_records() { "{@name}†" } else { @name }
 }
 
+// Whether the dagger's note has to give this gap when he's on show.
 spec fn touches(gap: Gap, player: Player, choices: Choices) -> Bool {
   (gap.stat == choices.measure.stat or choices.divisor() == gap.stat)
     and any line in player.lines { gap.span.first <= line.year <= gap.span.last }

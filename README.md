@@ -3,10 +3,11 @@
 A chart builder for a basketball desk. It only allows comparisons that the patchy records of the
 invented Meridian Basketball League (1951–2026, 504 players) can support.
 
-Choose a measure, a span of seasons, a rate and a qualifying minimum. The chart, its headline and
-its footnote are rewritten as you go. A locked option says which choice blocks it. Press it to see
-why, and the smallest change that would free it. Export the chart as SVG, PNG, CSV or text, or send
-someone the page's address. The fact check, below the chart, says where any player stands and why.
+Choose a measure, a span of seasons, a rate, a qualifying minimum and which records to use. The
+chart, its headline and its footnote are rewritten as you go. A locked option says which choice
+blocks it. Press it to see why, and the smallest change that would free it. Export the chart as SVG,
+PNG, CSV or text, or send someone the page's address. The fact check, below the chart, says where any
+player stands and why.
 
 It's written in Stet, whose pages are experimental. It has no server, and has only been tried in
 Chromium. These commands need Node 22.15 or later, and some of the tests need Chromium.
@@ -15,12 +16,6 @@ Chromium. These commands need Node 22.15 or later, and some of the tests need Ch
     stet prove          # proves the claims
     stet test           # runs the tests
     stet release        # writes the site to site/dist
-
-## A question for the owner
-
-**Does "an exported chart has everything" cover the CSV and the copied text?** It's taken to mean the
-SVG and the PNG. The other two have the ranking and the whole footnote, but the CSV has no headline,
-the text has no clubs or careers, and neither has the source.
 
 ## The records
 
@@ -35,6 +30,37 @@ the text has no clubs or careers, and neither has the source.
 | Turnovers | 1979 | | |
 | Three-pointers | 1987 | | |
 
+## "Complete only" and "What survives"
+
+The page opens with "Complete only", where one lost figure for the measure, or for what it's divided
+by, leaves a man unranked. Whoever it ranks by a rate has the same figure under "What survives".
+
+**Who is ranked under "What survives"**
+- A man's season in the span is *dropped* if it lacks the measure, or what it's divided by. It adds
+  nothing to his total, to what that's divided by, or toward his minimum.
+- He has to reach the minimum with the surviving figures of his other seasons. If he doesn't, he's
+  named as unranked, unless he's known to miss it even with his dropped seasons.
+
+**What's blocked**
+- "Total" and "What survives" always block each other, since a total would count a dropped season as
+  zero.
+- At both ends of any span, the league must have kept all that the chart needs.
+- A span *crosses* the fire or the strike when it has seasons on both sides. "What survives" allows
+  that. Under "Complete only" it's a clash of the measure, the seasons and the records, and an option
+  names the other two.
+
+**What the reader is told**
+- A row with a dropped season has ‡, after any dagger. The footnote's last paragraph gives the dropped
+  seasons of just the men on show, in row order. The dagger covers only gaps outside the span.
+- If the span crosses a gap, or anyone who's ranked has a dropped season, the first paragraph says that
+  such seasons don't count, and then explains any gap that's crossed. Otherwise the chart is word for
+  word as under "Complete only".
+- A chart that crosses a gap says "on record" in place of "of all time".
+- The fact check gives the sums that were counted, and names his dropped seasons. If they leave him
+  short, it says what he has and what he needs.
+- A link ends in `-surviving`, and one that doesn't means "Complete only". Every export has the marks
+  and the whole footnote.
+
 ## The rules, and how each is checked
 
 The proofs hold for any list of players, and for calls that return. They take the tables of gaps,
@@ -47,8 +73,8 @@ measures and minimums as given. No proof covers what a view draws.
 - Only tested: which statistics each measure, rate and minimum need, and that the archive has just
   the gaps above.
 
-**A lost figure never counts against a man, and nobody is ranked unless he would qualify, with the
-same figure, whatever the lost ones were.**
+**A lost figure never counts against a man, and nobody without a dropped season is ranked unless he
+would qualify, with the same figure, whatever the lost ones were.**
 - Proved: a man who played is ranked just when his surviving figures inside the span reach the
   minimum, the measure and what it's divided by are complete, and he has something to divide by. If
   some are lost and the rest fall short, he's named as unranked, and is never taken to have missed it.
@@ -113,12 +139,12 @@ same figure, whatever the lost ones were.**
 - Only tested: each sentence's words, the headline, that the records never contradict the headline of
   a chart of totals, and that no two players share a name.
 
-**The dagger's note gives exactly the gaps that the men on show played in.**
+**The dagger's note gives exactly the gaps outside the span that the men on show played in.**
 - Proved: the note is made from just those gaps, in the measure or in what it's divided by, that have
   a season in which a man in the rows on show played.
 - Only tested: the sentence for each gap, and their order.
 
-**An exported chart has everything that the chart on show has.**
+**An exported SVG or PNG has everything that the chart on show has.**
 - Only tested: the SVG has each line, bar and rule. The PNG's pixels are read back for two charts.
   Each bar and rule has to be filled, and each line has to have its ink at both ends. No test reads
   the letters in between, though charts that differ only in their footnotes must have different PNGs.
@@ -143,9 +169,9 @@ the code that it checks.
 
 ## What was decided where the brief is silent
 
-- A change is smaller if it touches fewer choices, then if it keeps the measure, and then if it takes
-  fewer steps. A step is one season, one place along the measures or the rates, one level of minimum,
-  or a change in the minimum's unit.
+- A change is smaller if it touches fewer choices, then if it keeps the measure, then if it takes
+  fewer steps, and then if it leaves the records alone. A step is one season, one place along the
+  measures or the rates, one level of minimum, a change in the minimum's unit, or a switch of records.
 - If a lost figure leaves a player unranked, the footnote names him, unless he's known to miss the
   minimum, and the headline gets an asterisk. That's only known if none of the figures that the
   minimum counts is missing. A count of those who qualify leaves him out, and says so.
@@ -155,8 +181,8 @@ the code that it checks.
   who qualify. A minimum counts only what's inside the span.
 - When too few would qualify, the seasons and the minimum block each other. If even whole careers
   have too few attempts, the measure is named in place of the seasons. If a percentage has too few
-  even at 100 attempts, the measure is named beside them. So is the measure or the rate, if another
-  would give five players.
+  even at 100 attempts, the measure is named beside them. So is the measure, the rate or the records,
+  if another would give five players.
 - The per-minute rate is printed per 36 minutes, as basketball usually has it.
 - Only exact ties share a place.
 - A drag is one choice: the span where she lets go, with her last finger if she uses two. So is an

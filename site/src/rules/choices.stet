@@ -1,4 +1,4 @@
-// The four choices that decide what a chart compares.
+// The five choices that decide what a chart compares.
 import ../records/history { Stat }
 import ../records/seasons { Span, Year }
 
@@ -45,7 +45,19 @@ pub fn Minimum.label(self) -> Text {
   if @unit is some(unit) { "{@amount.with_commas()} {unit.name}" } else { "No minimum" }
 }
 
-pub data Choices { measure: Measure, span: Span, rate: Rate, minimum: Minimum }
+// Whether a season with no record leaves a man unranked, or is dropped from his sums.
+pub table Records | label: Str {
+  complete        | "Complete only"
+  surviving       | "What survives"
+}
+
+pub data Choices {
+  measure: Measure,
+  span: Span,
+  rate: Rate,
+  minimum: Minimum,
+  records: Records = :complete,
+}
 
 // What the measure is divided by, if anything.
 pub fn Choices.divisor(self) -> Stat? {

@@ -1,6 +1,6 @@
 // Whether one player belongs in a comparison, and with what figure.
 import ../records/history { Stat }
-import ../records/players { Count, Player }
+import ../records/players { Count, Line, Player }
 import ../records/seasons { Span }
 import ./choices { Choices }
 
@@ -40,29 +40,57 @@ spec fn summed(player: Player, stat: Stat, span: Span) -> Int {
   player.lines.sum(line => line.share(stat, span))
 }
 
+// A total has no divisor, and never drops a season.
+pub spec fn is_dropped(line: Line, choices: Choices) -> Bool {
+  choices.records == :surviving
+    and choices.span.first <= line.year <= choices.span.last
+    and choices.divisor() is some(stat)
+    and not (line.figures.has(choices.measure.stat) and line.figures.has(stat))
+}
+
+spec fn has_dropped(player: Player, choices: Choices) -> Bool {
+  any line in player.lines { is_dropped(line, choices) }
+}
+
+spec fn summed_without_dropped(player: Player, stat: Stat, choices: Choices) -> Int {
+  player.lines.sum(line => if is_dropped(line, choices) {
+    0
+  } else {
+    line.share(stat, choices.span)
+  })
+}
+
 // Whether he has every figure for the measure, and for whatever it's divided by.
 spec fn is_complete(player: Player, choices: Choices) -> Bool {
   player.has_all(choices.measure.stat, choices.span)
     and if choices.divisor() is some(stat) { player.has_all(stat, choices.span) }
 }
 
-// Whether his surviving figures reach the minimum.
+// Whether he has dropped a season, and the others leave him something to divide by.
+spec fn has_remainder(player: Player, choices: Choices) -> Bool {
+  has_dropped(player, choices)
+    and choices.divisor() is some(stat)
+    and summed_without_dropped(player, stat, choices) >= 1
+}
+
+// Whether the surviving figures of the seasons that he hasn't dropped reach the minimum.
 spec fn meets_minimum(player: Player, choices: Choices) -> Bool {
   if choices.qualifier() is some(stat) {
-    summed(player, stat, choices.span) >= choices.minimum.amount
+    summed_without_dropped(player, stat, choices) >= choices.minimum.amount
   }
 }
 
 // Whether his figures are all there, and are known to come to less than `least`.
-spec fn is_under(player: Player, counted: Stat?, span: Span, least: Int) -> Bool {
-  counted is some(stat) and player.has_all(stat, span) and summed(player, stat, span) < least
+spec fn is_under(player: Player, needed: Stat?, span: Span, least: Int) -> Bool {
+  needed is some(stat) and player.has_all(stat, span) and summed(player, stat, span) < least
 }
 
 pub fn standing(player: Player, choices: Choices) -> Standing {
   spec played = player.played_in(choices.span)
   spec misses_minimum = is_under(player, choices.qualifier(), choices.span, choices.minimum.amount)
   spec falls_short = misses_minimum or is_under(player, choices.divisor(), choices.span, 1)
-  spec can_be_placed = is_complete(player, choices) and meets_minimum(player, choices)
+  spec has_figure = is_complete(player, choices) or has_remainder(player, choices)
+  spec can_be_placed = has_figure and meets_minimum(player, choices)
   claim (result is :absent) == not played
 
   // A missing figure neither qualifies him nor counts against him.
@@ -74,11 +102,24 @@ pub fn standing(player: Player, choices: Choices) -> Standing {
 
   // A rate is one sum over another, and not an average of the seasons' own rates.
   claim if result is :qualified(score) {
-    score.amount == summed(player, choices.measure.stat, choices.span)
+    score.amount == summed_without_dropped(player, choices.measure.stat, choices)
       and score.per
-        == if choices.divisor() is some(stat) { summed(player, stat, choices.span) } else { 1 }
+        == if choices.divisor() is some(stat) {
+          summed_without_dropped(player, stat, choices)
+        } else {
+          1
+        }
   }
 
+  whole = on_every_season(player, choices)
+  if whole is :incomplete and on_what_survives(player, choices) is some(score) {
+    :qualified(score)
+  } else {
+    whole
+  }
+}
+
+fn on_every_season(player: Player, choices: Choices) -> Standing {
   span = choices.span
   if not player.played_in(span) { return :absent }
   if choices.qualifier() is some(qualifier) {
@@ -93,6 +134,35 @@ pub fn standing(player: Player, choices: Choices) -> Standing {
   divisor = choices.divisor() else return :qualified(Score { amount, per: 1 })
   per = player.total(divisor, span) else return :incomplete
   if per == 0 { :short } else { :qualified(Score { amount, per }) }
+}
+
+// His score without his dropped seasons, if the choices allow that and the others qualify him.
+fn on_what_survives(player: Player, choices: Choices) -> Score? {
+  if choices.records == :complete or not reaches_minimum(player, choices) { return none }
+  per = try Divisor.of(counted(player, try choices.divisor(), choices))
+  Score { amount: counted(player, choices.measure.stat, choices), per }
+}
+
+pub fn reaches_minimum(player: Player, choices: Choices) -> Bool {
+  qualifier = choices.qualifier() else return true
+  counted(player, qualifier, choices) >= choices.minimum.amount
+}
+
+// The sum of his surviving figures, in the seasons that count.
+pub fn counted(player: Player, stat: Stat, choices: Choices) -> Int {
+  claim result == summed_without_dropped(player, stat, choices)
+
+  player.lines.sum(line => if counts(line, choices) { line.figure(stat) else 0 } else { 0 })
+}
+
+pub fn counts(line: Line, choices: Choices) -> Bool {
+  choices.span.has(line.year) and not drops(line, choices)
+}
+
+fn drops(line: Line, choices: Choices) -> Bool {
+  if choices.records == :complete or not choices.span.has(line.year) { return false }
+  divisor = choices.divisor() else return false
+  line.figure(choices.measure.stat) is none or line.figure(divisor) is none
 }
 
 // Whether `found` is the same career, with any of its lost figures filled in, at any values.
@@ -112,10 +182,12 @@ proof fn found_figures_only_add(player: Player, found: Player, stat: Stat, span:
   }
 }
 
-// Nobody is ranked, or ruled out, unless it would be just the same whatever the lost figures were.
+// Nobody is ruled out, or ranked with no dropped season, unless it would be just the same whatever
+// the lost figures were.
 pub proof fn lost_figures_overturn_nothing(player: Player, found: Player, choices: Choices) {
   require fills_in(found, player)
   claim standing(player, choices) is :incomplete
+    or (standing(player, choices) is :qualified(_) and has_dropped(player, choices))
     or standing(found, choices) == standing(player, choices)
 
   span = choices.span
@@ -132,4 +204,25 @@ pub proof fn a_minimum_once_met_stays_met(player: Player, choices: Choices, part
   require player.has_all(choices.measure.stat, choices.span)
   require if choices.divisor() is some(stat) { player.has_all(stat, choices.span) }
   claim standing(player, choices) is :qualified(_)
+}
+
+// A man is ranked just as "Complete only" would rank him if he had sat out his dropped seasons.
+pub proof fn dropped_seasons_add_nothing(
+  player: Player,
+  rest: Player,
+  choices: Choices,
+  score: Score,
+) {
+  require identical(rest.lines, player.lines.filter(line => not is_dropped(line, choices)))
+  claim (standing(player, choices) == :qualified(score))
+    == (standing(rest, Choices { ..choices, records: :complete }) == :qualified(score))
+}
+
+// "What survives" changes nobody's figure, and makes nobody miss the minimum. All that it can do is
+// to rank a man who was unranked, and who has a dropped season.
+pub proof fn what_survives_only_adds_men(player: Player, choices: Choices) {
+  spec before = standing(player, Choices { ..choices, records: :complete })
+  spec after = standing(player, choices)
+  claim after == before
+    or (before is :incomplete and after is :qualified(_) and has_dropped(player, choices))
 }

@@ -65,6 +65,11 @@ pub fn gaps_in(stat: Stat, span: Span) -> List<Gap> {
   gaps.filter(gap => gap.stat == stat and gap.span.overlaps(span))
 }
 
+// The gaps that have seasons of the span on both sides.
+pub fn gaps_crossed(stat: Stat, span: Span) -> List<Gap> {
+  gaps.filter(gap => gap.stat == stat and span.first < gap.span.first and gap.span.last < span.last)
+}
+
 pub fn Gap.explanation(self) -> Text {
   match @cause {
     :not_yet_counted => "The league didn’t count {@stat.noun} until {@span.last + 1}."

@@ -19,3 +19,9 @@ test "each gap in a span has its own explanation" {
     "Nobody counted steals in the scorers’ strike of 1982–1983.",
   ]
 }
+
+test "a span crosses a gap only if it has a season on each side" {
+  expect gaps_crossed(:steals, Span { first: 1981, last: 1984 }).map(gap => gap.cause) == [:strike]
+  expect gaps_crossed(:steals, Span { first: 1982, last: 2026 }) == []
+  expect gaps_crossed(:steals, Span { first: 1951, last: 1983 }) == []
+}

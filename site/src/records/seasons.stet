@@ -28,3 +28,23 @@ pub fn Span.distance(self, other: Span) -> Int {
 pub fn Span.label(self) -> Text {
   if @first == @last { "{@first}" } else { "{@first}–{@last}" }
 }
+
+// Joins each run of consecutive years into one span.
+pub fn runs(years: [Year]) -> List<Span> {
+  claim every year: Year {
+    years.has(year) == any run in result { run.has(year) }
+  }
+
+  var found = List<Span>()
+  for year in years {
+    if found.last() is some(run) and run.last + 1 == year {
+      found[found.size - 1] = Span { first: run.first, last: year }
+    } else {
+      found.push(Span { first: year, last: year })
+    }
+  }
+
+  found
+}
+
+expect runs([1972, 1982, 1983, 1984, 1986]).map(run => run.label()) == ["1972", "1982–1984", "1986"]

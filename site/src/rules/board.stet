@@ -13,32 +13,43 @@ pub data Row {
   club: Text,
   seasons: Span,
   score: Score,
-  // The gaps that he played in, of the measure or of what it's divided by.
+  // The gaps outside the span that he played in, of the measure or of what it's divided by.
   gaps: List<Gap>,
+  // The seasons inside the span that his score leaves out.
+  dropped: List<Span>,
 }
 
 pub fn Row.outlasts_records(self) -> Bool { not @gaps.is_empty() }
 
+pub fn Row.drops_seasons(self) -> Bool { not @dropped.is_empty() }
+
 pub fn Row.marked_name(self) -> Text {
-  if @outlasts_records() { "{@name}†" } else { @name }
+  claim if @drops_seasons() { result.ends_with("‡") }
+
+  name = if @outlasts_records() { "{@name}†" } else { @name }
+  if @drops_seasons() { "{name}‡" } else { name }
 }
 
 // Whether the dagger's note has to give this gap when he's on show.
 spec fn touches(gap: Gap, player: Player, choices: Choices) -> Bool {
   (gap.stat == choices.measure.stat or choices.divisor() == gap.stat)
-    and any line in player.lines { gap.span.first <= line.year <= gap.span.last }
+    and any line in player.lines {
+      gap.span.first <= line.year <= gap.span.last and not choices.span.has(line.year)
+    }
 }
 
-// A row has a dagger just if he played in a season when the league lacked the measure, or what it's
-// divided by.
+// A row has a dagger just if he played in a season outside the span when the league lacked the
+// measure, or what it's divided by.
 spec fn Row.describes(self, player: Player, choices: Choices) -> Bool {
   has_dagger = any line in player.lines {
-    not history.is_recorded(choices.measure.stat, line.year)
-      or (choices.divisor() is some(stat) and not history.is_recorded(stat, line.year))
+    not choices.span.has(line.year)
+      and (not history.is_recorded(choices.measure.stat, line.year)
+        or (choices.divisor() is some(stat) and not history.is_recorded(stat, line.year)))
   }
 
   @outlasts_records() == has_dagger
     and (every gap in history.gaps { @gaps.has(gap) == touches(gap, player, choices) })
+    and standings.are_his_dropped_seasons(@dropped, player, choices)
     and @club == player.club
     and player.seasons_in(choices.span) == @seasons
 }
@@ -138,15 +149,16 @@ fn row_for(entry: Entry, entries: [Entry], player: Player, choices: Choices) -> 
     seasons: player.seasons_in(choices.span) else panic("whoever qualifies has played in the span"),
     score: entry.score,
     gaps: gaps_played_in(player, choices),
+    dropped: standings.dropped_seasons(player, choices),
   }
 }
 
 fn gaps_played_in(player: Player, choices: Choices) -> List<Gap> {
-  claim result.is_empty() == every line in player.lines { choices.is_measurable_in(line.year) }
+  claim result.is_empty() == every line in player.lines { choices.span.has(line.year) or choices.is_measurable_in(line.year) }
 
   history.gaps.filter(
     gap => (gap.stat == choices.measure.stat or choices.divisor() == gap.stat)
-      and player.played_in(gap.span)
+      and player.lines.any(line => gap.span.has(line.year) and not choices.span.has(line.year))
   )
 }
 
@@ -154,7 +166,7 @@ pub fn Board.rows(self) -> [Row] { @field[..@shown] }
 
 pub fn Board.leaders(self) -> List<Row> { @field.filter(row => row.place == 1) }
 
-// The gaps that the men on show played in, in the order of `history.gaps`.
+// The gaps outside the span that the men on show played in, in the order of `history.gaps`.
 pub fn Board.gaps(self) -> List<Gap> {
   claim every gap: Gap {
     result.has(gap) == (history.gaps.has(gap) and any row in @rows() { row.gaps.has(gap) })

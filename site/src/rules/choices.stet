@@ -1,5 +1,5 @@
 // The five choices that decide what a chart compares.
-import ../records/history { Stat }
+import ../records/history { Gap, Stat }
 import ../records/seasons { Span, Year }
 
 // Only a kind of shot has attempts.
@@ -87,6 +87,8 @@ pub fn Choices.is_measurable_in(self, year: Year) -> Bool {
   if @divisor() is some(stat) and not history.is_recorded(stat, year) { return false }
   history.is_recorded(@measure.stat, year)
 }
+
+pub fn Choices.gaps_crossed(self) -> List<Gap> { history.gaps_crossed(@measure.stat, @span) }
 
 pub type Control = measure | seasons | rate | minimum
 

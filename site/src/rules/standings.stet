@@ -1,7 +1,7 @@
 // Whether one player belongs in a comparison, and with what figure.
 import ../records/history { Stat }
 import ../records/players { Count, Line, Player }
-import ../records/seasons { Span }
+import ../records/seasons { Span, Year }
 import ./choices { Choices }
 
 pub type Divisor = Int where it >= 1
@@ -41,7 +41,7 @@ spec fn summed(player: Player, stat: Stat, span: Span) -> Int {
 }
 
 // A total has no divisor, and never drops a season.
-pub spec fn is_dropped(line: Line, choices: Choices) -> Bool {
+spec fn is_dropped(line: Line, choices: Choices) -> Bool {
   choices.records == :surviving
     and choices.span.first <= line.year <= choices.span.last
     and choices.divisor() is some(stat)
@@ -153,6 +153,19 @@ pub fn counted(player: Player, stat: Stat, choices: Choices) -> Int {
   claim result == summed_without_dropped(player, stat, choices)
 
   player.lines.sum(line => if counts(line, choices) { line.figure(stat) else 0 } else { 0 })
+}
+
+pub fn dropped_seasons(player: Player, choices: Choices) -> List<Span> {
+  claim are_his_dropped_seasons(result, player, choices)
+
+  seasons.runs(player.lines.filter(line => drops(line, choices)).map(line => line.year))
+}
+
+pub spec fn are_his_dropped_seasons(runs: [Span], player: Player, choices: Choices) -> Bool {
+  runs.is_empty() != has_dropped(player, choices) and every year: Year {
+    (any run in runs { run.has(year) })
+      == any line in player.lines { line.year == year and is_dropped(line, choices) }
+  }
 }
 
 pub fn counts(line: Line, choices: Choices) -> Bool {

@@ -1,6 +1,6 @@
 import ../records/history { Gap }
 import ../records/seasons { Span }
-import ../rules/board { Board }
+import ../rules/board { Board, Row }
 import ../rules/choices { Measure, Minimum, Rate }
 
 // One thing that a footnote says.
@@ -9,8 +9,10 @@ type Note =
   | field(shown: Int, ranked: Int, has_unranked: Bool)
   | tied_but_cut(Int)
   | method(Rate, Measure)
+  | skips_seasons(crossed: List<Gap>)
   | unranked(List<Text>)
   | outlasts_records(List<Gap>)
+  | drops_seasons(List<Row>)
 
 spec fn Note.is_true_of(self, board: Board) -> Bool {
   choices = board.choices
@@ -22,8 +24,10 @@ spec fn Note.is_true_of(self, board: Board) -> Bool {
       and has_unranked == not board.unranked.is_empty()
     :tied_but_cut(count) => count == board.tied_but_cut()
     :method(rate, measure) => rate == choices.rate and measure == choices.measure
+    :skips_seasons(crossed) => crossed == choices.gaps_crossed()
     :unranked(names) => names == board.unranked
     :outlasts_records(gaps) => gaps == board.gaps()
+    :drops_seasons(rows) => rows == board.rows().filter(row => row.drops_seasons())
   }
 }
 
@@ -33,9 +37,12 @@ pub fn footnote(board: Board) -> List<Text> {
   spec cut = board.tied_but_cut()
   spec has_asterisk = not board.unranked.is_empty()
   spec has_dagger = any row in board.rows() { row.outlasts_records() }
+  spec has_double_dagger = any row in board.rows() { row.drops_seasons() }
+  spec crossed = choices.gaps_crossed()
+  spec skips_seasons = not crossed.is_empty() or any row in board.field { row.drops_seasons() }
 
   // It has these sentences, once each, and no others.
-  claim result.size == 1 + Int(has_asterisk) + Int(has_dagger)
+  claim result.size == 1 + Int(has_asterisk) + Int(has_dagger) + Int(has_double_dagger)
   claim result[0]
     == sentence(:minimum(choices.minimum, choices.measure, choices.span))
       + " {sentence(:field(board.rows().size, board.field.size, has_asterisk))}"
@@ -45,9 +52,16 @@ pub fn footnote(board: Board) -> List<Text> {
       } else {
         ""
       })
+      + (if skips_seasons { " {sentence(:skips_seasons(crossed))}" } else { "" })
 
   claim if has_asterisk { result[1] == sentence(:unranked(board.unranked)) }
-  claim if has_dagger { result.last() == sentence(:outlasts_records(board.gaps())) }
+  claim if has_dagger {
+    result[1 + Int(has_asterisk)] == sentence(:outlasts_records(board.gaps()))
+  }
+
+  claim if has_double_dagger {
+    result.last() == sentence(:drops_seasons(board.rows().filter(row => row.drops_seasons())))
+  }
 
   [terms(board).map(sentence).join(" ")] + marks(board).map(sentence)
 }
@@ -67,6 +81,11 @@ fn terms(board: Board) -> List<Note> {
   ]
   if board.tied_but_cut() > 0 { notes.push(:tied_but_cut(board.tied_but_cut())) }
   if choices.rate != :total { notes.push(:method(choices.rate, choices.measure)) }
+  crossed = choices.gaps_crossed()
+  if not crossed.is_empty() or board.field.any(row => row.drops_seasons()) {
+    notes.push(:skips_seasons(crossed))
+  }
+
   notes
 }
 
@@ -79,6 +98,8 @@ fn marks(board: Board) -> List<Note> {
   var notes = List<Note>()
   if not board.unranked.is_empty() { notes.push(:unranked(board.unranked)) }
   if board.rows().any(row => row.outlasts_records()) { notes.push(:outlasts_records(board.gaps())) }
+  marked = board.rows().filter(row => row.drops_seasons())
+  if not marked.is_empty() { notes.push(:drops_seasons(marked)) }
   notes
 }
 
@@ -98,9 +119,17 @@ fn sentence(note: Note) -> Text {
     :tied_but_cut(count) =>
       "{count.with_noun("more player is", "more players are")} tied with the last one shown."
     :method(rate, measure) => "{formula(rate, measure.stat.noun)}, ranked before rounding."
+    :skips_seasons(crossed) => {
+      rule = "Seasons with no record count toward neither the figure nor the minimum."
+      if crossed.is_empty() { rule } else { "{rule} {history.explain(crossed)}" }
+    }
     :unranked(names) => "*Not ranked, because some of their figures are lost: {names.join(", ")}."
     :outlasts_records(gaps) =>
       "†Also played in seasons that can’t be counted. {history.explain(gaps)}"
+    :drops_seasons(rows) => {
+      men = rows.map(row => "{row.name} ({row.dropped.map(run => run.label()).join(", ")})")
+      "‡Leaves out seasons with no record: {men.join(", ")}."
+    }
   }
 }
 

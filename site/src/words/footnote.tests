@@ -44,3 +44,29 @@ test "seasons that she left out by choice earn no dagger" {
   veteran.lines.insert(0, season(1989, [(:games, 70), (:blocks, 5)]))
   expect footnote(Board([veteran], Choices { ..blocks(), span: years(1990, 1999) }, 5)).size == 1
 }
+
+const no_record = "Seasons with no record count toward neither the figure nor the minimum."
+
+test "it owns up to anyone's dropped season, but lists only those of the men on show" {
+  var patchy = blocker("Patchy", 10)
+  patchy.lines.insert(0, season(1967, []))
+  patchy.lines.extend([season(1991, []), season(1992, []), season(1994, [])])
+  (league, surviving) = ([blocker("Ash", 90), patchy], Choices { ..blocks(), records: :surviving })
+  expect footnote(Board(league[..1], surviving, 1)) == footnote(Board(league[..1], blocks(), 1))
+  expect footnote(Board(league, surviving, 1)) is [only] and only.ends_with("rounding. {no_record}")
+
+  both = Board(league, surviving, 2)
+  expect both.rows().map(row => row.marked_name()) == ["Al Ash", "Al Patchy†‡"]
+  expect footnote(both)[2..] == ["‡Leaves out seasons with no record: Al Patchy (1991–1992, 1994)."]
+}
+
+test "a gap that's crossed is explained whoever played in it, and earns no dagger" {
+  var thief = player("Thief", [season(1981, [(:steals, 9), (:games, 80)])])
+  steals = Choices { ..blocks(), measure: :steals, span: years(1981, 1984), records: :surviving }
+  ending = "{no_record} Nobody counted steals in the scorers’ strike of 1982–1983."
+  expect footnote(Board([thief], steals, 1)) is [only] and only.ends_with(ending)
+
+  thief.lines.push(season(1982, [(:games, 80)]))
+  expect footnote(Board([thief], steals, 1))[1..]
+    == ["‡Leaves out seasons with no record: Al Thief (1982)."]
+}

@@ -53,7 +53,7 @@ table crown(measure: Measure, rate: Rate) -> Str {
 // A headline claims no more history than its span covers.
 fn era(choices: Choices) -> Text {
   span = choices.span
-  if span == all_time { return "of all time" }
+  if span == all_time and choices.gaps_crossed().is_empty() { return "of all time" }
   if covers_all_records(choices) { return "on record" }
   if span.size() == 1 { return "of {span.first}" }
   if span.size() == 10 and span.first % 10 == 0 { return "of the {span.first}s" }

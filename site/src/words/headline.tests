@@ -5,6 +5,10 @@ test "a headline claims only the history that its span covers" {
   expect era(blocks()) == "on record"
   expect era(Choices { ..blocks(), measure: :points }) == "since 1968"
   expect era(Choices { ..blocks(), measure: :points, span: all_time }) == "of all time"
+  expect era(Choices { ..blocks(), measure: :points, span: all_time, records: :surviving })
+    == "of all time"
+  expect era(Choices { ..blocks(), measure: :assists, span: all_time, records: :surviving })
+    == "on record"
   expect era(Choices { ..blocks(), rate: :per_36, span: years(1974, 2026) }) == "on record"
   expect era(Choices { ..blocks(), minimum: :minutes_1500, span: years(1974, 2026) })
     == "since 1974"

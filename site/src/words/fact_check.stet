@@ -3,23 +3,31 @@ import ../records/history { Stat }
 import ../records/players { Line, Player }
 import ../records/seasons { Span }
 import ../rules/choices { Choices }
-import ../rules/standings { Score, standing }
+import ../rules/standings { Score, counted, dropped_seasons, reaches_minimum, standing }
 import ./figures { figure }
 import ./reasons { with_and }
 
 pub fn verdict(player: Player, choices: Choices) -> Text {
   span = choices.span.label()
-  match standing(player, choices) {
-    :absent => "He didn’t play in {span}."
-    :short => shortfall(player, choices) else "He has nothing to divide by in {span}."
-    :incomplete =>
-      "He can’t be ranked, because nobody has his {with_and(missing(player, choices))}."
+  sentences: List<Text?> = match standing(player, choices) {
+    :absent => ["He didn’t play in {span}."]
+    :short => [
+      shortfall(player, choices) else "He has nothing to divide by in {span}.",
+      left_out(player, choices),
+      shortfall_without_dropped(player, choices),
+    ]
+    :incomplete => [
+      "He can’t be ranked, because nobody has his {with_and(missing(player, choices))}.",
+      shortfall_without_dropped(player, choices),
+    ]
     :qualified(score) => {
       rate = if choices.rate == :total { "" } else { ", which comes to {figure(score, choices)}" }
       record = "He has {working(score, choices)} for {span}{rate}."
-      if despite_losses(player, choices) is some(why) { "{record} {why}" } else { record }
+      [record, left_out(player, choices), despite_losses(player, choices)]
     }
   }
+
+  sentences.filter_map(sentence => sentence).join(" ")
 }
 
 // As in "4,393 blocks in 1,121 games".
@@ -38,20 +46,43 @@ fn shortfall(player: Player, choices: Choices) -> Text? {
   "He has {reached} in {choices.span.label()}, and needs {choices.minimum.amount.with_commas()}."
 }
 
+fn left_out(player: Player, choices: Choices) -> Text? {
+  dropped = dropped_seasons(player, choices)
+  if dropped.is_empty() { return none }
+  seasons_are = if dropped.sum(run => run.size()) == 1 { "season is" } else { "seasons are" }
+  lost = missing(player, Choices { ..choices, minimum: :anyone })
+  "His {listed(dropped)} {seasons_are} left out, because nobody has his {with_and(lost)}."
+}
+
+fn shortfall_without_dropped(player: Player, choices: Choices) -> Text? {
+  (qualifier, dropped) = (try choices.qualifier(), dropped_seasons(player, choices))
+  if dropped.is_empty() or reaches_minimum(player, choices) { return none }
+  floor = if years_lost(player, qualifier, choices).is_empty() { "" } else { "at least " }
+  "He has {floor}{qualifier.quantity(counted(player, qualifier, choices))} "
+    + "without {listed(dropped)}, and needs {choices.minimum.amount.with_commas()}."
+}
+
+fn listed(runs: [Span]) -> Text { with_and(runs.map(run => run.label())) }
+
 // Why a man qualifies, if some of the figures that the minimum counts are lost.
 fn despite_losses(player: Player, choices: Choices) -> Text? {
   qualifier = try choices.qualifier()
-  lost = player.lines.filter(line => choices.span.has(line.year) and line.figure(qualifier) is none)
+  lost = years_lost(player, qualifier, choices)
   if lost.is_empty() { return none }
-  years = with_and(lost.map(line => "{line.year}"))
-  "He qualifies with at least {qualifier.quantity(player.at_least(qualifier, choices.span))}, "
-    + "though the record of his {qualifier.noun} for {years} is lost."
+  "He qualifies with at least {qualifier.quantity(counted(player, qualifier, choices))}, "
+    + "though the record of his {qualifier.noun} for {with_and(lost)} is lost."
+}
+
+// The seasons that count, though they lack this figure.
+fn years_lost(player: Player, stat: Stat, choices: Choices) -> List<Text> {
+  player.lines
+    .filter(line => standings.counts(line, choices) and line.figure(stat) is none)
+    .map(line => "{line.year}")
 }
 
 // The lost figures that keep him off the chart. A minimum that he has met needs no more of them.
 fn missing(player: Player, choices: Choices) -> List<Text> {
-  has_met_it = choices.qualifier() is some(qualifier)
-    and player.at_least(qualifier, choices.span) >= choices.minimum.amount
+  has_met_it = reaches_minimum(player, choices)
   unsettled = if has_met_it { Choices { ..choices, minimum: :anyone } } else { choices }
   lines = player.lines.filter(line => choices.span.has(line.year))
   lines.flat_map(line => lacking(line, unsettled).map(stat => "{stat.noun} for {line.year}"))

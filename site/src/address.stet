@@ -9,24 +9,30 @@ import ./session
 import ./words/reasons
 import ./work { Setup, Work }
 
+// A link without this ending means "Complete only".
+const surviving_ending = "-surviving"
+
 fn write(setup: Setup) {
   (choices, style) = (setup.choices, setup.style)
   chart = [
     "{choices.measure.name}", "{choices.span.first}", "{choices.span.last}", "{choices.rate.name}",
     "{choices.minimum.name}", "{style.length.name}", "{style.width.name}", "{style.press.name}",
   ]
-  router.replace("?chart={chart.join("-")}")
+  ending = if choices.records == :surviving { surviving_ending } else { "" }
+  router.replace("?chart={chart.join("-")}{ending}")
 }
 
 fn parse(chart: Str) -> Setup? {
+  stem = chart.strip_suffix(surviving_ending)
   [measure, first, last, rate, minimum, length, width, press] =
-    chart.split('-').list() else return none
+    (stem else chart).split('-').list() else return none
   Setup {
     choices: Choices {
       measure: try Measure.from_name(measure),
       span: try Span.between(try first.to_int(), try last.to_int()),
       rate: try Rate.from_name(rate),
       minimum: try Minimum.from_name(minimum),
+      records: if stem is none { :complete } else { :surviving },
     },
     style: Style {
       length: try Length.from_name(length),

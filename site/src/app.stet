@@ -5,7 +5,7 @@ import ./address { AddressKeeper }
 import ./rules/desk { Desk }
 import ./session
 import ./views/chart { Chart }
-import ./views/controls { MeasureStep, MinimumStep, RateStep }
+import ./views/controls { MeasureStep, MinimumStep, RateStep, RecordsStep }
 import ./views/export_menu { ExportMenu }
 import ./views/grip
 import ./views/offer
@@ -79,6 +79,7 @@ view Page() {
           <SeasonsStep/>
           <RateStep/>
           <MinimumStep/>
+          <RecordsStep/>
           // Where the chart is below the controls, this keeps its headline in sight.
           <button class="plain ticker" on.click={Window.scroll_into_view("proof")}>
             {headline.headline(session.chart)}<small>"See the chart ↓"</small>

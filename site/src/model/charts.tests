@@ -8,7 +8,7 @@ import ../records/players { Player }
 import ../records/samples { player, season, years }
 import ../records/seasons { Year }
 import ../rules/board { Board }
-import ../rules/choices { Choices, Control, Measure, Minimum, Rate }
+import ../rules/choices { Choices, Control, Measure, Minimum, Rate, Records }
 import ../rules/conflicts
 import ../words/headline { headline }
 import ../words/reasons
@@ -18,7 +18,8 @@ import ./plain_rules { at_fault, needs_of, surviving }
 // The long spans begin and end beside the gaps. Single seasons have the most ties.
 const long_spans: List<(Int, Int)> = [
   (1951, 2026), (1951, 1960), (1956, 2026), (1964, 2025), (1968, 2026), (1970, 1981), (1974, 2026),
-  (1979, 2026), (1987, 2026), (1990, 1999),
+  (1979, 2026), (1987, 2026), (1990, 1999), (1960, 1964), (1961, 1984), (1970, 1983), (1981, 1984),
+  (1974, 1990),
 ]
 
 const spans: List<(Int, Int)> = long_spans + List.filled_by(76, i => (1951 + i, 1951 + i))
@@ -30,15 +31,21 @@ const rarities: List<Text> = [
   "*Not ranked", "in a fire", "strike", "no three-point line", "Among those with", "can be ranked",
 ]
 
+const rarities_of_what_survives: List<Text> = [
+  "of all time", "playmaker on record", "†‡", "(1982–1984)", "nor the minimum.\n",
+  "minimum. The assists", "minimum. Nobody counted", "*Not ranked",
+]
+
 test "every mix of choices has the model's faults, or else its chart, word for word" {
-  set_time_limit(120s)
-  league = archive.all_players()
-  var unseen = copy rarities, charts = 0
+  set_time_limit(300s)
+  (league, records) = (archive.all_players(), each(Records.complete, Records.surviving))
+  var unseen = if records == :complete { copy rarities } else { copy rarities_of_what_survives }
+  var charts = 0
   for (first, last) in spans {
     for measure in Measure.all {
       for rate in Rate.all {
         for minimum in Minimum.all {
-          choices = Choices { measure, span: years(first, last), rate, minimum }
+          choices = Choices { measure, span: years(first, last), rate, minimum, records }
           found = conflicts.find(league, choices)
           expect Control.all.filter(control => found.any(conflict => conflict.involves(control)))
             == at_fault(league, choices)
@@ -78,10 +85,10 @@ test "a league of ties, zeros and lost figures has the model's charts too" (
   seed: u32,
   measure: Measure,
 ) {
-  league = patchy_league(seed)
+  (league, records) = (patchy_league(seed), each(Records.complete, Records.surviving))
   for rate in Rate.all {
     for minimum in Minimum.all {
-      choices = Choices { measure, span: years(1990, 2025 + seed % 2), rate, minimum }
+      choices = Choices { measure, span: years(1990, 2025 + seed % 2), rate, minimum, records }
       is_sound = at_fault(league, choices).is_empty()
       expect conflicts.is_allowed(league, choices) == is_sound
       if not is_sound { continue }
@@ -141,7 +148,7 @@ test "the records never contradict the headline of a chart of totals" (
     board = Board(league, choices, 5)
     (words, needs) = (headline(board), needs_of(choices))
     for man in league {
-      if surviving(man, needs.counted, span) < board.field[0].score.amount { continue }
+      if surviving(man.lines, needs.counted, span) < board.field[0].score.amount { continue }
 
       // He has as many as the leader, so the headline has to crown him or to set him aside.
       is_set_aside = if board.unranked.has(man.name()) {

@@ -4,7 +4,7 @@ import test_tabs { BrowserTab, css, open_tab }
 import ../league/archive
 import ../records/players { Player }
 import ../records/samples { years }
-import ../rules/choices { Choices, Control, Measure, Minimum, Pick, Rate }
+import ../rules/choices { Choices, Control, Measure, Minimum, Pick, Rate, Records }
 import ../rules/fixes
 import ./plain_rules { at_fault }
 import ./sessions { all_options, changes_in, press_option, with_pick }
@@ -20,6 +20,7 @@ fn draw_case(league: [Player], edit rng: Rng) -> (Choices, Pick) {
       span: years(first, min(first + rng.below([3, 76][rng.below(2)]), 2026)),
       rate: Rate.all[rng.below(Rate.all.size)],
       minimum: Minimum.all[rng.below(Minimum.all.size)],
+      records: Records.all[rng.below(Records.all.size)],
     }
 
     if not at_fault(league, current).is_empty() { continue }
@@ -33,7 +34,8 @@ fn draw_case(league: [Player], edit rng: Rng) -> (Choices, Pick) {
 
 fn follow_link(tab: BrowserTab, choices: Choices) {
   chart = "{choices.measure.name}-{choices.span.first}-{choices.span.last}"
-  tab.visit("/?chart={chart}-{choices.rate.name}-{choices.minimum.name}-top_5-wide-color")
+  ending = if choices.records == :surviving { "-surviving" } else { "" }
+  tab.visit("/?chart={chart}-{choices.rate.name}-{choices.minimum.name}-top_5-wide-color{ending}")
 }
 
 // What the page says is wrong with a link to that chart.

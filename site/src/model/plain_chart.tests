@@ -2,7 +2,7 @@
 import ../records/history { Stat }
 import ../records/players { Player }
 import ../rules/choices { Choices, Measure }
-import ./plain_rules { Career, Field, field_of, needs_of }
+import ./plain_rules { Career, Field, crosses_a_gap, field_of, needs_of }
 
 pub data PlainRow { place: Text, name: Text, club: Text, seasons: Text, figure: Text }
 
@@ -47,7 +47,9 @@ fn row(career: Career, ranked: [Career], choices: Choices) -> PlainRow {
   tie = if ranked.count(other => lead(other, career) == 0) > 1 { "T" } else { "" }
   PlainRow {
     place: "{tie}{1 + ranked.count(other => lead(other, career) > 0)}",
-    name: if career.has_dagger { "{career.name}†" } else { career.name },
+    name: career.name
+      + "†".repeat(Int(career.has_dagger))
+      + "‡".repeat(min(career.dropped.size, 1)),
     club: career.club,
     seasons: years(career.first, career.last),
     figure: match (choices.rate, choices.measure) {
@@ -134,10 +136,10 @@ table crown(measure: Measure, is_percentage: Bool) -> Str {
 
 fn era(choices: Choices) -> Text {
   (needs, first, last) = (needs_of(choices), choices.span.first, choices.span.last)
-  on_record = List.filled_by(76, i => 1951 + i).count(year => needs.can_count(year))
+  on_record = List.filled_by(76, i => 1951 + i).filter(year => needs.can_count(year))
   match last - first + 1 {
-    76 => "of all time"
-    seasons if seasons == on_record => "on record"
+    76 => if crosses_a_gap(choices) { "on record" } else { "of all time" }
+    _ if on_record.all(year => first <= year <= last) => "on record"
     1 => "of {first}"
     10 if last % 10 == 9 => "of the {first}s"
     _ if last == 2026 => "since {first}"
@@ -175,7 +177,16 @@ fn terms(field: Field, shown: [Career], choices: Choices) -> Text {
     :percentage => "made divided by total attempts"
   }
 
-  "{text} Total {noun(needs.counted)} {method}, ranked before rounding."
+  text.add(" Total {noun(needs.counted)} {method}, ranked before rounding.")
+  if crosses_a_gap(choices) or field.qualified.any(career => career.dropped.size > 0) {
+    text.add(" Seasons with no record count toward neither the figure nor the minimum.")
+  }
+
+  for (stat, first, _, story) in stories {
+    if crosses_a_gap(choices) and stat == needs.counted and first > 1951 { text.add(" {story}") }
+  }
+
+  text
 }
 
 fn marks(field: Field, shown: [Career], choices: Choices) -> List<Text> {
@@ -186,7 +197,9 @@ fn marks(field: Field, shown: [Career], choices: Choices) -> List<Text> {
 
   if shown.any(career => career.has_dagger) {
     needs = needs_of(choices)
-    played = shown.flat_map(career => career.played)
+    played = shown
+      .flat_map(career => career.played)
+      .filter(year => year < choices.span.first or year > choices.span.last)
     told = stories
       .filter(((stat, _, _, _)) => stat == needs.counted or needs.divisor == stat)
       .filter(((_, first, last, _)) => played.any(year => first <= year <= last))
@@ -195,7 +208,20 @@ fn marks(field: Field, shown: [Career], choices: Choices) -> List<Text> {
     )
   }
 
+  men = shown
+    .filter(career => career.dropped.size > 0)
+    .map(career => "{career.name} ({in_runs(career.dropped)})")
+  if men.size > 0 {
+    notes.push("‡Leaves out seasons with no record: {men.join(", ")}.")
+  }
+
   notes
+}
+
+fn in_runs(dropped: [Int]) -> Text {
+  firsts = dropped.filter(year => not dropped.has(year - 1))
+  lasts = dropped.filter(year => not dropped.has(year + 1))
+  List.filled_by(firsts.size, i => years(firsts[i], lasts[i])).join(", ")
 }
 
 // Each has the first and last seasons of its gap.

@@ -3,7 +3,7 @@
 import ../records/history { Stat }
 import ../records/players { Line, Player }
 import ../records/seasons { Span }
-import ../rules/choices { Choices, Control, Measure, Rate }
+import ../rules/choices { Choices, Control, Measure, Rate, Records }
 
 pub table was_kept(stat: Stat, year: Int) -> Bool {
   :assists                   | 1961..=1963                => false
@@ -58,6 +58,7 @@ pub data Career {
   has_dagger: Bool,
   // Every season that he played, inside the span or not.
   played: List<Int>,
+  dropped: List<Int>,
 }
 
 // Those who qualify are in the league's order.
@@ -77,9 +78,9 @@ fn add_up(lines: [Line], stat: Stat, span: Span) -> Int? {
 }
 
 // What he's known to have had, whatever was lost.
-pub fn surviving(player: Player, stat: Stat, span: Span) -> Int {
+pub fn surviving(lines: [Line], stat: Stat, span: Span) -> Int {
   var sum = 0
-  for line in player.lines {
+  for line in lines {
     if span.first <= line.year <= span.last and line.figures.get(stat) is some(figure) {
       sum += figure
     }
@@ -96,24 +97,35 @@ pub fn field_of(league: [Player], choices: Choices) -> Field {
     if years.is_empty() { continue }
     reached = if needs.qualifier is some(stat) { add_up(player.lines, stat, span) } else { some(0) }
     if reached is some(count) and count < needs.least {
-      field.totals_below_minimum.push(surviving(player, needs.counted, span))
+      field.totals_below_minimum.push(surviving(player.lines, needs.counted, span))
       continue
     }
 
     name = "{player.given_name} {player.surname}"
-    divisor = if needs.divisor is some(stat) { add_up(player.lines, stat, span) } else { some(1) }
-    has_met_it = needs.qualifier is not some(stat) or surviving(player, stat, span) >= needs.least
+    dropped = player.lines
+      .filter(line => choices.records == :surviving and years.has(line.year))
+      .filter(
+        line => not line.figures.has(needs.counted)
+          or not line.figures.has(needs.divisor else needs.counted)
+      )
+      .map(line => Int(line.year))
+    rest = player.lines.filter(line => not dropped.has(line.year))
+    divisor = if needs.divisor is some(stat) { add_up(rest, stat, span) } else { some(1) }
+    has_met_it = needs.qualifier is not some(stat) or surviving(rest, stat, span) >= needs.least
     (true, some(amount), some(per)) = (
       has_met_it,
-      add_up(player.lines, needs.counted, span),
+      add_up(rest, needs.counted, span),
       divisor,
     ) else {
       field.unranked.push(name)
       continue
     }
 
+    // He has no figure, but a dropped season might have given him one.
+    if per == 0 and dropped.size > 0 { field.unranked.push(name) }
     if per == 0 { continue }
-    has_dagger = player.lines.any(line => not needs.can_count(line.year))
+    has_dagger =
+      player.lines.any(line => not years.has(line.year) and not needs.can_count(line.year))
     (first, last) = (years[0], years[years.size - 1])
     played = player.lines.map(line => Int(line.year))
     field.qualified.push(Career {
@@ -125,16 +137,23 @@ pub fn field_of(league: [Player], choices: Choices) -> Field {
       per,
       has_dagger,
       played,
+      dropped,
     })
   }
 
   field
 }
 
+pub fn crosses_a_gap(choices: Choices) -> Bool {
+  (first, last) = (choices.span.first, choices.span.last)
+  (choices.measure == :assists and first <= 1960 and last >= 1964)
+    or (choices.measure == :steals and first <= 1981 and last >= 1984)
+}
+
 fn clashing(choices: Choices) -> List<Control> {
   needs = needs_of(choices)
   var faults = List<Control>()
-  for year in choices.span.first..=choices.span.last {
+  for year in [choices.span.first, choices.span.last] {
     if not was_kept(needs.counted, year) { faults.extend([:seasons, :measure]) }
 
     // A gap in the attempts is the measure's fault alone, since another kind of shot would have
@@ -144,6 +163,11 @@ fn clashing(choices: Choices) -> List<Control> {
     if needs.qualifier == :minutes { faults.extend([:seasons, :minimum]) }
   }
 
+  if choices.records == :complete and crosses_a_gap(choices) {
+    faults.extend([:measure, :seasons, :records])
+  }
+
+  if choices.records == :surviving and choices.rate == :total { faults.extend([:rate, :records]) }
   if choices.rate != :total and needs.divisor is none { faults.extend([:measure, :rate]) }
   if needs.least > 0 and needs.qualifier is none { faults.extend([:measure, :minimum]) }
   if choices.rate != :total and needs.least == 0 { faults.extend([:rate, :minimum]) }
@@ -169,6 +193,7 @@ pub fn at_fault(league: [Player], choices: Choices) -> List<Control> {
     :measure => not can_ask_less
       or Measure.all.any(measure => is_sound(league, Choices { ..choices, measure }))
     :rate => Rate.all.any(rate => is_sound(league, Choices { ..choices, rate }))
+    :records => Records.all.any(records => is_sound(league, Choices { ..choices, records }))
     else => true
   })
 }

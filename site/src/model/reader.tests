@@ -17,6 +17,7 @@ type Terms {
   scale: F64,
   qualifier: Stat,
   least: Int,
+  skips_seasons: Bool,
 }
 
 fn number(text: Str) -> F64 {
@@ -45,6 +46,7 @@ fn read_terms(tab: BrowserTab) -> Terms {
     scale: 1.0,
     qualifier: :games,
     least: 0,
+    skips_seasons: footnote(tab).contains("Seasons with no record count toward neither"),
   }
 
   note = footnote(tab)
@@ -74,15 +76,21 @@ fn add_up(lines: [Line], stat: Stat) -> Int? {
 fn work_out(terms: Terms) -> (List<(Text, F64)>, List<Text>) {
   var ranked = List<(Text, F64)>(), unranked = List<Text>()
   for player in archive.all_players() {
-    lines = player.lines.filter(line => terms.first <= line.year <= terms.last)
+    var lines = player.lines.filter(line => terms.first <= line.year <= terms.last)
     reached = add_up(lines, terms.qualifier)
     if lines.is_empty() or (reached is some(count) and count < terms.least) { continue }
+    played = lines.size
+    if terms.skips_seasons and terms.divisor is some(stat) {
+      lines.retain(line => line.figures.has(terms.counted) and line.figures.has(stat))
+    }
+
+    mark = if lines.size < played { "‡" } else { "" }
     divisor = if terms.divisor is some(stat) { add_up(lines, stat) } else { some(1) }
     surviving = lines.filter_map(line => line.figures.get(terms.qualifier)).sum()
     if surviving >= terms.least
         and add_up(lines, terms.counted) is some(amount)
         and divisor is some(per) {
-      ranked.push((player.name(), F64(amount) * terms.scale / F64(per)))
+      ranked.push((player.name() + mark, F64(amount) * terms.scale / F64(per)))
     } else {
       unranked.push(player.name())
     }
@@ -105,8 +113,9 @@ fn expect_chart_matches_its_words(tab: BrowserTab) {
   expect note.contains(" {ranked.size} who qualify")
   expect note.contains("are lost: {unranked.join(", ")}.") == not unranked.is_empty()
   expect headline(tab).ends_with("*") == note.contains("*")
-  expect note.contains("†") == names(tab).any(name => name.ends_with("†"))
-  if ranked[0].1 > ranked[1].1 { expect headline(tab).contains(ranked[0].0) }
+  expect note.contains("†") == names(tab).any(name => name.contains("†"))
+  expect note.contains("‡") == shown.any(name => name.ends_with("‡"))
+  if ranked[0].1 > ranked[1].1 { expect headline(tab).contains(ranked[0].0.replace("‡", "")) }
 }
 
 test "a reader could rebuild any chart from its footnote" {
@@ -114,7 +123,8 @@ test "a reader could rebuild any chart from its footnote" {
   tab = open_tab("/")
   var rng = random.new(each(1, 2, 3))
   for _ in 0..40 {
-    step = "section[aria-label={["Measure", "Seasons", "Rate", "Minimum"][rng.below(4)]}]"
+    step =
+      "section[aria-label={["Measure", "Seasons", "Rate", "Minimum", "Records"][rng.below(5)]}]"
     option = css("{step} .option:nth-of-type({1 + rng.below(tab.count(css("{step} .option")))})")
     before = (subhead(tab), footnote(tab))
     was_blocked = tab.name_of(option).contains("blocked by")

@@ -6,7 +6,7 @@ import ../league/archive
 import ../records/players { Player }
 import ../records/samples
 import ../records/seasons { Span }
-import ../rules/choices { Choices, Control, Measure, Minimum, Pick, Rate }
+import ../rules/choices { Choices, Control, Measure, Minimum, Pick, Rate, Records }
 import ../views/reading
 import ./plain_chart { PlainChart, chart_of }
 import ./plain_rules { at_fault }
@@ -30,6 +30,7 @@ pub fn with_pick(choices: Choices, pick: Pick) -> (Control, Choices) {
     :seasons(span) => (:seasons, Choices { ..choices, span })
     :rate(rate) => (:rate, Choices { ..choices, rate })
     :minimum(minimum) => (:minimum, Choices { ..choices, minimum })
+    :records(records) => (:records, Choices { ..choices, records })
   }
 }
 
@@ -62,6 +63,7 @@ pub fn all_options() -> List<Pick> {
     + [seasons(2020, 2026), seasons(2026, 2026)]
     + Rate.all.map(rate => Pick.rate(rate))
     + Minimum.all.map(minimum => Pick.minimum(minimum))
+    + Records.all.map(records => Pick.records(records))
 }
 
 // Reads words such as "Per game" or "1974–2026".
@@ -80,7 +82,7 @@ pub fn changes_in(words: Str) -> List<Pick> {
 }
 
 pub fn press_option(tab: BrowserTab, pick: Pick) {
-  section = ["Measure", "Seasons", "Rate", "Minimum"][Int(pick.control())]
+  section = ["Measure", "Seasons", "Rate", "Minimum", "Records"][Int(pick.control())]
   position = all_options().filter(other => other.control() == pick.control()).find(pick)
     else panic("it's an option")
   tab.click(css("section[aria-label={section}] .option:nth-of-type({position + 1})"))
@@ -127,7 +129,13 @@ fn Editor.take_a_step(edit self, tab: BrowserTab, edit rng: Rng) {
       self = Editor { league: @league, shown: @shown }
     }
     else => {
-      pick = all_options()[rng.below(all_options().size)]
+      // The records have only two of the options, so they'd seldom come up by themselves.
+      pick = if rng.below(5) == 0 {
+        Pick.records(Records.all[rng.below(2)])
+      } else {
+        all_options()[rng.below(all_options().size)]
+      }
+
       press_option(tab, pick)
       @ask_for(pick)
     }

@@ -65,6 +65,10 @@ pub fn gaps_in(stat: Stat, span: Span) -> List<Gap> {
   gaps.filter(gap => gap.stat == stat and gap.span.overlaps(span))
 }
 
+pub fn gaps_at_ends(stat: Stat, span: Span) -> List<Gap> {
+  gaps.filter(gap => gap.stat == stat and (gap.span.has(span.first) or gap.span.has(span.last)))
+}
+
 // The gaps that have seasons of the span on both sides.
 pub fn gaps_crossed(stat: Stat, span: Span) -> List<Gap> {
   gaps.filter(gap => gap.stat == stat and span.first < gap.span.first and gap.span.last < span.last)

@@ -32,10 +32,9 @@ pub fn Row.marked_name(self) -> Text {
 
 // Whether the dagger's note has to give this gap when he's on show.
 spec fn touches(gap: Gap, player: Player, choices: Choices) -> Bool {
-  (gap.stat == choices.measure.stat or choices.divisor() == gap.stat)
-    and any line in player.lines {
-      gap.span.first <= line.year <= gap.span.last and not choices.span.has(line.year)
-    }
+  (gap.stat == choices.measure.stat or choices.divisor() == gap.stat) and any line in player.lines {
+    gap.span.first <= line.year <= gap.span.last and not choices.span.has(line.year)
+  }
 }
 
 // A row has a dagger just if he played in a season outside the span when the league lacked the
@@ -154,7 +153,9 @@ fn row_for(entry: Entry, entries: [Entry], player: Player, choices: Choices) -> 
 }
 
 fn gaps_played_in(player: Player, choices: Choices) -> List<Gap> {
-  claim result.is_empty() == every line in player.lines { choices.span.has(line.year) or choices.is_measurable_in(line.year) }
+  claim result.is_empty() == every line in player.lines {
+    choices.span.has(line.year) or choices.is_measurable_in(line.year)
+  }
 
   history.gaps.filter(
     gap => (gap.stat == choices.measure.stat or choices.divisor() == gap.stat)

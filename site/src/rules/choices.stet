@@ -90,10 +90,10 @@ pub fn Choices.is_measurable_in(self, year: Year) -> Bool {
 
 pub fn Choices.gaps_crossed(self) -> List<Gap> { history.gaps_crossed(@measure.stat, @span) }
 
-pub type Control = measure | seasons | rate | minimum
+pub type Control = measure | seasons | rate | minimum | records
 
 // One option of one control.
-pub type Pick = measure(Measure) | seasons(Span) | rate(Rate) | minimum(Minimum)
+pub type Pick = measure(Measure) | seasons(Span) | rate(Rate) | minimum(Minimum) | records(Records)
 
 pub fn Pick.control(self) -> Control {
   match self {
@@ -101,6 +101,7 @@ pub fn Pick.control(self) -> Control {
     :seasons(_) => :seasons
     :rate(_) => :rate
     :minimum(_) => :minimum
+    :records(_) => :records
   }
 }
 
@@ -110,6 +111,7 @@ pub fn Pick.label(self) -> Text {
     :seasons(span) => span.label()
     :rate(rate) => rate.label
     :minimum(minimum) => minimum.label()
+    :records(records) => records.label
   }
 }
 
@@ -119,6 +121,7 @@ pub fn Choices.picked(self, control: Control) -> Pick {
     :seasons => :seasons(@span)
     :rate => :rate(@rate)
     :minimum => :minimum(@minimum)
+    :records => :records(@records)
   }
 }
 
@@ -139,5 +142,6 @@ pub fn Choices.after(self, pick: Pick) -> Choices {
     :seasons(span) => Choices { ..self, span }
     :rate(rate) => Choices { ..self, rate }
     :minimum(minimum) => Choices { ..self, minimum }
+    :records(records) => Choices { ..self, records }
   }
 }

@@ -2,8 +2,8 @@
 import ../records/history { Stat }
 import ../records/players { Player }
 import ../records/seasons { Year }
-import ./choices { Choices, Control, Measure, Pick, Rate }
-import ./clashes { clash, has_clash }
+import ./choices { Choices, Control, Measure, Pick, Rate, Records }
+import ./clashes { clash, clash_as_a_pair, has_clash }
 import ./ranking { count_qualified }
 import ./standings { standing }
 
@@ -16,13 +16,17 @@ pub data SmallField {
   unranked: Int = 0,
   blames_measure: Bool = false,
   blames_rate: Bool = false,
+  blames_records: Bool = false,
 }
 
 pub type Conflict =
-  | unrecorded(Control, Stat)  // The control needs a statistic that has a gap in the span.
-  | not_a_shot(Control)        // The control needs attempts, and the measure has none.
+  // The control needs a statistic that has a gap at an end of the span.
+  | unrecorded(Control, Stat)
+  | crosses_gap          // The span crosses a gap in the measure, under "Complete only".
+  | not_a_shot(Control)  // The control needs attempts, and the measure has none.
   | rate_without_minimum
   | percentage_without_attempts
+  | total_of_what_survives
   | too_few_qualify(SmallField)
   | out_of_reach(Stat)  // Even whole careers have too few of these attempts for the minimum.
 
@@ -30,18 +34,22 @@ pub type Conflict =
 pub fn Conflict.involves(self, control: Control) -> Bool {
   match self {
     :unrecorded(needy, _) => control == needy or control == :seasons
+    :crosses_gap => control is :measure | :seasons | :records
     :not_a_shot(needy) => control == needy or control == :measure
     :rate_without_minimum | :percentage_without_attempts => control is :rate | :minimum
+    :total_of_what_survives => control is :rate | :records
     :too_few_qualify(field) => match control {
       :measure => field.blames_measure
       :rate => field.blames_rate
+      :records => field.blames_records
       :seasons | :minimum => true
     }
     :out_of_reach(_) => control is :measure | :minimum
   }
 }
 
-// The conflicts among the measure, the rate and the minimum, which no span could settle.
+// The conflicts among the measure, the rate, the minimum and the records, which no span could
+// settle.
 pub fn mismatches(choices: Choices) -> List<Conflict> {
   is_shot = choices.measure.attempts is not none
   counts_attempts = choices.minimum.unit == :attempts
@@ -54,22 +62,40 @@ pub fn mismatches(choices: Choices) -> List<Conflict> {
   }
 
   if counts_attempts and not is_shot { found.push(:not_a_shot(:minimum)) }
+  if choices.rate == :total and choices.records == :surviving {
+    found.push(:total_of_what_survives)
+  }
+
   found
 }
 
+// "What survives" minds a gap only at an end of the span.
 fn has_gap(needed: Stat?, choices: Choices) -> Bool {
-  needed is some(stat) and not history.is_recorded_throughout(stat, choices.span)
+  stat = needed else return false
+  span = choices.span
+  match choices.records {
+    :complete => not history.is_recorded_throughout(stat, span)
+    :surviving =>
+      not (history.is_recorded(stat, span.first) and history.is_recorded(stat, span.last))
+  }
 }
 
 pub fn is_allowed(league: [Player], choices: Choices) -> Bool {
-  // No chart reaches into a season that lacks a statistic that it relies on.
+  // No chart begins or ends in a season that lacks a statistic that it relies on, and only "What
+  // survives" can have one in between.
   claim if result {
     every stat: Stat {
       every year: Year {
-        if choices.relies_on(stat) and choices.span.has(year) { history.is_recorded(stat, year) }
+        if choices.relies_on(stat) and choices.span.has(year) {
+          history.is_recorded(stat, year)
+            or (choices.records == :surviving and choices.span.first < year < choices.span.last)
+        }
       }
     }
   }
+
+  // A total that skipped a season would count it as zero.
+  claim if result and choices.rate == :total { choices.records == :complete }
 
   // A rate always has something to divide by, and one lucky night never qualifies for it.
   claim if result and choices.rate != :total {
@@ -97,8 +123,12 @@ pub fn find(league: [Player], choices: Choices) -> List<Conflict> {
   }
 
   var found = mismatches(choices)
-  if has_gap(choices.measure.stat, choices) {
+  if not history.gaps_at_ends(choices.measure.stat, choices.span).is_empty() {
     found.push(:unrecorded(:measure, choices.measure.stat))
+  }
+
+  if choices.records == :complete and not choices.gaps_crossed().is_empty() {
+    found.push(:crosses_gap)
   }
 
   // Games were always counted, and attempts go with their shots, which leaves only minutes.
@@ -117,8 +147,17 @@ pub fn find(league: [Player], choices: Choices) -> List<Conflict> {
   blames_measure = lacks_shooters(league, choices)
     or Measure.all.any(measure => is_allowed(league, Choices { ..choices, measure }))
   blames_rate = Rate.all.any(rate => is_allowed(league, Choices { ..choices, rate }))
+  blames_records = Records.all.any(records => is_allowed(league, Choices { ..choices, records }))
   unranked = league.count(player => standing(player, choices) is :incomplete)
-  [:too_few_qualify(SmallField { qualified, unranked, blames_measure, blames_rate })]
+  [
+    :too_few_qualify(SmallField {
+      qualified,
+      unranked,
+      blames_measure,
+      blames_rate,
+      blames_records,
+    }),
+  ]
 }
 
 // Whether too few qualify for a percentage even with the lowest minimum that it can have.
@@ -169,17 +208,25 @@ pub proof fn names_just_what_clashes(
   claim is_named(control, league, current, pick)
     == clash(current.after(pick), pick.control(), control)
 
-  // She's never sent to change a choice for nothing: no chart has both it and the option.
+  // She's never sent to change a choice for nothing. No chart has both it and the option, or, if
+  // they clash only by crossing a gap, those two and the third choice in that clash.
+  spec wanted = current.after(pick)
   claim if is_named(control, league, current, pick) {
     every other: Choices {
-      if other.has(pick) and other.has(current.picked(control)) { not is_allowed(league, other) }
+      keeps_the_clash = if clash_as_a_pair(wanted, pick.control(), control) {
+        other.has(pick) and other.has(current.picked(control))
+      } else {
+        other == Choices { ..wanted, rate: other.rate, minimum: other.minimum }
+      }
+
+      if keeps_the_clash { not is_allowed(league, other) }
     }
   }
 }
 
 // If nothing clashes but too few qualify, that's down to the seasons and the minimum. The measure
 // takes the place of the seasons if no span would do, and joins them if no minimum would. The
-// measure and the rate also join them if another would do.
+// measure, the rate and the records also join them if another would do.
 spec fn thins_the_field(control: Control, league: [Player], choices: Choices) -> Bool {
   if out_of_reach(league, choices) is not none {
     control is :measure | :minimum
@@ -188,6 +235,7 @@ spec fn thins_the_field(control: Control, league: [Player], choices: Choices) ->
       :measure => lacks_shooters(league, choices)
         or any measure: Measure { is_allowed(league, Choices { ..choices, measure }) }
       :rate => any rate: Rate { is_allowed(league, Choices { ..choices, rate }) }
+      :records => any records: Records { is_allowed(league, Choices { ..choices, records }) }
       :seasons | :minimum => true
     }
   }

@@ -1,7 +1,7 @@
 import ../league/archive
 import ../records/samples { years }
 import ../records/seasons { first_year, last_year }
-import ./choices { Measure, Minimum, Rate }
+import ./choices { Measure, Minimum, Rate, Records }
 
 fn blocks() -> Choices {
   Choices { measure: :blocks, span: years(1968, 2026), rate: :per_game, minimum: :games_400 }
@@ -34,10 +34,11 @@ test "an offer lapses when she declines it or picks something else" {
 
 // A fix is proved to be found whenever any chart includes the pick. So these two tests show that in
 // this league, every blocked option has a way out, wherever she starts from.
-test "every measure, rate and minimum has some chart" {
+test "every measure, rate, minimum and kind of records has some chart" {
   picks = Measure.all.map(measure => Pick.measure(measure))
     + Rate.all.map(rate => Pick.rate(rate))
     + Minimum.all.map(minimum => Pick.minimum(minimum))
+    + Records.all.map(records => Pick.records(records))
   var desk = opened()
   for pick in picks {
     desk.pick(pick)

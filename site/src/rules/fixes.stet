@@ -1,12 +1,14 @@
 // Finds the smallest change that would free a blocked option.
 import ../records/players { Player }
 import ../records/seasons { Span, first_year, last_year }
-import ./choices { Choices, Control, Measure, Minimum, Pick, Rate }
+import ./choices { Choices, Control, Measure, Minimum, Pick, Rate, Records }
 import ./conflicts { is_allowed, mismatches }
 
 // Each of these is more than everything after it can add up to.
 const per_choice = 10_000
 const new_subject = 1_000
+const per_step = 2
+const other_records = 1
 
 spec fn choices_touched(from: Choices, to: Choices) -> Int {
   Control.all.count(control => from.picked(control) != to.picked(control))
@@ -19,17 +21,21 @@ spec fn steps_taken(from: Choices, to: Choices) -> Int {
     + (Int(from.rate) - Int(to.rate)).abs()
     + (from.minimum.level - to.minimum.level).abs()
     + (if from.minimum.unit == to.minimum.unit { 0 } else { 1 })
+    + (if from.records == to.records { 0 } else { 1 })
 }
 
 // A change is smaller if it touches fewer choices. After that, it's smaller if it keeps the
 // measure, since that's what the story is about. After that, it's smaller if it takes fewer steps.
+// If all of those are equal, the one that leaves the records alone comes first.
 spec fn is_smaller(from: Choices, one: Choices, other: Choices) -> Bool {
   if choices_touched(from, one) != choices_touched(from, other) {
     choices_touched(from, one) < choices_touched(from, other)
   } else if (one.measure == from.measure) != (other.measure == from.measure) {
     one.measure == from.measure
-  } else {
+  } else if steps_taken(from, one) != steps_taken(from, other) {
     steps_taken(from, one) < steps_taken(from, other)
+  } else {
+    one.records == from.records and other.records != from.records
   }
 }
 
@@ -47,17 +53,18 @@ pub fn size_of_change(from: Choices, to: Choices) -> Int {
     + weigh(minimum_steps(from.minimum, to.minimum))
     + weigh(from.span.distance(to.span))
     + (if measure_steps > 0 { new_subject } else { 0 })
+    + (if from.records == to.records { 0 } else { weigh(1) + other_records })
 }
 
 fn weigh(steps: Int) -> Int {
-  if steps == 0 { 0 } else { per_choice + steps }
+  if steps == 0 { 0 } else { per_choice + per_step * steps }
 }
 
 fn minimum_steps(from: Minimum, to: Minimum) -> Int {
   (from.level - to.level).abs() + (if from.unit == to.unit { 0 } else { 1 })
 }
 
-// The closest span that works with the other three choices as they are.
+// The closest span that works with the other four choices as they are.
 pub fn nearest_span(league: [Player], wanted: Choices) -> Span? {
   claim if result is some(span) { is_allowed(league, Choices { ..wanted, span }) }
   claim every span: Span {
@@ -154,28 +161,29 @@ pub proof fn no_fix_is_smaller(league: [Player], current: Choices, pick: Pick, o
   }
 }
 
-// Every mix of a measure, a rate and a minimum, in the order of `mix_number`.
+// Every mix of a measure, a rate, a minimum and records, in the order of `mix_number`.
 fn every_mix(span: Span) -> List<Choices> {
-  (rates, minimums) = (Rate.all.size, Minimum.all.size)
-  List.filled_by(Measure.all.size * rates * minimums, number => Choices {
-    measure: Measure.all[number / minimums / rates],
+  (rates, minimums, kinds) = (Rate.all.size, Minimum.all.size, Records.all.size)
+  List.filled_by(Measure.all.size * rates * minimums * kinds, number => Choices {
+    measure: Measure.all[number / kinds / minimums / rates],
     span,
-    rate: Rate.all[number / minimums % rates],
-    minimum: Minimum.all[number % minimums],
+    rate: Rate.all[number / kinds / minimums % rates],
+    minimum: Minimum.all[number / kinds % minimums],
+    records: Records.all[number % kinds],
   })
 }
 
 spec fn mix_number(choices: Choices) -> Int {
-  (Int(choices.measure) * Rate.all.size + Int(choices.rate)) * Minimum.all.size
-    + Int(choices.minimum)
+  by_rate = Int(choices.measure) * Rate.all.size + Int(choices.rate)
+  by_minimum = by_rate * Minimum.all.size + Int(choices.minimum)
+  by_minimum * Records.all.size + Int(choices.records)
 }
 
 fn is_as_close(best: Choices?, other: Choices, wanted: Choices) -> Bool {
   best is some(fix) and size_of_change(wanted, fix) <= size_of_change(wanted, other)
 }
 
-// Tries one measure, rate and minimum over every span, and returns whichever is closer of that
-// and the best so far.
+// Tries one mix over every span, and returns whichever is closer of that and the best so far.
 fn closer(
   best: Choices?,
   trial: Choices,

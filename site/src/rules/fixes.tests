@@ -40,6 +40,24 @@ test "two changes are offered before three" {
     == Choices { ..blocks(), measure: :field_goals, rate: :percentage, minimum: :attempts_2000 }
 }
 
+test "a switch of records is one step, and loses a tie" {
+  crossing = Choices { ..blocks(), span: years(1970, 1984) }
+  expect fix(crossing, :measure(:steals))
+    == Choices { ..crossing, measure: :steals, records: :surviving }
+
+  // Men with lost minutes would make up the five, but so would the next rate along.
+  timed = Choices {
+    measure: :points,
+    span: years(1974, 1990),
+    rate: :per_36,
+    minimum: :minutes_12000,
+  }
+
+  wanted = Choices { ..timed, minimum: :minutes_25000 }
+  expect is_allowed(archive.all_players(), Choices { ..wanted, records: :surviving })
+  expect fix(timed, :minimum(:minutes_25000)) == Choices { ..wanted, rate: :per_game }
+}
+
 test "nothing is offered when nothing would work" {
   expect smallest_fix([], blocks(), :seasons(all_time)) is none
 }
@@ -50,7 +68,7 @@ fn label(choices: Choices) -> Text {
 
 // Where choices clash, this is proved. Where too few qualify, it depends on the league.
 test "an offer for a field that's too small changes a choice that was named" {
-  set_time_limit(300s)
+  set_time_limit(1200s)
   league = archive.all_players()
   spans = [
     all_time,
@@ -64,6 +82,7 @@ test "an offer for a field that's too small changes a choice that was named" {
     + spans.map(span => Pick.seasons(span))
     + Rate.all.map(rate => Pick.rate(rate))
     + Minimum.all.map(minimum => Pick.minimum(minimum))
+    + Records.all.map(records => Pick.records(records))
   var misleading = ""
   for current in spans.flat_map(every_mix).filter(choices => is_allowed(league, choices)) {
     for pick in picks {

@@ -8,6 +8,8 @@
 .minimums { grid-template-columns: 0.8fr repeat(4, 1fr) }
 .minimums > :global(:first-child) { grid-row: span 3 }
 
+.records { grid-template-columns: repeat(2, 1fr) }
+
 @container (width < 32rem) {
   .measures > :global(*) { grid-column: span 2 }
   .minimums { grid-template-columns: repeat(4, 1fr) }

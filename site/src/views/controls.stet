@@ -1,4 +1,4 @@
-import ../rules/choices { Measure, Minimum, Rate }
+import ../rules/choices { Measure, Minimum, Rate, Records }
 import ./options { Option, Step }
 
 pub view MeasureStep() {
@@ -23,6 +23,18 @@ pub view MinimumStep() {
       for minimum in Minimum.all {
         <Option pick={:minimum(minimum)} text={minimum.label()}/>
       }
+    </div>
+  </Step>
+}
+
+pub view RecordsStep() {
+  <Step
+    control={:records}
+    title="Records"
+    hint="If a season has no record, leave the man out, or rank him on his other seasons."
+  >
+    <div class="options records">
+      for records in Records.all { <Option pick={:records(records)} text={records.label}/> }
     </div>
   </Step>
 }

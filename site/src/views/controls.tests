@@ -34,11 +34,11 @@ test "a blocked option names its blocker, and changes nothing until she agrees" 
       + "The league didn’t count minutes until 1974."
   expect tab.is_focused(css(".offer"))
   expect subhead(tab) == "Blocks per game, 1968–2026"
-  expect pressed(tab) == ["Blocks", "Per game", "400 games"]
+  expect pressed(tab) == ["Blocks", "Per game", "400 games", "Complete only"]
 
   tab.click("Change seasons to 1974–2026")
   expect offer(tab) == ""
-  expect pressed(tab) == ["Blocks", "Per 36 minutes", "400 games"]
+  expect pressed(tab) == ["Blocks", "Per 36 minutes", "400 games", "Complete only"]
   expect headline(tab) == "Minute for minute, Anders Holm is the top shot blocker on record*"
   expect names(tab)[..3] == ["Anders Holm", "Moses Okafor†", "Emeka Diallo"]
   expect figures(tab)[..3] == ["4.17", "3.82", "3.21"]

@@ -43,7 +43,7 @@ test "a span and a minimum block each other when too few would qualify" {
   tab.click("Last season, blocked by minimum")
   expect offer(tab).ends_with("Nobody would qualify with 400 games in 2026, and a chart needs 5.")
   tab.click("Change minimum to 50 games")
-  expect pressed(tab) == ["Blocks", "Last season", "Per game", "50 games"]
+  expect pressed(tab) == ["Blocks", "Last season", "Per game", "50 games", "Complete only"]
   tab.click("200 games, blocked by seasons")
   tab.click("Change seasons to 2024–2026")
   expect tab.value("From") == "2024" and tab.value("First season") == "2024"
@@ -64,7 +64,7 @@ test "sliding past the records leaves the chart alone, and declining puts the th
 
 test "she can cross a gap by moving one end and then the other" {
   tab = open_tab("/")
-  tab.click("Steals, blocked by seasons")
+  tab.click("Steals, blocked by seasons, records")
   tab.click("Change seasons to 1984–2026")
   tab.type("From", "1970")
   expect offer(tab).ends_with("Nobody counted steals in the scorers’ strike of 1982–1983.")

@@ -26,7 +26,7 @@ test "an accepted offer is undone in one step, and a refusal takes none" {
   tab.click("Turnovers, blocked by seasons")
   expect tab.is_disabled("Undo")
   tab.click("Change seasons to 1979–2026")
-  tab.click("Steals, blocked by seasons")
+  tab.click("Steals, blocked by seasons, records")
   tab.press("ctrl+z")
   expect subhead(tab) == "Blocks per game, 1968–2026" and offer(tab) == ""
   expect tab.is_disabled("Undo")

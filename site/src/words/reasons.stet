@@ -42,11 +42,13 @@ pub fn reasons(found: [Conflict], wanted: Choices) -> Text {
 
 fn reason(conflict: Conflict, wanted: Choices) -> Text {
   match conflict {
-    :unrecorded(_, stat) => history.explain(history.gaps_in(stat, wanted.span))
+    :unrecorded(_, stat) => history.explain(history.gaps_at_ends(stat, wanted.span))
+    :crosses_gap => history.explain(wanted.gaps_crossed())
     :not_a_shot(_) => "{wanted.measure.label} aren’t a kind of shot, so they have no attempts."
     :rate_without_minimum => "A rate needs a minimum, or one lucky night could top the chart."
     :percentage_without_attempts =>
       "A percentage needs a minimum of attempts, or one lucky shot could top the chart."
+    :total_of_what_survives => "A total that skips a season would count it as zero."
     :too_few_qualify(field) => {
       count = field.qualified
       who = if count == 0 { "Nobody" } else { "Only {count.with_noun("player", "players")}" }

@@ -1,12 +1,7 @@
-import test_tabs { BrowserTab, css, open_tab, wait }
+import test_tabs { BrowserTab, css, open_tab }
+import ./reading { look_up }
 
 with test_tabs
-
-fn look_up(tab: BrowserTab, name: Str) {
-  tab.type("Find a player", name)
-  wait(1s)
-  tab.click(css("td button", text: name))
-}
 
 fn first_row(tab: BrowserTab) -> List<Text> { tab.texts(css("tbody td"))[..5] }
 

@@ -1,5 +1,5 @@
 // Reads the chart back from the page.
-import test_tabs { BrowserTab, css }
+import test_tabs { BrowserTab, css, wait }
 
 pub fn headline(tab: BrowserTab) -> Text { tab.texts(css(".chart-headline")).join(" ") }
 pub fn subhead(tab: BrowserTab) -> Text { tab.texts(css(".chart-subhead")).join(" ") }
@@ -9,3 +9,9 @@ pub fn figures(tab: BrowserTab) -> List<Text> { tab.texts(css(".chart-figure")) 
 
 pub fn offer(tab: BrowserTab) -> Text { tab.texts(css(".offer p")).join(" ") }
 pub fn pressed(tab: BrowserTab) -> List<Text> { tab.texts(css(".option[aria-pressed=true]")) }
+
+pub fn look_up(tab: BrowserTab, name: Str) {
+  tab.type("Find a player", name)
+  wait(1s)
+  tab.click(css("td button", text: name))
+}

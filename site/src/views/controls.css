@@ -1,6 +1,5 @@
-/* The three kinds of shot have the second row to themselves. */
-.measures { grid-template-columns: repeat(6, 1fr) }
-.measures > :global(:nth-child(n + 7)) { grid-column: span 2 }
+/* The three kinds of shot have the last row to themselves. */
+.measures { grid-template-columns: repeat(3, minmax(0, 1fr)) }
 
 .rates { grid-template-columns: repeat(4, 1fr) }
 
@@ -11,7 +10,6 @@
 .records { grid-template-columns: repeat(2, 1fr) }
 
 @container (width < 32rem) {
-  .measures > :global(*) { grid-column: span 2 }
   .minimums { grid-template-columns: repeat(4, 1fr) }
   .minimums > :global(:first-child) { grid-area: auto / span 4 }
 }

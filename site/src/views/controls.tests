@@ -113,3 +113,13 @@ test "a card goes on to name the seasons that its offer would widen" {
       + "Nobody would qualify with 6,000 minutes in 2026, and a chart needs 5."
   expect tab.is_visible("Change seasons to 2024–2026 and rate to Per 36 minutes")
 }
+
+test "the measure buttons are equal in width" {
+  tab = open_tab("/")
+  for width in [1440, 1000, 360] {
+    tab.resize(width, 900)
+    buttons = tab.bounding_boxes(css(".measures .option"))
+    expect buttons.size == 9
+      and buttons.all(button => (button.width - buttons[0].width).abs() < 0.1)
+  }
+}

@@ -108,7 +108,8 @@ pub fn season_by_season(player: Player, choices: Choices) -> List<Season> {
 
   player.lines.map(line => {
     year = line.year
-    alone = Choices { ..choices, span: Span { first: year, last: year }, minimum: :anyone }
+    span = Span { first: year, last: year }
+    alone = Choices { ..choices, span, minimum: :anyone, records: :complete }
     match standing(player, alone) {
       :qualified(score) => Season { year, score, note: working(score, alone) }
       :incomplete => Season {

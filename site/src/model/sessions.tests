@@ -214,7 +214,14 @@ fn expect_exports(tab: BrowserTab, chart: PlainChart) {
 
 test "every export has both daggers and all four paragraphs" {
   tab = open_tab("/?chart=steals-1970-2026-per_game-games_400-top_10-wide-color-surviving")
-  choices = Choices { measure: :steals, span: samples.years(1970, 2026), rate: :per_game, minimum: :games_400, records: :surviving }
+  choices = Choices {
+    measure: :steals,
+    span: samples.years(1970, 2026),
+    rate: :per_game,
+    minimum: :games_400,
+    records: :surviving,
+  }
+
   chart = chart_of(archive.all_players(), choices, 10)
   expect chart.footnote.size == 4
   expect_chart(tab, chart)

@@ -176,6 +176,14 @@ pub fn Board.gaps(self) -> List<Gap> {
   history.gaps.filter(gap => @rows().any(row => row.gaps.has(gap)))
 }
 
+// The rows on show that have a dropped season, in their order.
+pub fn Board.rows_with_drops(self) -> List<Row> {
+  claim result == @field[..@shown].filter(row => not row.dropped.is_empty())
+  claim result.is_empty() != any row in @rows() { row.drops_seasons() }
+
+  @rows().filter(row => row.drops_seasons())
+}
+
 // A shared place is written as "T3".
 pub fn Board.place_label(self, row: Row) -> Text {
   if @field.count(other => other.place == row.place) > 1 { "T{row.place}" } else { "{row.place}" }

@@ -128,6 +128,10 @@ pub fn Choices.picked(self, control: Control) -> Pick {
 pub fn Choices.has(self, pick: Pick) -> Bool { @picked(pick.control()) == pick }
 
 pub fn Choices.differences(self, other: Choices) -> List<Control> {
+  claim every control: Control {
+    result.has(control) == (@picked(control) != other.picked(control))
+  }
+
   Control.all.filter(control => @picked(control) != other.picked(control))
 }
 

@@ -122,22 +122,15 @@ pub fn find(league: [Player], choices: Choices) -> List<Conflict> {
     result.is_empty() or not blockers(result, touched).is_empty()
   }
 
-  var found = mismatches(choices)
-  if not history.gaps_at_ends(choices.measure.stat, choices.span).is_empty() {
-    found.push(:unrecorded(:measure, choices.measure.stat))
-  }
-
-  if choices.records == :complete and not choices.gaps_crossed().is_empty() {
-    found.push(:crosses_gap)
-  }
-
-  // Games were always counted, and attempts go with their shots, which leaves only minutes.
-  if has_gap(:minutes, choices) {
-    if choices.rate == :per_36 { found.push(:unrecorded(:rate, :minutes)) }
-    if choices.minimum.unit == :minutes { found.push(:unrecorded(:minimum, :minutes)) }
+  claim if has_clash(choices) { result == clashes_in(choices) }
+  claim if not has_clash(choices) and not result.is_empty() {
+    result.size == 1 and every control: Control {
+      result[0].involves(control) == thins_the_field(control, league, choices)
+    }
   }
 
   // The size of the field means nothing until the rest is sound.
+  found = clashes_in(choices)
   if not found.is_empty() { return found }
   qualified = count_qualified(league, choices)
   if qualified >= smallest_field { return [] }
@@ -158,6 +151,31 @@ pub fn find(league: [Player], choices: Choices) -> List<Conflict> {
       blames_records,
     }),
   ]
+}
+
+fn clashes_in(choices: Choices) -> List<Conflict> {
+  claim result.is_empty() != has_clash(choices)
+  claim every control: Control {
+    (any conflict in result { conflict.involves(control) })
+      == any other: Control { clash(choices, control, other) }
+  }
+
+  var found = mismatches(choices)
+  if not history.gaps_at_ends(choices.measure.stat, choices.span).is_empty() {
+    found.push(:unrecorded(:measure, choices.measure.stat))
+  }
+
+  if choices.records == :complete and not choices.gaps_crossed().is_empty() {
+    found.push(:crosses_gap)
+  }
+
+  // Games were always counted, and attempts go with their shots, which leaves only minutes.
+  if has_gap(:minutes, choices) {
+    if choices.rate == :per_36 { found.push(:unrecorded(:rate, :minutes)) }
+    if choices.minimum.unit == :minutes { found.push(:unrecorded(:minimum, :minutes)) }
+  }
+
+  found
 }
 
 // Whether too few qualify for a percentage even with the lowest minimum that it can have.

@@ -23,10 +23,27 @@ pub fn further(league: [Player], current: Choices, pick: Pick, fix: Choices) -> 
 
   wanted = current.after(pick)
   named = blockers(find(league, wanted), pick.control())
-  wanted.differences(fix).filter(control => not named.has(control)).map(control => {
+  unnamed = wanted.differences(fix).filter(control => not named.has(control))
+  prove every control: Control {
+    named.has(control) == is_named(control, league, current, pick)
+  }
+
+  prove every control: Control {
+    unnamed.has(control)
+      == (fix.picked(control) != wanted.picked(control) and not named.has(control))
+  }
+
+  obstacles = unnamed.map(control => {
     kept = fix.after(wanted.picked(control))
     Obstacle { control, kept, found: find(league, kept) }
   })
+
+  prove every i, control in unnamed { obstacles[i].control == control }
+  prove every control: Control {
+    unnamed.has(control) == any obstacle in obstacles { obstacle.control == control }
+  }
+
+  obstacles
 }
 
 // If any one choice that an offer changes stayed as she has it, that choice would block the offered
@@ -45,6 +62,7 @@ pub proof fn every_change_has_a_reason(
   claim blockers(find(league, kept), pick.control()).has(control)
 
   // If she could keep that choice, there would be a smaller fix.
+  prove kept.has(pick) and kept.after(pick) == kept and kept.after(fix.picked(control)) == fix
   if conflicts.is_allowed(league, kept) { fixes.no_fix_is_smaller(league, current, pick, kept) }
   conflicts.names_whatever_would_free_it(league, kept, pick, fix.picked(control))
 }

@@ -158,7 +158,9 @@ pub fn counted(player: Player, stat: Stat, choices: Choices) -> Int {
 pub fn dropped_seasons(player: Player, choices: Choices) -> List<Span> {
   claim are_his_dropped_seasons(result, player, choices)
 
-  seasons.runs(player.lines.filter(line => drops(line, choices)).map(line => line.year))
+  years = player.lines.filter(line => drops(line, choices)).map(line => line.year)
+  prove years.is_empty() != has_dropped(player, choices)
+  seasons.runs(years)
 }
 
 pub spec fn are_his_dropped_seasons(runs: [Span], player: Player, choices: Choices) -> Bool {
@@ -219,6 +221,15 @@ pub proof fn a_minimum_once_met_stays_met(player: Player, choices: Choices, part
   claim standing(player, choices) is :qualified(_)
 }
 
+proof fn sums_of_the_rest(player: Player, rest: Player, stat: Stat, choices: Choices) {
+  require identical(rest.lines, player.lines.filter(line => not is_dropped(line, choices)))
+
+  spec sum = summed_without_dropped(player, stat, choices)
+  claim summed(rest, stat, choices.span) == sum
+  claim summed_without_dropped(rest, stat, Choices { ..choices, records: :complete }) == sum
+  claim sum <= summed(player, stat, choices.span)
+}
+
 // A man is ranked just as "Complete only" would rank him if he had sat out his dropped seasons.
 pub proof fn dropped_seasons_add_nothing(
   player: Player,
@@ -229,6 +240,16 @@ pub proof fn dropped_seasons_add_nothing(
   require identical(rest.lines, player.lines.filter(line => not is_dropped(line, choices)))
   claim (standing(player, choices) == :qualified(score))
     == (standing(rest, Choices { ..choices, records: :complete }) == :qualified(score))
+
+  sums_of_the_rest(player, rest, choices.measure.stat, choices)
+  if choices.divisor() is some(stat) { sums_of_the_rest(player, rest, stat, choices) }
+  if choices.qualifier() is some(stat) { sums_of_the_rest(player, rest, stat, choices) }
+  prove if has_dropped(player, choices) {
+    is_complete(rest, choices) and not is_complete(player, choices)
+  }
+
+  prove if not has_dropped(player, choices) { identical(rest.lines, player.lines) }
+  prove if has_remainder(player, choices) { rest.played_in(choices.span) }
 }
 
 // "What survives" changes nobody's figure, and makes nobody miss the minimum. All that it can do is

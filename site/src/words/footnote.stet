@@ -27,7 +27,7 @@ spec fn Note.is_true_of(self, board: Board) -> Bool {
     :skips_seasons(crossed) => crossed == choices.gaps_crossed()
     :unranked(names) => names == board.unranked
     :outlasts_records(gaps) => gaps == board.gaps()
-    :drops_seasons(rows) => rows == board.rows().filter(row => row.drops_seasons())
+    :drops_seasons(rows) => rows == board.rows_with_drops()
   }
 }
 
@@ -60,10 +60,35 @@ pub fn footnote(board: Board) -> List<Text> {
   }
 
   claim if has_double_dagger {
-    result.last() == sentence(:drops_seasons(board.rows().filter(row => row.drops_seasons())))
+    result.last() == sentence(:drops_seasons(board.rows_with_drops()))
   }
 
-  [terms(board).map(sentence).join(" ")] + marks(board).map(sentence)
+  (sentences, paragraphs) = (terms(board).map(sentence), marks(board).map(sentence))
+  prove paragraphs.size == Int(has_asterisk) + Int(has_dagger) + Int(has_double_dagger)
+  prove sentences.size == 2 + Int(cut > 0) + Int(choices.rate != :total) + Int(skips_seasons)
+  prove sentences[0] == sentence(:minimum(choices.minimum, choices.measure, choices.span))
+  prove sentences[1] == sentence(:field(board.rows().size, board.field.size, has_asterisk))
+  prove if cut > 0 { sentences[2] == sentence(:tied_but_cut(cut)) }
+  prove if choices.rate != :total {
+    sentences[2 + Int(cut > 0)] == sentence(:method(choices.rate, choices.measure))
+  }
+
+  prove if skips_seasons {
+    sentences[sentences.size - 1] == sentence(:skips_seasons(crossed))
+  }
+
+  proof joins_in_order(sentences, cut > 0, choices.rate != :total, skips_seasons)
+  [sentences.join(" ")] + paragraphs
+}
+
+proof fn joins_in_order(parts: [Text], has_tie: Bool, has_method: Bool, has_skip: Bool) {
+  require parts.size == 2 + Int(has_tie) + Int(has_method) + Int(has_skip)
+  claim parts.join(" ")
+    == parts[0]
+      + " {parts[1]}"
+      + (if has_tie { " {parts[2]}" } else { "" })
+      + (if has_method { " {parts[2 + Int(has_tie)]}" } else { "" })
+      + (if has_skip { " {parts[parts.size - 1]}" } else { "" })
 }
 
 fn terms(board: Board) -> List<Note> {
@@ -94,11 +119,13 @@ fn marks(board: Board) -> List<Note> {
   claim result.has(:unranked(board.unranked)) == not board.unranked.is_empty()
   claim result.has(:outlasts_records(board.gaps()))
     == any row in board.rows() { row.outlasts_records() }
+  claim result.has(:drops_seasons(board.rows_with_drops()))
+    == any row in board.rows() { row.drops_seasons() }
 
   var notes = List<Note>()
   if not board.unranked.is_empty() { notes.push(:unranked(board.unranked)) }
   if board.rows().any(row => row.outlasts_records()) { notes.push(:outlasts_records(board.gaps())) }
-  marked = board.rows().filter(row => row.drops_seasons())
+  marked = board.rows_with_drops()
   if not marked.is_empty() { notes.push(:drops_seasons(marked)) }
   notes
 }

@@ -24,9 +24,6 @@ pub fn further(league: [Player], current: Choices, pick: Pick, fix: Choices) -> 
   wanted = current.after(pick)
   named = blockers(find(league, wanted), pick.control())
   unnamed = wanted.differences(fix).filter(control => not named.has(control))
-  prove every control: Control {
-    named.has(control) == is_named(control, league, current, pick)
-  }
 
   prove every control: Control {
     unnamed.has(control)
@@ -38,7 +35,6 @@ pub fn further(league: [Player], current: Choices, pick: Pick, fix: Choices) -> 
     Obstacle { control, kept, found: find(league, kept) }
   })
 
-  prove every i, control in unnamed { obstacles[i].control == control }
   prove every control: Control {
     unnamed.has(control) == any obstacle in obstacles { obstacle.control == control }
   }

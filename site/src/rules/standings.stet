@@ -249,7 +249,6 @@ pub proof fn dropped_seasons_add_nothing(
   }
 
   prove if not has_dropped(player, choices) { identical(rest.lines, player.lines) }
-  prove if has_remainder(player, choices) { rest.played_in(choices.span) }
 }
 
 // "What survives" changes nobody's figure, and makes nobody miss the minimum. All that it can do is

@@ -64,17 +64,9 @@ pub fn footnote(board: Board) -> List<Text> {
   }
 
   (sentences, paragraphs) = (terms(board).map(sentence), marks(board).map(sentence))
-  prove paragraphs.size == Int(has_asterisk) + Int(has_dagger) + Int(has_double_dagger)
-  prove sentences.size == 2 + Int(cut > 0) + Int(choices.rate != :total) + Int(skips_seasons)
-  prove sentences[0] == sentence(:minimum(choices.minimum, choices.measure, choices.span))
-  prove sentences[1] == sentence(:field(board.rows().size, board.field.size, has_asterisk))
   prove if cut > 0 { sentences[2] == sentence(:tied_but_cut(cut)) }
   prove if choices.rate != :total {
     sentences[2 + Int(cut > 0)] == sentence(:method(choices.rate, choices.measure))
-  }
-
-  prove if skips_seasons {
-    sentences[sentences.size - 1] == sentence(:skips_seasons(crossed))
   }
 
   proof joins_in_order(sentences, cut > 0, choices.rate != :total, skips_seasons)

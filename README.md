@@ -67,36 +67,53 @@ The proofs hold for any list of players, and for calls that return. They take th
 measures and minimums as given. No proof covers what a view draws.
 
 **A figure that nobody recorded never counts as zero.**
-- Proved: the choices never include a season in which the league lacked a statistic that they need.
-  A player who lacks a figure for the measure, or for what it's divided by, is never ranked, and the
-  list of seasons for his card has no figure for a season that lacks one.
+- Proved: a span never begins or ends in a season in which the league lacked a statistic that the
+  choices need, and under "Complete only" it has no such season at all. A total is always "Complete
+  only". A player who lacks a figure for the measure, or for what it's divided by, is never ranked
+  unless that season is dropped, and the list of seasons for his card has no figure for it.
 - Only tested: which statistics each measure, rate and minimum need, and that the archive has just
   the gaps above.
 
 **A lost figure never counts against a man, and nobody without a dropped season is ranked unless he
 would qualify, with the same figure, whatever the lost ones were.**
-- Proved: a man who played is ranked just when his surviving figures inside the span reach the
-  minimum, the measure and what it's divided by are complete, and he has something to divide by. If
-  some are lost and the rest fall short, he's named as unranked, and is never taken to have missed it.
-- Proved: whatever values were found for his lost figures, a man who's ranked would keep his figure,
-  and one who missed the minimum would still miss it.
+- Proved: a man who played, and has no dropped season, is ranked just when his surviving figures
+  inside the span reach the minimum, the measure and what it's divided by are complete, and he has
+  something to divide by. If some are lost and the rest fall short, he's named as unranked, and is
+  never taken to have missed it.
+- Proved: whatever values were found for his lost figures, a man who's ranked with no dropped season
+  would keep his figure, and anyone who missed the minimum would still miss it.
 - Only tested: the words of his fact check, which gives the surviving sum as "at least", and the
   seasons that are lost.
 
+**A dropped season adds nothing, and never makes a man miss the minimum.**
+- Proved: he's ranked just when "Complete only" would rank him if he had sat out his dropped seasons,
+  and with the same figure.
+- Proved: all that "What survives" can change about a man is to rank one who was unranked, and who has
+  a dropped season. So nobody's figure changes, and the same men are below the minimum.
+- Only tested: the words of his fact check, and that a "Complete only" chart has the words that it had
+  before there was a choice of records.
+
+**Every figure on show that leaves out a season is marked, and the footnote says which.**
+- Proved: a row's list of dropped seasons has just those of its man, and if it has any, his name ends
+  in ‡. The last paragraph is made from just the rows on show that have any, in their order.
+- Only tested: printing the names and the years, that no other name has ‡, and that the chart and each
+  export use the marked name.
+
 **Career rates come from summed totals.**
-- Proved: a player's figure is his sum over the span, divided for a rate by another such sum. The
-  ranking has everyone who qualifies, once each, in order of the exact fractions, and only exact ties
-  share a place. Rounding goes to the nearest, with a half going up.
+- Proved: a player's figure is his sum over the span, less any dropped seasons, divided for a rate by
+  another such sum. The ranking has everyone who qualifies, once each, in order of the exact fractions,
+  and only exact ties share a place. Rounding goes to the nearest, with a half going up.
 - Only tested: multiplying by 36 or 100, printing the digits, and the lengths of the bars.
 
 **Only what the records can't support is blocked.**
-- Proved: choices are allowed just when no two of them clash and five players qualify.
+- Proved: choices are allowed just when none of them clash and five players qualify.
   rules/clashes.stet lists the clashes.
 
 **A blocked option names what blocks it, and offers the smallest change.**
 - Proved: another choice is always named. An option that clashes names just the choices that it
-  clashes with, and no chart has both it and one of those. If too few qualify, it names the minimum
-  and the seasons, less its own control, and only leaves out the seasons if no span would do.
+  clashes with. No chart has both it and one of those, or for a crossing, all three. If too few
+  qualify, it names the minimum and the seasons, less its own control, and only leaves out the seasons
+  if no span would do.
 - Proved: if changing one other choice would free the option, that choice is named.
 - Proved: the offer includes the option and is allowed, no change that would work is smaller in the
   order given below, and there's an offer whenever one exists.
@@ -129,23 +146,23 @@ would qualify, with the same figure, whatever the lost ones were.**
 **The footnote describes exactly the chart on show.**
 - The bars, the headline and the footnote are all made from one value, a Board.
 - Proved: the footnote has one sentence for that value's minimum and span, and one for its counts. It
-  has one each for a cut tie, the method, the unranked players and the dagger, just when each applies,
-  and has nothing else.
+  has one each for a cut tie, the method, seasons with no record, the unranked players, † and ‡, just
+  when each applies, and has nothing else.
 - Proved: the unranked are just those whose figure can't be worked out, or who may or may not have met
   the minimum, less those who are known to miss it. None of them is also ranked, as long as no two
   players share a name. A cut tie counts just those who are level with the last row and have no room.
-  A row has a dagger just if he played in a season when the league lacked the measure, or what it's
-  divided by.
+  A row has a dagger just if he played in a season outside the span when the league lacked the
+  measure, or what it's divided by.
 - Only tested: each sentence's words, the headline, that the records never contradict the headline of
   a chart of totals, and that no two players share a name.
 
 **The dagger's note gives exactly the gaps outside the span that the men on show played in.**
 - Proved: the note is made from just those gaps, in the measure or in what it's divided by, that have
-  a season in which a man in the rows on show played.
+  a season outside the span in which a man in the rows on show played.
 - Only tested: the sentence for each gap, and their order.
 
 **An exported SVG or PNG has everything that the chart on show has.**
-- Only tested: the SVG has each line, bar and rule. The PNG's pixels are read back for two charts.
+- Only tested: the SVG has each line, bar and rule. The PNG's pixels are read back for three charts.
   Each bar and rule has to be filled, and each line has to have its ink at both ends. No test reads
   the letters in between, though charts that differ only in their footnotes must have different PNGs.
 
@@ -160,8 +177,8 @@ couldn't show to be safe.
 site/src/model has a plain version of the rules and of every word on a chart, which shares none of
 the code that it checks.
 
-- charts.tests compares it with every mix of measure, rate and minimum over 86 spans, and with small
-  generated leagues that are full of ties, zeros and lost figures.
+- charts.tests compares it with every mix of measure, rate, minimum and records over 91 spans, and
+  with small generated leagues that are full of ties, zeros and lost figures.
 - sessions.tests takes 240 random steps on the page, with any span, each length, offers, Undo, Redo
   and reloads. After each it checks the chart's words and every option's lock, and after every fifth
   the text, the CSV and the SVG's words.
@@ -183,6 +200,10 @@ the code that it checks.
   have too few attempts, the measure is named in place of the seasons. If a percentage has too few
   even at 100 attempts, the measure is named beside them. So is the measure, the rate or the records,
   if another would give five players.
+- An option names every clash that it has. On the opening chart, "Steals" says "by seasons, records",
+  since the span both begins too early and crosses the strike.
+- The years under a name run from his first season in the span to his last, even if one of those is
+  dropped. Dropped seasons in a row are written as one run, as in 1982–1984, whatever each one lacks.
 - The per-minute rate is printed per 36 minutes, as basketball usually has it.
 - Only exact ties share a place.
 - A drag is one choice: the span where she lets go, with her last finger if she uses two. So is an

@@ -7,7 +7,7 @@ Choose a measure, a span of seasons, a rate, a qualifying minimum and which reco
 chart, its headline and its footnote are rewritten as you go. A locked option says which choice
 blocks it. Press it to see why, and the smallest change that would free it. Export the chart as SVG,
 PNG, CSV or text, or send someone the page's address. The fact check, below the chart, says where any
-player stands and why.
+player stands and why, and lets you feature the man that the story is about.
 
 It's written in Stet, whose pages are experimental. It has no server, and has only been tried in
 Chromium. These commands need Node 22.15 or later, and some of the tests need Chromium.
@@ -60,6 +60,25 @@ by, leaves a man unranked. Whoever it ranks by a rate has the same figure under 
   short, it says what he has and what he needs.
 - A link ends in `-surviving`, and one that doesn't means "Complete only". Every export has the marks
   and the whole footnote.
+
+## Featuring a man
+
+"Feature him", on the fact check's card, features one man in place of any other. Looking him up
+doesn't. A line above the chart names him and has "Clear", and isn't in any export.
+
+- If he's ranked, his bar alone has the strong color, even if he shares the lead.
+- If the list has no room for him, he gets an extra row after a small gap, with his true place and on
+  the same scale. Straight after its count, the footnote says "Also shown: Jerome Ingalls, No. 16", or
+  "tied for No. 57". The headline and the rows above him stay as they are. Every export has the row.
+- That row is on show like any other, so it has his † and ‡, and their notes cover him.
+- The sentence on a cut tie has to stay true. If he's one of the men who were cut, it no longer counts
+  him. If he's below them, it says "tied for No. 10" in place of "tied with the last one shown".
+- He stays featured as her choices change, and has no part in a lock or an offer. While he isn't
+  ranked, the chart is as if nobody were featured, and the line gives his fact check's reason.
+- Featuring and clearing are each a step of Undo, and leave an open offer as it is. Featuring the same
+  man again does nothing.
+- A link ends in `&player=Jerome_Ingalls`. It's refused whole if nobody in the league has that name, or
+  if it has a player and no chart.
 
 ## The rules, and how each is checked
 

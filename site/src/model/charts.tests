@@ -97,6 +97,46 @@ test "a league of ties, zeros and lost figures has the model's charts too" (
   }
 }
 
+// Some of these men are listed, some have no room, and some aren't ranked.
+test "featuring any man in such a league gives the model's chart" (seed: u32, measure: Measure) {
+  league = patchy_league(seed)
+  for (rate, records) in [(Rate.total, Records.complete), (Rate.per_game, Records.surviving)] {
+    choices = Choices {
+      measure,
+      span: years(1990, 2025 + seed % 2),
+      rate,
+      minimum: :games_50,
+      records,
+    }
+
+    if not at_fault(league, choices).is_empty() { continue }
+    for man in league { expect_featured(league, choices, 5, man) }
+  }
+}
+
+test "featuring any man in the archive gives the model's chart" {
+  set_time_limit(120s)
+  league = archive.all_players()
+  choices = each(
+    Choices { measure: :blocks, span: years(1972, 1972), rate: :total, minimum: :anyone },
+    Choices {
+      measure: :steals,
+      span: years(1970, 2026),
+      rate: :per_game,
+      minimum: :games_400,
+      records: :surviving,
+    },
+  )
+  for man in league { expect_featured(league, choices, 10, man) }
+}
+
+fn expect_featured(league: [Player], choices: Choices, length: Size, man: Player) {
+  board = Board(league, choices, length, featured: man.name())
+  expected = chart_of(league, choices, length, featured: man.name())
+  expect formats.plain_text(board) == expected.as_text()
+  expect csv.rows(formats.spreadsheet(board), ',') == expected.as_cells()
+}
+
 test "a bare count of those who qualify is everyone who reaches the minimum" (
   seed: u32,
   measure: Measure,

@@ -8,16 +8,18 @@ pub data PlainRow { place: Text, name: Text, club: Text, seasons: Text, figure: 
 
 pub data PlainChart { headline: Text, subhead: Text, rows: List<PlainRow>, footnote: List<Text> }
 
-pub fn chart_of(league: [Player], choices: Choices, length: Int) -> PlainChart {
+pub fn chart_of(league: [Player], choices: Choices, length: Int, featured: Text? = none) -> PlainChart {
   var field = field_of(league, choices)
   field.qualified.sort_with((a, b) => lead(a, b) > 0)
   ranked = field.qualified
-  shown = ranked[..min(length, ranked.size)]
+  top = ranked[..min(length, ranked.size)]
+  extra = ranked[top.size..].filter(career => featured == career.name)
+  shown = top + extra
   PlainChart {
     headline: headline(field, choices),
     subhead: "{title(choices)}, {years(choices.span.first, choices.span.last)}",
     rows: shown.map(career => row(career, ranked, choices)),
-    footnote: [terms(field, shown, choices)] + marks(field, shown, choices),
+    footnote: [terms(field, top, extra, choices)] + marks(field, shown, choices),
   }
 }
 
@@ -147,7 +149,7 @@ fn era(choices: Choices) -> Text {
   }
 }
 
-fn terms(field: Field, shown: [Career], choices: Choices) -> Text {
+fn terms(field: Field, top: [Career], extra: [Career], choices: Choices) -> Text {
   (needs, span) = (needs_of(choices), years(choices.span.first, choices.span.last))
   var text = if needs.qualifier is some(stat) {
     "Minimum {needs.least.with_commas()} {noun(stat)} in {span}."
@@ -158,17 +160,27 @@ fn terms(field: Field, shown: [Career], choices: Choices) -> Text {
   size = field.qualified.size
   proviso = if field.unranked.is_empty() { "" } else { " and can be ranked" }
   text.add(
-    if size > shown.size {
-      " Top {shown.size} of {size} who qualify{proviso}."
+    if size > top.size {
+      " Top {top.size} of {size} who qualify{proviso}."
     } else {
       " All {size} who qualify{proviso} are shown."
     }
   )
-  cut = field.qualified[shown.size..].count(career => lead(career, shown[shown.size - 1]) == 0)
-  if cut == 1 { text.add(" 1 more player is tied with the last one shown.") }
-  if cut > 1 {
-    text.add(" {cut} more players are tied with the last one shown.")
+  last = top[top.size - 1]
+  var tie = "with the last one shown"
+  for career in extra {
+    place = "No. {row(career, field.qualified, choices).place}".replace("No. T", "tied for No. ")
+    text.add(" Also shown: {career.name}, {place}.")
+    if lead(last, career) > 0 {
+      tie = "for No. {1 + top.count(other => lead(other, last) > 0)}"
+    }
   }
+
+  cut = field.qualified[top.size..].count(
+    career => lead(career, last) == 0 and extra.all(other => other.name != career.name)
+  )
+  if cut == 1 { text.add(" 1 more player is tied {tie}.") }
+  if cut > 1 { text.add(" {cut} more players are tied {tie}.") }
 
   method = match choices.rate {
     :total => return text

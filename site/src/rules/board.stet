@@ -55,15 +55,18 @@ spec fn Row.describes(self, player: Player, choices: Choices) -> Bool {
 
 pub type Board {
   pub readonly choices: Choices,
-  // Everyone who qualifies, best first. The chart has room for the first `shown` of them.
+  // Everyone who qualifies, best first. The list has room for the first `listed` of them.
   pub readonly field: List<Row>,
-  pub readonly shown: Size,
+  pub readonly listed: Size,
+  // Where the featured man is in the field. One who isn't ranked leaves no trace on a Board.
+  pub readonly featured: Size?,
   // The players who can't be placed, because one of their figures is missing.
   pub readonly unranked: List<Text>,
   // In a chart of totals, someone who missed the minimum has as many as the leader.
   pub readonly minimum_decides_leader: Bool,
 }
-  claim @shown <= @field.size
+  claim @listed <= @field.size
+  claim if @featured is some(position) { position < @field.size }
   // A better figure has a better place, so only exact ties share one.
   claim every a in @field {
     every b in @field { (a.place < b.place) == a.score.beats(b.score) }
@@ -75,10 +78,10 @@ spec fn has_no_namesakes(league: [Player]) -> Bool {
   }
 }
 
-pub fn Board.new(league: [Player], choices: Choices, length: Size) -> Board {
+pub fn Board.new(league: [Player], choices: Choices, length: Size, featured: Text? = none) -> Board {
   spec ranked = ranking.rank(league, choices)
   claim result.choices == choices
-  claim result.field.size == ranked.size and result.shown == min(length, ranked.size)
+  claim result.field.size == ranked.size and result.listed == min(length, ranked.size)
   claim every i in 0..ranked.size {
     result.field[i].score == ranked[i].score
       and result.field[i].name == league[ranked[i].player].name()
@@ -86,6 +89,11 @@ pub fn Board.new(league: [Player], choices: Choices, length: Size) -> Board {
   }
 
   claim every i in 0..ranked.size { result.field[i].describes(league[ranked[i].player], choices) }
+
+  claim match result.featured {
+    some(position) => featured == result.field[position].name
+    none => every row in result.field { featured != row.name }
+  }
 
   claim every player in league {
     if standing(player, choices) is :incomplete { result.unranked.has(player.name()) }
@@ -117,10 +125,12 @@ pub fn Board.new(league: [Player], choices: Choices, length: Size) -> Board {
     ranking.places_follow_figures(entries, a, b)
   }
 
+  field = entries.map(entry => row_for(entry, entries, league[entry.player], choices))
   Board {
     choices,
-    field: entries.map(entry => row_for(entry, entries, league[entry.player], choices)),
-    shown: min(length, entries.size),
+    field,
+    listed: min(length, entries.size),
+    featured: field.find_where(row => featured == row.name),
     unranked: league
       .filter(player => standing(player, choices) is :incomplete)
       .map(player => player.name()),
@@ -163,7 +173,21 @@ fn gaps_played_in(player: Player, choices: Choices) -> List<Gap> {
   )
 }
 
-pub fn Board.rows(self) -> [Row] { @field[..@shown] }
+// The featured man's row, if he's ranked and the list has no room for him.
+pub fn Board.extra_row(self) -> Row? {
+  if @featured is some(position) and position >= @listed { @field[position] } else { none }
+}
+
+// Every row on show, from the top down.
+pub fn Board.rows(self) -> List<Row> {
+  claim result.size == @listed + Int(@featured is some(position) and position >= @listed)
+  claim every i in 0..@listed { result[i] == @field[i] }
+  claim if @featured is some(position) { result[min(position, @listed)] == @field[position] }
+
+  var rows: List<Row> = @field[..@listed]
+  if @extra_row() is some(row) { rows.push(row) }
+  rows
+}
 
 pub fn Board.leaders(self) -> List<Row> { @field.filter(row => row.place == 1) }
 
@@ -178,26 +202,45 @@ pub fn Board.gaps(self) -> List<Gap> {
 
 // The rows on show that have a dropped season, in their order.
 pub fn Board.rows_with_drops(self) -> List<Row> {
-  claim result == @field[..@shown].filter(row => not row.dropped.is_empty())
+  claim result == @rows().filter(row => not row.dropped.is_empty())
   claim result.is_empty() != any row in @rows() { row.drops_seasons() }
 
   @rows().filter(row => row.drops_seasons())
 }
 
-// A shared place is written as "T3".
-pub fn Board.place_label(self, row: Row) -> Text {
-  if @field.count(other => other.place == row.place) > 1 { "T{row.place}" } else { "{row.place}" }
+pub fn Board.shares_place(self, row: Row) -> Bool {
+  @field.count(other => other.place == row.place) > 1
 }
 
-// How many players are level with the last one shown, and had no room.
+// A shared place is written as "T3".
+pub fn Board.place_label(self, row: Row) -> Text {
+  if @shares_place(row) { "T{row.place}" } else { "{row.place}" }
+}
+
+// How many players are level with the last one in the list, and have no row.
 pub fn Board.tied_but_cut(self) -> Int {
   claim result
-    == if @shown == 0 {
+    == if @listed == 0 {
       0
     } else {
-      @field[@shown..].count(row => row.score.is_level_with(@field[@shown - 1].score))
+      last = @field[@listed - 1].score
+      @field[@listed..].count(row => row.score.is_level_with(last))
+        - Int(@extra_row() is some(extra) and extra.score.is_level_with(last))
     }
 
-  last = @rows().last() else return 0
-  @field[@shown..].count(row => row.place == last.place)
+  last = @field[..@listed].last() else return 0
+  @field[@listed..].count(row => row.place == last.place) - Int(@extra_row()?.place == last.place)
+}
+
+// The last place in the list, if an extra row with a worse one comes after it.
+pub fn Board.place_above_extra(self) -> Int? {
+  claim result
+    == if @listed > 0 and @field[@listed - 1].score.beats(@rows()[@rows().size - 1].score) {
+      some(@field[@listed - 1].place)
+    } else {
+      none
+    }
+
+  (last, extra) = (try @field[..@listed].last(), try @extra_row())
+  if last.place < extra.place { last.place } else { none }
 }

@@ -6,8 +6,9 @@ import ../rules/choices { Measure, Minimum, Rate }
 // One thing that a footnote says.
 type Note =
   | minimum(Minimum, Measure, Span)
-  | field(shown: Int, ranked: Int, has_unranked: Bool)
-  | tied_but_cut(Int)
+  | field(listed: Int, ranked: Int, has_unranked: Bool)
+  | also_shown(Row, shares_place: Bool)
+  | tied_but_cut(count: Int, place_above_extra: Int?)
   | method(Rate, Measure)
   | skips_seasons(crossed: List<Gap>)
   | unranked(List<Text>)
@@ -19,10 +20,13 @@ spec fn Note.is_true_of(self, board: Board) -> Bool {
   match self {
     :minimum(minimum, measure, span) =>
       minimum == choices.minimum and measure == choices.measure and span == choices.span
-    :field(shown, ranked, has_unranked) => shown == board.rows().size
+    :field(listed, ranked, has_unranked) => listed == board.listed
       and ranked == board.field.size
       and has_unranked == not board.unranked.is_empty()
-    :tied_but_cut(count) => count == board.tied_but_cut()
+    :also_shown(row, shares_place) =>
+      board.extra_row() == row and shares_place == board.shares_place(row)
+    :tied_but_cut(count, place) =>
+      count == board.tied_but_cut() and place == board.place_above_extra()
     :method(rate, measure) => rate == choices.rate and measure == choices.measure
     :skips_seasons(crossed) => crossed == choices.gaps_crossed()
     :unranked(names) => names == board.unranked
@@ -34,6 +38,7 @@ spec fn Note.is_true_of(self, board: Board) -> Bool {
 // The first paragraph says who and what was counted, and each mark in the chart has another.
 pub fn footnote(board: Board) -> List<Text> {
   spec choices = board.choices
+  spec has_extra = board.extra_row() is not none
   spec cut = board.tied_but_cut()
   spec has_asterisk = not board.unranked.is_empty()
   spec has_dagger = any row in board.rows() { row.outlasts_records() }
@@ -45,8 +50,13 @@ pub fn footnote(board: Board) -> List<Text> {
   claim result.size == 1 + Int(has_asterisk) + Int(has_dagger) + Int(has_double_dagger)
   claim result[0]
     == sentence(:minimum(choices.minimum, choices.measure, choices.span))
-      + " {sentence(:field(board.rows().size, board.field.size, has_asterisk))}"
-      + (if cut > 0 { " {sentence(:tied_but_cut(cut))}" } else { "" })
+      + " {sentence(:field(board.listed, board.field.size, has_asterisk))}"
+      + (if board.extra_row() is some(row) {
+        " {sentence(:also_shown(row, board.shares_place(row)))}"
+      } else {
+        ""
+      })
+      + (if cut > 0 { " {sentence(:tied_but_cut(cut, board.place_above_extra()))}" } else { "" })
       + (if choices.rate != :total {
         " {sentence(:method(choices.rate, choices.measure))}"
       } else {
@@ -64,39 +74,53 @@ pub fn footnote(board: Board) -> List<Text> {
   }
 
   (sentences, paragraphs) = (terms(board).map(sentence), marks(board).map(sentence))
-  prove if cut > 0 { sentences[2] == sentence(:tied_but_cut(cut)) }
-  prove if choices.rate != :total {
-    sentences[2 + Int(cut > 0)] == sentence(:method(choices.rate, choices.measure))
+  prove if cut > 0 {
+    sentences[2 + Int(has_extra)] == sentence(:tied_but_cut(cut, board.place_above_extra()))
   }
 
-  proof joins_in_order(sentences, cut > 0, choices.rate != :total, skips_seasons)
+  prove if choices.rate != :total {
+    sentences[2 + Int(has_extra) + Int(cut > 0)] == sentence(:method(choices.rate, choices.measure))
+  }
+
+  proof joins_in_order(sentences, has_extra, cut > 0, choices.rate != :total, skips_seasons)
   [sentences.join(" ")] + paragraphs
 }
 
-proof fn joins_in_order(parts: [Text], has_tie: Bool, has_method: Bool, has_skip: Bool) {
-  require parts.size == 2 + Int(has_tie) + Int(has_method) + Int(has_skip)
+proof fn joins_in_order(
+  parts: [Text],
+  has_extra: Bool,
+  has_tie: Bool,
+  has_method: Bool,
+  has_skip: Bool,
+) {
+  require parts.size == 2 + Int(has_extra) + Int(has_tie) + Int(has_method) + Int(has_skip)
   claim parts.join(" ")
     == parts[0]
       + " {parts[1]}"
-      + (if has_tie { " {parts[2]}" } else { "" })
-      + (if has_method { " {parts[2 + Int(has_tie)]}" } else { "" })
+      + (if has_extra { " {parts[2]}" } else { "" })
+      + (if has_tie { " {parts[2 + Int(has_extra)]}" } else { "" })
+      + (if has_method { " {parts[2 + Int(has_extra) + Int(has_tie)]}" } else { "" })
       + (if has_skip { " {parts[parts.size - 1]}" } else { "" })
 }
 
 fn terms(board: Board) -> List<Note> {
   claim every note in result { note.is_true_of(board) }
   claim result.has(:minimum(board.choices.minimum, board.choices.measure, board.choices.span))
-  claim result.has(:field(board.rows().size, board.field.size, not board.unranked.is_empty()))
-  claim result.has(:tied_but_cut(board.tied_but_cut())) == (board.tied_but_cut() > 0)
+  claim result.has(:field(board.listed, board.field.size, not board.unranked.is_empty()))
+  claim if board.extra_row() is some(row) { result.has(:also_shown(row, board.shares_place(row))) }
+  claim result.has(:tied_but_cut(board.tied_but_cut(), board.place_above_extra()))
+    == (board.tied_but_cut() > 0)
   claim result.has(:method(board.choices.rate, board.choices.measure))
     == (board.choices.rate != :total)
 
   choices = board.choices
   var notes: List<Note> = [
     :minimum(choices.minimum, choices.measure, choices.span),
-    :field(board.shown, board.field.size, not board.unranked.is_empty()),
+    :field(board.listed, board.field.size, not board.unranked.is_empty()),
   ]
-  if board.tied_but_cut() > 0 { notes.push(:tied_but_cut(board.tied_but_cut())) }
+  if board.extra_row() is some(row) { notes.push(:also_shown(row, board.shares_place(row))) }
+  cut = board.tied_but_cut()
+  if cut > 0 { notes.push(:tied_but_cut(cut, board.place_above_extra())) }
   if choices.rate != :total { notes.push(:method(choices.rate, choices.measure)) }
   crossed = choices.gaps_crossed()
   if not crossed.is_empty() or board.field.any(row => row.drops_seasons()) {
@@ -126,17 +150,27 @@ fn sentence(note: Note) -> Text {
   match note {
     :minimum(:anyone, _, span) => "All players in {span.label()}, with no minimum."
     :minimum(minimum, measure, span) => "Minimum {requirement(minimum, measure)} in {span.label()}."
-    :field(shown, ranked, has_unranked) => {
+    :field(listed, ranked, has_unranked) => {
       // The count leaves out the unranked, though they may well have met the minimum.
       who = if has_unranked { "who qualify and can be ranked" } else { "who qualify" }
-      if shown == ranked {
+      if listed == ranked {
         "All {ranked} {who} are shown."
       } else {
-        "Top {shown} of {ranked} {who}."
+        "Top {listed} of {ranked} {who}."
       }
     }
-    :tied_but_cut(count) =>
-      "{count.with_noun("more player is", "more players are")} tied with the last one shown."
+    :also_shown(row, shares_place) =>
+      "Also shown: {row.name}, {if shares_place { "tied for " } else { "" }}No. {row.place}."
+    :tied_but_cut(count, place_above_extra) => {
+      // Below the tie, the featured man is the last one shown, and they aren't tied with him.
+      tie = if place_above_extra is some(place) {
+        "for No. {place}"
+      } else {
+        "with the last one shown"
+      }
+
+      "{count.with_noun("more player is", "more players are")} tied {tie}."
+    }
     :method(rate, measure) => "{formula(rate, measure.stat.noun)}, ranked before rounding."
     :skips_seasons(crossed) => {
       rule = "Seasons with no record count toward neither the figure nor the minimum."

@@ -70,3 +70,34 @@ test "a gap that's crossed is explained whoever played in it, and earns no dagge
   expect footnote(Board([thief], steals, 1))[1..]
     == ["‡Leaves out seasons with no record: Al Thief (1982)."]
 }
+
+test "a cut tie doesn't count the featured man, and is never said to be with him if he's lower" {
+  league = [
+    blocker("Ash", 90), blocker("Birch", 80), blocker("Cedar", 80), blocker("Dogwood", 80),
+    blocker("Elm", 1),
+  ]
+  totals = Choices { ..blocks(), rate: :total }
+  start = "Minimum 50 games in 1968–2026."
+  expect footnote(Board(league, totals, 2, featured: "Al Dogwood")) == [
+    "{start} Top 2 of 5 who qualify. Also shown: Al Dogwood, tied for No. 2. "
+      + "1 more player is tied with the last one shown.",
+  ]
+  expect footnote(Board(league, totals, 3, featured: "Al Dogwood"))
+    == ["{start} Top 3 of 5 who qualify. Also shown: Al Dogwood, tied for No. 2."]
+  expect footnote(Board(league, totals, 2, featured: "Al Elm")) == [
+    "{start} Top 2 of 5 who qualify. Also shown: Al Elm, No. 5. 2 more players are tied for No. 2.",
+  ]
+}
+
+test "the marks on an extra row are explained" {
+  var patchy = blocker("Patchy", 10)
+  patchy.lines.insert(0, season(1967, []))
+  patchy.lines.push(season(1991, []))
+  surviving = Choices { ..blocks(), records: :surviving }
+  expect footnote(Board([blocker("Ash", 90), patchy], surviving, 1, featured: "Al Patchy")) == [
+    "Minimum 50 games in 1968–2026. Top 1 of 2 who qualify. Also shown: Al Patchy, No. 2. "
+      + "Total blocks divided by total games, ranked before rounding. {no_record}",
+    "†Also played in seasons that can’t be counted. The league didn’t count blocks until 1968.",
+    "‡Leaves out seasons with no record: Al Patchy (1991).",
+  ]
+}

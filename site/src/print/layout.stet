@@ -17,7 +17,7 @@ pub table Width | label: Str | pixels: F64 {
   wide          | "Wide"     | 660.0
 }
 
-pub table Press | label: Str | leader: Ink | others: Ink {
+pub table Press | label: Str | strong: Ink | plain: Ink {
   color         | "Color"    | :orange     | :tan
   mono          | "Mono"     | :black      | :gray
 }
@@ -26,6 +26,7 @@ pub data Style { length: Length = :top_10, width: Width = :wide, press: Press = 
 
 const margin = 24.0
 const row_height = 33.0
+const gap_above_extra = 10.0
 const names_left = 52.0
 const bars_left = 204.0
 const room_for_figure = 50.0
@@ -41,7 +42,14 @@ pub fn lay_out(board: Board, style: Style) -> Picture {
   page.height += 4.0
   add_text(edit page, :subhead, headline.subhead(board))
   page.height += 12.0
-  for row in board.rows() { add_row(edit page, row, board, style.press) }
+  for position, row in board.rows() {
+    if position == board.listed {
+      add_rule(edit page, 1.0, :rule)
+      page.height += gap_above_extra
+    }
+
+    add_row(edit page, row, board, style.press)
+  }
 
   add_rule(edit page, 1.0, :black)
   page.height += 6.0
@@ -86,7 +94,7 @@ fn add_row(edit page: Picture, row: Row, board: Board, press: Press) {
   top = page.height
   longest = page.width - margin - room_for_figure - bars_left
   width = (longest * row.score.share_of(board.field[0].score) * 10.0).round() / 10.0
-  ink = if row.place == 1 { press.leader } else { press.others }
+  ink = if board.lights_up(row) { press.strong } else { press.plain }
   page.blocks.push(Block { x: bars_left, y: top + 7.0, width, height: 19.0, ink, is_bar: true })
 
   figure = figures.figure(row.score, board.choices)

@@ -189,6 +189,11 @@ pub fn Board.rows(self) -> List<Row> {
   rows
 }
 
+// Whether this row's bar has the strong color.
+pub fn Board.lights_up(self, row: Row) -> Bool {
+  if @featured is some(position) { row.name == @field[position].name } else { row.place == 1 }
+}
+
 pub fn Board.leaders(self) -> List<Row> { @field.filter(row => row.place == 1) }
 
 // The gaps outside the span that the men on show played in, in the order of `history.gaps`.

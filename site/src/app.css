@@ -25,7 +25,7 @@ h1 { margin: 0; font-size: 1.625rem }
 }
 
 .controls > :global(:first-child) { border-top: 0 }
-.proof { display: grid; gap: 0.625rem; padding-block: 0.75rem }
+.proof { display: grid; gap: 0.625rem; padding-block: 0.75rem; outline: none }
 .toolbar { display: flex; flex-wrap: wrap; gap: 0.375rem }
 
 .ticker {

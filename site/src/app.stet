@@ -7,17 +7,19 @@ import ./session
 import ./views/chart { Chart }
 import ./views/controls { MeasureStep, MinimumStep, RateStep, RecordsStep }
 import ./views/export_menu { ExportMenu }
+import ./views/featuring { Featuring }
 import ./views/grip
 import ./views/offer
 import ./views/options
+import ./views/player_card
 import ./views/players_table { FactCheck }
 import ./views/span_picker { SeasonsStep }
 import ./views/toolbars { HistoryButtons, StyleButtons }
 import ./words/headline
 import ./work { Work }
 
-// Only the controls can change her choices or her style, and each only in its own way. So nothing
-// else does, such as an export, the fact check or a task that's added later.
+// Only the controls can change her choices, her style or who's featured, and each only in its own
+// way. So nothing else does, such as an export, looking a man up or a task that's added later.
 claim never uses Desk.pick except [options.Option, offer.OfferCard, Work.slide_to]
 
 claim never uses Desk.accept except [offer.OfferCard]
@@ -36,6 +38,7 @@ claim never uses session.end_slide except [grip.end_unless_held]
 claim never uses Work.step_back except [HistoryButtons, run]
 claim never uses Work.step_forward except [HistoryButtons, run]
 claim never uses Work.restyle except [StyleButtons]
+claim never uses Work.feature except [player_card.FeatureButton, Featuring]
 claim never uses Work.new except [session.current]
 
 type Shortcut = undo | redo | decline
@@ -85,8 +88,10 @@ view Page() {
             {headline.headline(session.chart)}<small>"See the chart ↓"</small>
           </button>
         </div>
-        <div id="proof" class="proof">
+        // The tabindex keeps the focus here when "Clear" goes.
+        <div id="proof" class="proof" tabindex="-1">
           <div class="toolbar"><StyleButtons/><ExportMenu/></div>
+          <Featuring/>
           <Chart drawing={session.picture} label="The chart"/>
         </div>
       </div>

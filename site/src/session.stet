@@ -23,8 +23,9 @@ pub live league = @current.desk.league
 pub live chosen = @current.desk.choices
 pub live offer = @current.desk.offer
 pub live style = @current.style
+pub live featured = @current.featured
 pub live setup = @current.setup()
-pub live chart = Board(@league, @chosen, @style.length.rows)
+pub live chart = Board(@league, @chosen, @style.length.rows, featured: @featured)
 pub live picture = layout.lay_out(@chart, @style)
 pub live can_undo = @current.can_undo()
 pub live can_redo = @current.can_redo()
@@ -41,9 +42,11 @@ pub fn decline_offer() { @current.decline() }
 
 pub fn restyle(new_style: Style) { @current.restyle(new_style) }
 
+pub fn feature(name: Text?) { @current.feature(name) }
+
 pub fn step_back() { @current.step_back() }
 
 pub fn step_forward() { @current.step_forward() }
 
-// Returns false, and changes nothing, if the records can't support it.
+// Returns false, and changes nothing, if the records can't support it, or don't have its man.
 pub fn restore(wanted: Setup) -> Bool { @current.restore(wanted) }

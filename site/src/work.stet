@@ -1,16 +1,23 @@
 // All that the editor has chosen, and the only ways in which it can change.
 import extra/undo
 import ./print/layout { Style }
+import ./records/players { Player }
 import ./records/seasons { Span }
 import ./rules/choices { Choices, Pick }
 import ./rules/conflicts { is_allowed }
 import ./rules/desk { Desk }
 
-pub data Setup { choices: Choices, style: Style }
+pub data Setup { choices: Choices, style: Style, featured: Text? = none }
+
+pub fn can_feature(league: [Player], featured: Text?) -> Bool {
+  featured is none or league.any(player => featured == player.name())
+}
 
 pub type Work {
   pub readonly desk: Desk,
   pub readonly style: Style = Style {},
+  // The name of the man that the story is about. The desk, which has the offers, never sees it.
+  pub readonly featured: Text? = none,
   // While she's dragging a thumb, this is the span that she had before.
   drag_start: Span? = none,
   history: undo.History<Setup>,
@@ -18,15 +25,16 @@ pub type Work {
   // A drag always has a chart to go back to.
   claim if @drag_start is some(span) { is_allowed(@desk.league, Choices { ..@desk.choices, span }) }
   claim @history.max_steps >= 1
+  claim can_feature(@desk.league, @featured)
 
 pub fn Work.new(take desk: Desk) -> Work { Work { desk, history: undo.History<Setup>.new() } }
 
-pub fn Work.setup(self) -> Setup { Setup { choices: @desk.choices, style: @style } }
+pub fn Work.setup(self) -> Setup { Setup { choices: @desk.choices, style: @style, featured: @featured } }
 
 // What she last decided on, which leaves out a drag that's under way.
 fn Work.settled(self) -> Setup {
   span = @drag_start else @desk.choices.span
-  Setup { choices: Choices { ..@desk.choices, span }, style: @style }
+  Setup { choices: Choices { ..@desk.choices, span }, style: @style, featured: @featured }
 }
 
 // Whether this is what comes of making that pick from those choices. A free option changes its own
@@ -41,7 +49,7 @@ spec fn Work.has_answered(self, from: Choices, pick: Pick) -> Bool {
 
 pub fn Work.choose(edit self, pick: Pick) {
   claim @has_answered(old @desk.choices, pick)
-  claim @style == old @style and @drag_start is none
+  claim @style == old @style and @featured == old @featured and @drag_start is none
 
   @settle()
   before = @setup()
@@ -63,7 +71,7 @@ pub fn Work.slide_to(edit self, span: Span) {
 
 // Ends any drag. However many seasons it passed over, Undo takes it back in one step.
 pub fn Work.settle(edit self) {
-  claim identical(@desk, old @desk) and @style == old @style and @drag_start is none
+  claim identical(@desk, old @desk) and @setup() == old @setup() and @drag_start is none
   claim if @setup() == old @settled() { identical(@history, old @history) }
 
   @remember(@settled())
@@ -72,7 +80,7 @@ pub fn Work.settle(edit self) {
 
 pub fn Work.accept(edit self) {
   claim @desk.choices == (old @desk.offer?.fix else old @desk.choices) and @desk.offer is none
-  claim @style == old @style and @drag_start is none
+  claim @style == old @style and @featured == old @featured and @drag_start is none
 
   @settle()
   before = @setup()
@@ -88,11 +96,22 @@ pub fn Work.decline(edit self) {
 }
 
 pub fn Work.restyle(edit self, style: Style) {
-  claim identical(@desk, old @desk) and @style == style
+  claim identical(@desk, old @desk) and @style == style and @featured == old @featured
 
   @settle()
   before = @setup()
   @style = style
+  @remember(before)
+}
+
+// Features this man in place of any other, or with none, features nobody.
+pub fn Work.feature(edit self, name: Text?) {
+  require can_feature(@desk.league, name)
+  claim identical(@desk, old @desk) and @style == old @style and @featured == name
+
+  @settle()
+  before = @setup()
+  @featured = name
   @remember(before)
 }
 
@@ -115,13 +134,15 @@ fn Work.revisit(edit self, setup: Setup) {
   if not @restore(setup) { panic("the history has only charts that were allowed") }
 }
 
-// Returns false, and changes nothing, if the records can't support it.
+// Returns false, and changes nothing, if the records can't support it, or don't have its man.
 pub fn Work.restore(edit self, wanted: Setup) -> Bool {
-  claim result == is_allowed(@desk.league, wanted.choices)
+  claim result == (is_allowed(@desk.league, wanted.choices) and can_feature(@desk.league, wanted.featured))
   claim if result { @setup() == wanted and @drag_start is none } else { identical(self, old self) }
 
+  if not can_feature(@desk.league, wanted.featured) { return false }
   if not @desk.restore(wanted.choices) { return false }
   @style = wanted.style
+  @featured = wanted.featured
   @drag_start = none
   true
 }

@@ -1,4 +1,7 @@
 .player-card { padding: 1rem 1.25rem; border: 1px solid var(--border); background: var(--card) }
+header { display: flex; align-items: start; justify-content: space-between; gap: 0.75rem }
+button { flex: none }
+button[aria-pressed="true"] { background: var(--foreground); color: var(--background) }
 h3 { margin: 0; font: 700 1.5rem var(--font-heading) }
 h3 small { margin-left: 0.375rem; color: var(--muted-foreground); font: 400 0.8125rem var(--font-sans) }
 h4 { margin: 0 0 0.5rem; color: var(--muted-foreground); font-size: 0.75rem; font-weight: 400 }

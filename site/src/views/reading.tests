@@ -8,10 +8,16 @@ pub fn names(tab: BrowserTab) -> List<Text> { tab.texts(css(".chart-player")) }
 pub fn figures(tab: BrowserTab) -> List<Text> { tab.texts(css(".chart-figure")) }
 
 pub fn offer(tab: BrowserTab) -> Text { tab.texts(css(".offer p")).join(" ") }
+pub fn featuring(tab: BrowserTab) -> Text { tab.texts(css(".featuring p")).join(" ") }
 pub fn pressed(tab: BrowserTab) -> List<Text> { tab.texts(css(".option[aria-pressed=true]")) }
 
 pub fn look_up(tab: BrowserTab, name: Str) {
   tab.type("Find a player", name)
   wait(1s)
   tab.click(css("td button", text: name))
+}
+
+pub fn feature(tab: BrowserTab, name: Str) {
+  look_up(tab, name)
+  tab.click("Feature him")
 }

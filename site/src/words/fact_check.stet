@@ -30,6 +30,11 @@ pub fn verdict(player: Player, choices: Choices) -> Text {
   sentences.filter_map(sentence => sentence).join(" ")
 }
 
+pub fn featuring(player: Player, choices: Choices) -> Text {
+  if standing(player, choices) is :qualified(_) { return "Featuring {player.name()}" }
+  "Featuring {player.name()}, who isn’t ranked. {verdict(player, choices)}"
+}
+
 // As in "4,393 blocks in 1,121 games".
 pub fn working(score: Score, choices: Choices) -> Text {
   amount = choices.measure.stat.quantity(score.amount)

@@ -7,7 +7,7 @@ import ./rules/choices { Choices, Measure, Minimum, Rate }
 import ./rules/conflicts
 import ./session
 import ./words/reasons
-import ./work { Setup, Work }
+import ./work { Setup, Work, can_feature }
 
 // A link without this ending means "Complete only".
 const surviving_ending = "-surviving"
@@ -19,10 +19,14 @@ fn write(setup: Setup) {
     "{choices.minimum.name}", "{style.length.name}", "{style.width.name}", "{style.press.name}",
   ]
   ending = if choices.records == :surviving { surviving_ending } else { "" }
-  router.replace("?chart={chart.join("-")}{ending}")
+  if setup.featured is some(name) {
+    router.replace("?chart={chart.join("-")}{ending}&player={name.replace(" ", "_")}")
+  } else {
+    router.replace("?chart={chart.join("-")}{ending}")
+  }
 }
 
-fn parse(chart: Str) -> Setup? {
+fn parse(chart: Str, player: Text?) -> Setup? {
   stem = chart.strip_suffix(surviving_ending)
   [measure, first, last, rate, minimum, length, width, press] =
     (stem else chart).split('-').list() else return none
@@ -39,15 +43,20 @@ fn parse(chart: Str) -> Setup? {
       width: try Width.from_name(width),
       press: try Press.from_name(press),
     },
+    featured: player?.replace("_", " "),
   }
 }
 
 // A link is never mended, since she might then take a different chart for the one that was sent.
-fn open_link(chart: Str) {
-  claim before Work.restore(_, opened) { parse(chart) == opened }
+fn open_link(chart: Str, player: Text?) {
+  claim before Work.restore(_, opened) { parse(chart, player) == opened }
 
-  setup = parse(chart) else return turn_down("Part of it is missing or misspelled.")
+  setup = parse(chart, player) else return turn_down("Part of it is missing or misspelled.")
   if session.restore(setup) { return }
+  if setup.featured is some(name) and not can_feature(session.league, name) {
+    return turn_down("Nobody in the league is called “{name}”.")
+  }
+
   turn_down(reasons.reasons(conflicts.find(session.league, setup.choices), setup.choices))
 }
 
@@ -63,6 +72,7 @@ pub view AddressKeeper() {
 
     if @has_opened { return write(session.setup) }
     @has_opened = true
-    if router.query("chart") is some(chart) { open_link(chart) }
+    (chart, player) = (router.query("chart"), router.query("player"))
+    if chart is not none or player is not none { open_link(chart else "", player) }
   }
 }

@@ -1,5 +1,6 @@
 import test_tabs { css, open_tab }
-import ./views/reading { footnote, names, pressed, subhead }
+import ./league/archive
+import ./views/reading { feature, featuring, footnote, names, pressed, subhead }
 
 with test_tabs
 
@@ -47,4 +48,46 @@ test "a link to a total of what survives is refused" {
   tab = open_tab("/?chart=points-1951-2026-total-anyone-top_10-wide-color-surviving")
   expect tab.has_text(css(".toast"), "shown. A total that skips a season would count it as zero.")
   expect subhead(tab) == "Blocks per game, 1968–2026"
+}
+
+const opening_link = "/?chart=blocks-1968-2026-per_game-games_400-top_10-wide-color"
+
+test "the link ends with the featured man, and a reload keeps him" {
+  tab = open_tab("/")
+  feature(tab, "Jerome Ingalls")
+  expect tab.address() == "{opening_link}&player=Jerome_Ingalls"
+  chart = tab.texts(css(".chart text"))
+  tab.reload()
+  expect tab.texts(css(".chart text")) == chart and featuring(tab) == "Featuring Jerome Ingalls"
+  expect tab.is_disabled("Undo") and tab.count(css(".toast")) == 0
+  tab.click("What survives")
+  expect tab.address() == "{opening_link}-surviving&player=Jerome_Ingalls"
+  tab.click("Clear")
+  expect tab.address() == "{opening_link}-surviving"
+}
+
+test "a link can feature a man who isn't ranked" {
+  tab = open_tab("{opening_link}&player=Hank_Sobczak")
+  expect featuring(tab).starts_with("Featuring Hank Sobczak, who isn’t ranked.")
+}
+
+test "a link is refused whole if its man or its chart won't do" {
+  steals = "/?chart=steals-1990-1999-total-anyone-top_5-wide-color"
+  (link, reason) = each(
+    ("{steals}&player=Nobody_Atall", "Nobody in the league is called “Nobody Atall”."),
+    ("{steals}&player=Jerome", "Nobody in the league is called “Jerome”."),
+    ("{steals}&player=", "Nobody in the league is called “”."),
+    (
+      "{steals}-surviving&player=Jerome_Ingalls",
+      "A total that skips a season would count it as zero.",
+    ),
+    ("/?player=Jerome_Ingalls", "Part of it is missing or misspelled."),
+  )
+  tab = open_tab(link)
+  expect tab.has_text(css(".toast"), "can’t be shown. {reason}")
+  expect subhead(tab) == "Blocks per game, 1968–2026" and featuring(tab) == ""
+}
+
+test "no name has an underscore, which a link would read back as a space" {
+  expect archive.all_players().all(player => not player.name().has('_'))
 }

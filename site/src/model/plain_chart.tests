@@ -6,7 +6,7 @@ import ./plain_rules { Career, Field, crosses_a_gap, field_of, needs_of }
 
 pub data PlainRow { place: Text, name: Text, club: Text, seasons: Text, figure: Text }
 
-pub data PlainChart { headline: Text, subhead: Text, rows: List<PlainRow>, footnote: List<Text> }
+pub data PlainChart { headline: Text, subhead: Text, rows: List<PlainRow>, inks: List<Text>, footnote: List<Text> }
 
 pub fn chart_of(league: [Player], choices: Choices, length: Int, featured: Text? = none) -> PlainChart {
   var field = field_of(league, choices)
@@ -15,10 +15,17 @@ pub fn chart_of(league: [Player], choices: Choices, length: Int, featured: Text?
   top = ranked[..min(length, ranked.size)]
   extra = ranked[top.size..].filter(career => featured == career.name)
   shown = top + extra
+  lit = if ranked.any(career => featured == career.name) {
+    ranked.filter(career => featured == career.name)
+  } else {
+    ranked.filter(career => lead(career, ranked[0]) == 0)
+  }
+
   PlainChart {
     headline: headline(field, choices),
     subhead: "{title(choices)}, {years(choices.span.first, choices.span.last)}",
     rows: shown.map(career => row(career, ranked, choices)),
+    inks: shown.map(career => if lit.any(man => man.name == career.name) { "#c8450c" } else { "#d9c3a5" }),
     footnote: [terms(field, top, extra, choices)] + marks(field, shown, choices),
   }
 }

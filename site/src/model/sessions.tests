@@ -13,7 +13,7 @@ import ./plain_rules { at_fault }
 
 with test_tabs
 
-data Shown { choices: Choices, length: Int }
+data Shown { choices: Choices, length: Int, featured: Text? = none }
 
 // What the editor has asked for so far.
 type Editor {
@@ -107,7 +107,7 @@ fn Editor.take_a_step(edit self, tab: BrowserTab, edit rng: Rng) {
   }
 
   thumbs = @thumbs()
-  match rng.below(16) {
+  match rng.below(19) {
     0 | 1 => {
       first = 1951 + rng.below(thumbs.last - 1950)
       tab.type(["From", "First season"][rng.below(2)], "{first}")
@@ -127,6 +127,20 @@ fn Editor.take_a_step(edit self, tab: BrowserTab, edit rng: Rng) {
     9 if rng.below(2) == 0 => {
       tab.reload()
       self = Editor { league: @league, shown: @shown }
+    }
+    10 | 11 => {
+      // Most of the league is unranked in a short span, so half the time she takes a man near the
+      // top.
+      near = chart_of(@league, @shown.choices, 30).rows
+        .map(row => row.name.replace("†", "").replace("‡", ""))
+      names = if rng.below(2) == 0 { near } else { @league.map(player => player.name()) }
+      name = names[rng.below(names.size)]
+      reading.feature(tab, name)
+      @move_to(Shown { ..@shown, featured: name })
+    }
+    12 if @shown.featured is not none => {
+      tab.click("Clear")
+      @move_to(Shown { ..@shown, featured: none })
     }
     else => {
       // The records have only two of the options, so they'd seldom come up by themselves.
@@ -196,7 +210,21 @@ fn expect_chart(tab: BrowserTab, chart: PlainChart) {
   expect reading.names(tab) == chart.rows.map(row => row.name)
   expect tab.texts(css(".chart-career")) == chart.rows.map(row => "{row.club}, {row.seasons}")
   expect reading.figures(tab) == chart.rows.map(row => row.figure)
+  expect reading.bars(tab, "fill") == chart.inks
   expect reading.footnote(tab) == chart.footnote.join(" ")
+}
+
+fn expect_featuring(tab: BrowserTab, featured: Text?, chart: PlainChart) {
+  line = reading.featuring(tab)
+  if featured is some(name) {
+    if chart.rows.any(row => row.name.starts_with(name)) {
+      expect line == "Featuring {name}"
+    } else {
+      expect line.starts_with("Featuring {name}, who isn’t ranked. He ")
+    }
+  } else {
+    expect line == ""
+  }
 }
 
 fn expect_exports(tab: BrowserTab, chart: PlainChart) {
@@ -209,7 +237,9 @@ fn expect_exports(tab: BrowserTab, chart: PlainChart) {
   expect becomes_true(20s, () => tab.downloads().size == count + 2)
   expect tab.copied() == chart.as_text()
   expect csv.rows(tab.downloads()[count].text(), ',') == chart.as_cells()
-  expect lines_of(tab.downloads()[count + 1].text()) == tab.texts(css(".chart text"))
+  svg = tab.downloads()[count + 1].text()
+  expect lines_of(svg) == tab.texts(css(".chart text"))
+  expect svg.split_text(`height="19" fill="`).list()[1..].map(rest => "{rest[..7]}") == chart.inks
 }
 
 test "every export has both daggers and all four paragraphs" {
@@ -228,6 +258,26 @@ test "every export has both daggers and all four paragraphs" {
   expect_exports(tab, chart)
 }
 
+test "every export has the featured man's row and its sentence, and not the line above the chart" {
+  tab = open_tab("/")
+  reading.feature(tab, "Jerome Ingalls")
+  chart = chart_of(archive.all_players(), opening(), 10, featured: "Jerome Ingalls")
+  expect chart.as_text().contains("\n10. Dexter Abbott, 1.63\n16. Jerome Ingalls, 1.43\n\n")
+  expect chart.footnote[0].contains("Also shown: Jerome Ingalls, No. 16.")
+  expect_chart(tab, chart)
+  expect_exports(tab, chart)
+  expect tab.downloads().all(file => not file.text().contains("Featuring"))
+}
+
+fn opening() -> Choices {
+  Choices {
+    measure: :blocks,
+    span: samples.years(1968, 2026),
+    rate: :per_game,
+    minimum: :games_400,
+  }
+}
+
 fn lines_of(svg: Str) -> List<Text> {
   pieces = svg.split_text("</text>").list()
   pieces[..pieces.size - 1].map(piece => "{piece.cut_last('>').1 else panic("it has no tag")}")
@@ -237,23 +287,18 @@ test "whatever she does, the page shows just what she asked for" {
   set_time_limit(240s)
   var rng = random.new(each(1, 2, 3, 4))
   tab = open_tab("/")
-  opening = Choices {
-    measure: :blocks,
-    span: samples.years(1968, 2026),
-    rate: :per_game,
-    minimum: :games_400,
-  }
-
   var editor = Editor {
     league: archive.all_players(),
-    shown: Shown { choices: opening, length: 10 },
+    shown: Shown { choices: opening(), length: 10 },
   }
 
-  for step in 0..60 {
+  for step in 0..70 {
     editor.take_a_step(tab, edit rng)
-    chart = chart_of(editor.league, editor.shown.choices, editor.shown.length)
+    shown = editor.shown
+    chart = chart_of(editor.league, shown.choices, shown.length, featured: shown.featured)
     expect_chart(tab, chart)
     if step % 5 == 0 { expect_exports(tab, chart) }
     expect_controls(tab, editor)
+    expect_featuring(tab, shown.featured, chart)
   }
 }

@@ -127,6 +127,7 @@ test "the PNG has every bar, rule and line of the chart on show, in its place an
       "/?chart=points-1951-2026-total-games_50-top_10-wide-color",
       "/?chart=blocks-1974-2026-per_36-games_400-top_15-narrow-mono",
       "/?chart=blocks-1968-2026-per_game-games_400-top_10-wide-color-surviving",
+      "/?chart=blocks-1968-2026-per_game-games_400-top_10-wide-color&player=Jerome_Ingalls",
     )
   )
   tab.resize(1600, 1000, pixel_ratio: 3.0)

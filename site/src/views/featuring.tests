@@ -1,6 +1,6 @@
 // The ticket's cases for featuring a man. Each starts from the opening chart.
 import test_tabs { BrowserTab, css, open_tab }
-import ./reading { feature, featuring, figures, footnote, headline, look_up, names, offer }
+import ./reading { bars, feature, featuring, figures, footnote, headline, look_up, names, offer }
 
 with test_tabs
 
@@ -14,13 +14,6 @@ fn row(tab: BrowserTab, number: Int) -> List<Text> {
   [".chart-place", ".chart-player", ".chart-career", ".chart-figure"].map(
     part => tab.texts(css(part))[number - 1]
   )
-}
-
-fn bars(tab: BrowserTab, attribute: Str) -> List<Text> {
-  boxes = List.filled_by(tab.count(css(".chart rect")), i => ".chart .bar:nth-of-type({i + 1})")
-  boxes
-    .filter(box => tab.count(css(box)) == 1)
-    .filter_map(box => tab.attribute(css(box), attribute))
 }
 
 fn inks(rows: Size, lit: Int, strong: Str = orange, plain: Str = tan) -> List<Text> {

@@ -7,6 +7,14 @@ pub fn footnote(tab: BrowserTab) -> Text { tab.texts(css(".chart-footnote")).joi
 pub fn names(tab: BrowserTab) -> List<Text> { tab.texts(css(".chart-player")) }
 pub fn figures(tab: BrowserTab) -> List<Text> { tab.texts(css(".chart-figure")) }
 
+// One attribute of each bar, from the top down.
+pub fn bars(tab: BrowserTab, attribute: Str) -> List<Text> {
+  boxes = List.filled_by(tab.count(css(".chart rect")), i => ".chart .bar:nth-of-type({i + 1})")
+  boxes
+    .filter(box => tab.count(css(box)) == 1)
+    .filter_map(box => tab.attribute(css(box), attribute))
+}
+
 pub fn offer(tab: BrowserTab) -> Text { tab.texts(css(".offer p")).join(" ") }
 pub fn featuring(tab: BrowserTab) -> Text { tab.texts(css(".featuring p")).join(" ") }
 pub fn pressed(tab: BrowserTab) -> List<Text> { tab.texts(css(".option[aria-pressed=true]")) }

@@ -10,7 +10,8 @@ import ./rules/desk { Desk }
 pub data Setup { choices: Choices, style: Style, featured: Text? = none }
 
 pub fn can_feature(league: [Player], featured: Text?) -> Bool {
-  featured is none or league.any(player => featured == player.name())
+  name = featured else return true
+  league.count(player => player.name() == name) > 0
 }
 
 pub type Work {
@@ -29,7 +30,9 @@ pub type Work {
 
 pub fn Work.new(take desk: Desk) -> Work { Work { desk, history: undo.History<Setup>.new() } }
 
-pub fn Work.setup(self) -> Setup { Setup { choices: @desk.choices, style: @style, featured: @featured } }
+pub fn Work.setup(self) -> Setup {
+  Setup { choices: @desk.choices, style: @style, featured: @featured }
+}
 
 // What she last decided on, which leaves out a drag that's under way.
 fn Work.settled(self) -> Setup {
@@ -136,7 +139,8 @@ fn Work.revisit(edit self, setup: Setup) {
 
 // Returns false, and changes nothing, if the records can't support it, or don't have its man.
 pub fn Work.restore(edit self, wanted: Setup) -> Bool {
-  claim result == (is_allowed(@desk.league, wanted.choices) and can_feature(@desk.league, wanted.featured))
+  claim result
+    == (is_allowed(@desk.league, wanted.choices) and can_feature(@desk.league, wanted.featured))
   claim if result { @setup() == wanted and @drag_start is none } else { identical(self, old self) }
 
   if not can_feature(@desk.league, wanted.featured) { return false }
@@ -183,4 +187,17 @@ pub fn undo_takes_back_a_pick(edit work: Work, pick: Pick) -> Bool {
   is_undone = work.setup() == before
   work.step_forward()
   is_undone and work.setup() == after
+}
+
+// Nor this. Featuring a man, or clearing him, is one step of Undo.
+pub fn undo_takes_back_featuring(edit work: Work, name: Text?) -> Bool {
+  require can_feature(work.desk.league, name) and name != work.featured
+  claim result
+
+  before = work.setup()
+  work.feature(name)
+  work.step_back()
+  is_undone = work.setup() == before
+  work.step_forward()
+  is_undone and work.setup() == Setup { ..before, featured: name }
 }

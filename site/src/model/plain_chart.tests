@@ -6,9 +6,20 @@ import ./plain_rules { Career, Field, crosses_a_gap, field_of, needs_of }
 
 pub data PlainRow { place: Text, name: Text, club: Text, seasons: Text, figure: Text }
 
-pub data PlainChart { headline: Text, subhead: Text, rows: List<PlainRow>, inks: List<Text>, footnote: List<Text> }
+pub data PlainChart {
+  headline: Text,
+  subhead: Text,
+  rows: List<PlainRow>,
+  inks: List<Text>,
+  footnote: List<Text>,
+}
 
-pub fn chart_of(league: [Player], choices: Choices, length: Int, featured: Text? = none) -> PlainChart {
+pub fn chart_of(
+  league: [Player],
+  choices: Choices,
+  length: Int,
+  featured: Text? = none,
+) -> PlainChart {
   var field = field_of(league, choices)
   field.qualified.sort_with((a, b) => lead(a, b) > 0)
   ranked = field.qualified
@@ -25,7 +36,11 @@ pub fn chart_of(league: [Player], choices: Choices, length: Int, featured: Text?
     headline: headline(field, choices),
     subhead: "{title(choices)}, {years(choices.span.first, choices.span.last)}",
     rows: shown.map(career => row(career, ranked, choices)),
-    inks: shown.map(career => if lit.any(man => man.name == career.name) { "#c8450c" } else { "#d9c3a5" }),
+    inks: shown.map(career => if lit.any(man => man.name == career.name) {
+      "#c8450c"
+    } else {
+      "#d9c3a5"
+    }),
     footnote: [terms(field, top, extra, choices)] + marks(field, shown, choices),
   }
 }

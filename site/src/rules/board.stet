@@ -78,7 +78,12 @@ spec fn has_no_namesakes(league: [Player]) -> Bool {
   }
 }
 
-pub fn Board.new(league: [Player], choices: Choices, length: Size, featured: Text? = none) -> Board {
+pub fn Board.new(
+  league: [Player],
+  choices: Choices,
+  length: Size,
+  featured: Text? = none,
+) -> Board {
   spec ranked = ranking.rank(league, choices)
   claim result.choices == choices
   claim result.field.size == ranked.size and result.listed == min(length, ranked.size)
@@ -93,6 +98,19 @@ pub fn Board.new(league: [Player], choices: Choices, length: Size, featured: Tex
   claim match result.featured {
     some(position) => featured == result.field[position].name
     none => every row in result.field { featured != row.name }
+  }
+
+  // A man is featured on the chart just if he qualifies, and then the figure is his own.
+  claim every man in league {
+    if featured == man.name() and standing(man, choices) is :qualified(_) {
+      result.featured is not none
+    }
+  }
+
+  claim if result.featured is some(position) {
+    any man in league {
+      featured == man.name() and standing(man, choices) == :qualified(result.field[position].score)
+    }
   }
 
   claim every player in league {
@@ -125,18 +143,57 @@ pub fn Board.new(league: [Player], choices: Choices, length: Size, featured: Tex
     ranking.places_follow_figures(entries, a, b)
   }
 
+  prove every entry in entries {
+    entry.player < league.size
+      and standing(league[entry.player], choices) == :qualified(entry.score)
+  }
+
+  prove every i, man in league {
+    if standing(man, choices) is :qualified(_) {
+      any entry in entries { entry.player == i }
+    }
+  }
+
   field = entries.map(entry => row_for(entry, entries, league[entry.player], choices))
+  prove every row in field {
+    any i in 0..league.size {
+      row.name == league[i].name() and standing(league[i], choices) is :qualified(_)
+    }
+  }
+
+  unranked =
+    league.filter(player => standing(player, choices) is :incomplete).map(player => player.name())
+  prove every name in unranked {
+    any i in 0..league.size {
+      name == league[i].name() and standing(league[i], choices) is :incomplete
+    }
+  }
+
+  prove if has_no_namesakes(league) {
+    every row in field { not unranked.has(row.name) }
+  }
+
   Board {
     choices,
     field,
     listed: min(length, entries.size),
     featured: field.find_where(row => featured == row.name),
-    unranked: league
-      .filter(player => standing(player, choices) is :incomplete)
-      .map(player => player.name()),
+    unranked,
     minimum_decides_leader: entries.first() is some(leader)
       and has_rival_below_minimum(leader.score, league, choices),
   }
+}
+
+// Featuring a man changes nobody's place or figure, and none of the facts behind the headline. If
+// he isn't ranked, it changes nothing at all.
+pub proof fn featuring_moves_nobody(league: [Player], choices: Choices, length: Size, name: Text) {
+  spec plain = Board(league, choices, length)
+  spec board = Board(league, choices, length, featured: name)
+  claim board.field == plain.field and board.listed == plain.listed
+  claim board.unranked == plain.unranked
+  claim board.minimum_decides_leader == plain.minimum_decides_leader
+  claim plain.featured is none and plain.rows().size == min(length, plain.field.size)
+  claim if board.featured is none { board == plain }
 }
 
 // A rate's minimum is there to discount a short career, but a total stands however short it was.
@@ -214,6 +271,10 @@ pub fn Board.rows_with_drops(self) -> List<Row> {
 }
 
 pub fn Board.shares_place(self, row: Row) -> Bool {
+  claim if @field.has(row) {
+    result == (@field.count(other => other.score.is_level_with(row.score)) > 1)
+  }
+
   @field.count(other => other.place == row.place) > 1
 }
 

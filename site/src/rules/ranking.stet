@@ -12,7 +12,13 @@ pub fn qualifiers(league: [Player], choices: Choices) -> List<Entry> {
       and standing(league[entry.player], choices) == :qualified(entry.score)
   }
 
-  // Nobody is listed twice, so the count above means that nobody is left out.
+  // Nobody is left out, and nobody is listed twice.
+  claim every i, player in league {
+    if standing(player, choices) is :qualified(_) {
+      any entry in result { entry.player == i }
+    }
+  }
+
   claim every i in 1..result.size { result[i - 1].player < result[i].player }
 
   var entries = List<Entry>()

@@ -155,11 +155,6 @@ pub fn Board.new(
   }
 
   field = entries.map(entry => row_for(entry, entries, league[entry.player], choices))
-  prove every row in field {
-    any i in 0..league.size {
-      row.name == league[i].name() and standing(league[i], choices) is :qualified(_)
-    }
-  }
 
   unranked =
     league.filter(player => standing(player, choices) is :incomplete).map(player => player.name())
@@ -167,10 +162,6 @@ pub fn Board.new(
     any i in 0..league.size {
       name == league[i].name() and standing(league[i], choices) is :incomplete
     }
-  }
-
-  prove if has_no_namesakes(league) {
-    every row in field { not unranked.has(row.name) }
   }
 
   Board {

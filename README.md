@@ -124,6 +124,14 @@ would qualify, with the same figure, whatever the lost ones were.**
   and only exact ties share a place. Rounding goes to the nearest, with a half going up.
 - Only tested: multiplying by 36 or 100, printing the digits, and the lengths of the bars.
 
+**Featuring a man changes nobody's place or figure, and his row agrees with his fact check.**
+- Proved: the ranking, the length of the list and the unranked are the same whoever is featured. The
+  rows on show are that list, and then the featured man's own row of the ranking if it isn't in it.
+- Proved: he has a row just when he qualifies, and it has his own figure, as long as no two players
+  share a name. If he doesn't qualify, the chart is made from the same Board as with nobody featured.
+- Only tested: the colors, the gap, the line above the chart, and that the fact check prints the same
+  place and figure. Also that with nobody featured, the charts and links are as they were before.
+
 **Only what the records can't support is blocked.**
 - Proved: choices are allowed just when none of them clash and five players qualify.
   rules/clashes.stet lists the clashes.
@@ -155,22 +163,25 @@ would qualify, with the same figure, whatever the lost ones were.**
   A whole drag comes to the same as picking the span where it ends, and if that changes nothing, it
   leaves Undo and Redo alone. Undo takes back the latest pick, and Redo makes it again. Choices from
   a link or from Undo are taken whole or not at all.
+- Proved: featuring or clearing a man changes no choice, style or open offer, and Undo takes it back in
+  one step. No pick, drag, offer or style changes who's featured, and he's always in the league.
 - Proved or checked by the compiler, for every handler and task: only the options, an offer, the
   slider, the lists of years, the style buttons, Undo, Redo and opening a link can take those steps
   (app.stet), and nothing can start her work afresh. An option can only ask for its own pick, and a
-  link only for what was read from it.
+  link only for what was read from it. Apart from Undo, Redo and a link, only "Feature him" and
+  "Clear" change who's featured.
 - Only tested: which event in a control takes its step, the years that the slider and the lists pass
   on, telling when a drag has ended, the rest of Undo's history, and reading and writing a link.
 
 **The footnote describes exactly the chart on show.**
 - The bars, the headline and the footnote are all made from one value, a Board.
 - Proved: the footnote has one sentence for that value's minimum and span, and one for its counts. It
-  has one each for a cut tie, the method, seasons with no record, the unranked players, † and ‡, just
-  when each applies, and has nothing else.
+  has one each for an extra row, a cut tie, the method, seasons with no record, the unranked players,
+  † and ‡, just when each applies, and has nothing else.
 - Proved: the unranked are just those whose figure can't be worked out, or who may or may not have met
   the minimum, less those who are known to miss it. None of them is also ranked, as long as no two
-  players share a name. A cut tie counts just those who are level with the last row and have no room.
-  A row has a dagger just if he played in a season outside the span when the league lacked the
+  players share a name. A cut tie counts just those who are level with the list's last row and have no
+  row. A row has a dagger just if he played in a season outside the span when the league lacked the
   measure, or what it's divided by.
 - Only tested: each sentence's words, the headline, that the records never contradict the headline of
   a chart of totals, and that no two players share a name.
@@ -181,15 +192,15 @@ would qualify, with the same figure, whatever the lost ones were.**
 - Only tested: the sentence for each gap, and their order.
 
 **An exported SVG or PNG has everything that the chart on show has.**
-- Only tested: the SVG has each line, bar and rule. The PNG's pixels are read back for three charts.
+- Only tested: the SVG has each line, bar and rule. The PNG's pixels are read back for four charts.
   Each bar and rule has to be filled, and each line has to have its ink at both ends. No test reads
   the letters in between, though charts that differ only in their footnotes must have different PNGs.
 
 The CSV, the text, the strip of seasons and the rest of the fact check are only tested.
 
 These things are checked at run time, and panic if they're false: that the opening chart and each step
-of Undo are allowed, that the ends of a span never cross, and any index or sum that the compiler
-couldn't show to be safe.
+of Undo are allowed, that a card's man is in the league, that the ends of a span never cross, and any
+index or sum that the compiler couldn't show to be safe.
 
 ### The model
 
@@ -197,10 +208,11 @@ site/src/model has a plain version of the rules and of every word on a chart, wh
 the code that it checks.
 
 - charts.tests compares it with every mix of measure, rate, minimum and records over 91 spans, and
-  with small generated leagues that are full of ties, zeros and lost figures.
-- sessions.tests takes 240 random steps on the page, with any span, each length, offers, Undo, Redo
-  and reloads. After each it checks the chart's words and every option's lock, and after every fifth
-  the text, the CSV and the SVG's words.
+  with small generated leagues that are full of ties, zeros and lost figures. It features each man in
+  those leagues, and each man in the archive on two charts.
+- sessions.tests takes 280 random steps on the page, with any span, each length, offers, featured men,
+  Undo, Redo and reloads. After each it checks the chart's words and colors and every option's lock, and
+  after every fifth the text, the CSV and the SVG's words and colors.
 - reader.tests makes 120 random choices, and rebuilds each chart from its printed words.
 
 ## What was decided where the brief is silent

@@ -82,23 +82,31 @@ doesn't. A line above the chart names him and has "Clear", and isn't in any expo
 
 ## The rules, and how each is checked
 
-The proofs hold for any list of players, and for calls that return. They take the tables of gaps,
-measures and minimums as given. No proof covers what a view draws.
+The proofs hold for any list of players, as long as no two share a name and the code doesn't stop with
+an error. They take the tables of gaps, measures and minimums as given.
+
+They cover the facts behind a chart, such as who is ranked, in what place and with what figure. For
+every rule below, these things are only tested:
+- that the chart on show is made from her present choices and her featured man
+- that those facts are printed and drawn rightly, on the page and in each export, including the
+  places, the marks and the numbers in a sentence
+- that no two players in this league share a name
 
 **A figure that nobody recorded never counts as zero.**
 - Proved: a span never begins or ends in a season in which the league lacked a statistic that the
-  choices need, and under "Complete only" it has no such season at all. A total is always "Complete
-  only". A player who lacks a figure for the measure, or for what it's divided by, is never ranked
-  unless that season is dropped, and the list of seasons for his card has no figure for it.
+  choices need. Under "Complete only" it has no such season at all. A total is always "Complete only".
+- Proved: if a man's season in the span lacks the measure, or what it's divided by, then either that
+  season is dropped or he isn't ranked. His card has no figure for that season.
 - Only tested: which statistics each measure, rate and minimum need, and that the archive has just
   the gaps above.
 
 **A lost figure never counts against a man, and nobody without a dropped season is ranked unless he
 would qualify, with the same figure, whatever the lost ones were.**
-- Proved: a man who played, and has no dropped season, is ranked just when his surviving figures
-  inside the span reach the minimum, the measure and what it's divided by are complete, and he has
-  something to divide by. If some are lost and the rest fall short, he's named as unranked, and is
-  never taken to have missed it.
+- Proved: a man who played in the span, and has no dropped season, is ranked just when three things
+  hold. His surviving figures there reach the minimum. The measure and what it's divided by are
+  complete. He has something to divide by.
+- Proved: if some of the figures that the minimum counts are lost, and the rest fall short, he's named
+  as unranked. He's never taken to have missed it.
 - Proved: whatever values were found for his lost figures, a man who's ranked with no dropped season
   would keep his figure, and anyone who missed the minimum would still miss it.
 - Only tested: the words of his fact check, which gives the surviving sum as "at least", and the
@@ -108,15 +116,15 @@ would qualify, with the same figure, whatever the lost ones were.**
 - Proved: he's ranked just when "Complete only" would rank him if he had sat out his dropped seasons,
   and with the same figure.
 - Proved: all that "What survives" can change about a man is to rank one who was unranked, and who has
-  a dropped season. So nobody's figure changes, and the same men are below the minimum.
+  a dropped season. So nobody's figure changes, and the same men are below the minimum. A man who
+  would need his dropped seasons to reach it stays unranked.
 - Only tested: the words of his fact check, and that a "Complete only" chart has the words that it had
   before there was a choice of records.
 
 **Every figure on show that leaves out a season is marked, and the footnote says which.**
 - Proved: a row's list of dropped seasons has just those of its man, and if it has any, his name ends
   in ‡. The last paragraph is made from just the rows on show that have any, in their order.
-- Only tested: printing the names and the years, that no other name has ‡, and that the chart and each
-  export use the marked name.
+- Only tested: that no other name has ‡.
 
 **Career rates come from summed totals.**
 - Proved: a player's figure is his sum over the span, less any dropped seasons, divided for a rate by
@@ -125,22 +133,22 @@ would qualify, with the same figure, whatever the lost ones were.**
 - Only tested: multiplying by 36 or 100, printing the digits, and the lengths of the bars.
 
 **Featuring a man changes nobody's place or figure, and his row agrees with his fact check.**
-- Proved: the ranking, the length of the list and the unranked are the same whoever is featured. The
-  rows on show are that list, and then the featured man's own row of the ranking if it isn't in it.
-- Proved: he has a row just when he qualifies, and it has his own figure, as long as no two players
-  share a name. If he doesn't qualify, the chart is made from the same Board as with nobody featured.
+- Proved: the ranking, the top 5, 10 or 15, and the unranked are the same whoever is featured. If he's
+  ranked below that list, his row comes after it, and no other row is added.
+- Proved: he has a row just when he qualifies, and it has his own place and figure. If he doesn't
+  qualify, the chart's facts are the same as with nobody featured.
 - Only tested: the colors, the gap, the line above the chart, and that the fact check prints the same
   place and figure. Also that with nobody featured, the charts and links are as they were before.
 
 **Only what the records can't support is blocked.**
-- Proved: choices are allowed just when none of them clash and five players qualify.
+- Proved: choices are allowed just when none of them clash and at least five players qualify.
   rules/clashes.stet lists the clashes.
 
 **A blocked option names what blocks it, and offers the smallest change.**
-- Proved: another choice is always named. An option that clashes names just the choices that it
-  clashes with. No chart has both it and one of those, or for a crossing, all three. If too few
-  qualify, it names the minimum and the seasons, less its own control, and only leaves out the seasons
-  if no span would do.
+- Proved: a blocked option always names another choice. If it clashes, it names just the choices that
+  it clashes with, and no allowed chart has that clash.
+- Proved: if too few would qualify, it names the minimum and the seasons, though never its own
+  control. It otherwise leaves out the seasons only if no span would do.
 - Proved: if changing one other choice would free the option, that choice is named.
 - Proved: the offer includes the option and is allowed, no change that would work is smaller in the
   order given below, and there's an offer whenever one exists.
@@ -152,17 +160,18 @@ would qualify, with the same figure, whatever the lost ones were.**
 - After the choices on the option's own label, the card goes on to each other choice that the offer
   changes. It gives her present value, and the reason that the offered chart would be blocked if that
   one choice stayed as she has it.
-- Proved: the list of those further choices has just the ones that the offer changes and the label
-  doesn't name. Keeping any one of them would block the offered chart, for a reason that involves it.
+- Proved: those further choices are just the ones that the offer changes and the label doesn't name.
+  If she kept any one of them as it is, that choice would block the offered chart.
 - Only tested: that the card draws that list, and its words, on 30 random offers of several changes
   (model/offers.tests).
 
 **None of her choices changes without her say.**
 - Proved: picking a free option changes just that choice. Picking a blocked one, declining an offer
   or changing the style changes none. Accepting applies exactly the offer, which is never out of date.
-  A whole drag comes to the same as picking the span where it ends, and if that changes nothing, it
-  leaves Undo and Redo alone. Undo takes back the latest pick, and Redo makes it again. Choices from
-  a link or from Undo are taken whole or not at all.
+- Proved: a whole drag comes to the same as picking the span where it ends. If that changes nothing,
+  it leaves Undo and Redo alone.
+- Proved: Undo takes back the free option that she just pressed, or the offer that she just accepted,
+  and Redo makes that change again. Choices from a link or from Undo are taken whole or not at all.
 - Proved: featuring or clearing a man changes no choice, style or open offer, and Undo takes it back in
   one step. No pick, drag, offer or style changes who's featured, and he's always in the league.
 - Proved or checked by the compiler, for every handler and task: only the options, an offer, the
@@ -170,21 +179,29 @@ would qualify, with the same figure, whatever the lost ones were.**
   (app.stet), and nothing can start her work afresh. An option can only ask for its own pick, and a
   link only for what was read from it. Apart from Undo, Redo and a link, only "Feature him" and
   "Clear" change who's featured.
-- Only tested: which event in a control takes its step, the years that the slider and the lists pass
-  on, telling when a drag has ended, the rest of Undo's history, and reading and writing a link.
+- Only tested: which click or key takes each step, and which years are picked by the slider, the lists
+  and an offer's "Use … instead". Also telling when a drag has ended, the rest of Undo, and reading
+  and writing a link.
 
 **The footnote describes exactly the chart on show.**
-- The bars, the headline and the footnote are all made from one value, a Board.
-- Proved: the footnote has one sentence for that value's minimum and span, and one for its counts. It
+- The bars, the headline and the footnote are all made from one set of facts, which the code calls a
+  Board.
+- Proved: the footnote has one sentence for the chart's minimum and span, and one for its counts. It
   has one each for an extra row, a cut tie, the method, seasons with no record, the unranked players,
   † and ‡, just when each applies, and has nothing else.
 - Proved: the unranked are just those whose figure can't be worked out, or who may or may not have met
-  the minimum, less those who are known to miss it. None of them is also ranked, as long as no two
-  players share a name. A cut tie counts just those who are level with the list's last row and have no
-  row. A row has a dagger just if he played in a season outside the span when the league lacked the
-  measure, or what it's divided by.
-- Only tested: each sentence's words, the headline, that the records never contradict the headline of
-  a chart of totals, and that no two players share a name.
+  the minimum, less those who are known to miss it. None of them is also ranked.
+- Proved: when the list cuts off a tie, the footnote counts just the men in that tie who have no row.
+- Proved: a man is due a dagger just if he played in a season outside the span when the league lacked
+  the measure, or what it's divided by.
+- Only tested: each sentence's words, and noticing that a "What survives" span crosses the fire or the
+  strike.
+
+**The records never contradict the headline of a chart of totals.**
+- No headline is proved, and this rule doesn't always hold today. An unranked man can be known to have
+  more than the leader, and the headline then only has its asterisk. REVIEWS.md has the cases.
+- Only tested: if another man is known to have as many as the leader, the headline crowns them both,
+  begins with the minimum that he missed, or has an asterisk because he's unranked.
 
 **The dagger's note gives exactly the gaps outside the span that the men on show played in.**
 - Proved: the note is made from just those gaps, in the measure or in what it's divided by, that have

@@ -87,6 +87,8 @@ test "the longest words stay inside the narrow chart, and clear of its bars" {
       "/?chart=blocks-1974-2019-per_36-minutes_1500-top_15-narrow-color",
       "/?chart=threes-1987-2019-percentage-attempts_100-top_15-narrow-color",
       "/?chart=points-1951-2026-total-anyone-top_15-narrow-color",
+      "/?chart=rebounds-1956-1962-per_game-games_400-top_15-narrow-color",
+      "/?chart=blocks-1968-1974-total-games_400-top_15-narrow-color",
       "/?chart=steals-1974-1985-per_36-games_50-top_15-narrow-color-surviving",
       "/?chart=steals-1970-2026-per_game-games_50-top_15-narrow-color-surviving&player=Jerome_Bellweather",
     )

@@ -128,6 +128,7 @@ test "the PNG has every bar, rule and line of the chart on show, in its place an
       "/?chart=blocks-1974-2026-per_36-games_400-top_15-narrow-mono",
       "/?chart=blocks-1968-2026-per_game-games_400-top_10-wide-color-surviving",
       "/?chart=blocks-1968-2026-per_game-games_400-top_10-wide-color&player=Jerome_Ingalls",
+      "/?chart=rebounds-1956-1962-per_game-games_400-top_10-narrow-color",
     )
   )
   tab.resize(1600, 1000, pixel_ratio: 3.0)

@@ -6,7 +6,7 @@ import ../print/formats
 import ../records/history { Stat }
 import ../records/players { Player }
 import ../records/samples { player, season, years }
-import ../records/seasons { Year }
+import ../records/seasons { Span, Year }
 import ../rules/board { Board }
 import ../rules/choices { Choices, Control, Measure, Minimum, Rate, Records }
 import ../rules/conflicts
@@ -29,11 +29,12 @@ const rarities: List<Text> = [
   "of all time", "on record", "of 1984*", "of the 1990s", "since 1968", "from 1951 to 1960",
   " tied as ", "\nT2. ", "1 more player is tied", "more players are tied", "who qualify are shown",
   "*Not ranked", "in a fire", "strike", "no three-point line", "Among those with", "can be ranked",
+  "Among those who", "games who can be ranked", "game, among those", "minute, among those",
 ]
 
 const rarities_of_what_survives: List<Text> = [
   "of all time", "playmaker on record", "†‡", "(1982–1984)", "nor the minimum.\n",
-  "minimum. The assists", "minimum. Nobody counted", "*Not ranked",
+  "minimum. The assists", "minimum. Nobody counted", "*Not ranked", "among those who",
 ]
 
 test "every mix of choices has the model's faults, or else its chart, word for word" {
@@ -180,8 +181,20 @@ test "the records never contradict the headline of a chart of totals" (
   measure: Measure,
 ) {
   set_time_limit(120s)
+  expect_uncontradicted(years(first, min(first + length % 20, 2026)), measure)
+}
+
+// A span that's drawn at random seldom has an unranked man near the top.
+test "nor do they in any short span around a club's lost page" {
+  set_time_limit(120s)
+  (year, measure) = each((1958, Measure.rebounds), (1972, Measure.blocks), (1984, Measure.points))
+  for first in year - 4..=year {
+    for last in year..=year + 4 { expect_uncontradicted(years(first, last), measure) }
+  }
+}
+
+fn expect_uncontradicted(span: Span, measure: Measure) {
   league = archive.all_players()
-  span = years(first, min(first + length % 20, 2026))
   for minimum in Minimum.all {
     choices = Choices { measure, span, rate: :total, minimum }
     if not conflicts.is_allowed(league, choices) { continue }
@@ -192,7 +205,7 @@ test "the records never contradict the headline of a chart of totals" (
 
       // He has as many as the leader, so the headline has to crown him or to set him aside.
       is_set_aside = if board.unranked.has(man.name()) {
-        words.ends_with("*")
+        words.contains(" who can be ranked, ") and words.ends_with("*")
       } else {
         words.contains("with {needs.least.with_commas()} ")
       }

@@ -2,7 +2,7 @@
 import ../records/history { Stat }
 import ../records/players { Player }
 import ../rules/choices { Choices, Measure }
-import ./plain_rules { Career, Field, crosses_a_gap, field_of, needs_of }
+import ./plain_rules { Career, Field, crosses_a_gap, field_of, keeps_up_with, needs_of }
 
 pub data PlainRow { place: Text, name: Text, club: Text, seasons: Text, figure: Text }
 
@@ -33,7 +33,7 @@ pub fn chart_of(
   }
 
   PlainChart {
-    headline: headline(field, choices),
+    headline: headline(league, field, choices),
     subhead: "{title(choices)}, {years(choices.span.first, choices.span.last)}",
     rows: shown.map(career => row(career, ranked, choices)),
     inks: shown.map(career => if lit.any(man => man.name == career.name) {
@@ -115,16 +115,24 @@ fn title(choices: Choices) -> Text {
   }
 }
 
-fn headline(field: Field, choices: Choices) -> Text {
+fn headline(league: [Player], field: Field, choices: Choices) -> Text {
   needs = needs_of(choices)
   is_clear = field.totals_below_minimum.all(total => total < field.qualified[0].amount)
-  among = if is_clear {
-    ""
-  } else {
-    "Among those with {needs.least.with_commas()} {needs.unit}, "
+  is_rivaled = league
+    .filter(man => field.unranked.has("{man.given_name} {man.surname}"))
+    .any(man => keeps_up_with(field.qualified[0], man, choices))
+  minimum = "{needs.least.with_commas()} {needs.unit}"
+  opening: Text = match (choices.rate, is_clear, is_rivaled) {
+    (:per_game, _, false) => "Game for game, "
+    (:per_game, _, true) => "Game for game, among those who can be ranked, "
+    (:per_36, _, false) => "Minute for minute, "
+    (:per_36, _, true) => "Minute for minute, among those who can be ranked, "
+    (:total, false, false) => "Among those with {minimum}, "
+    (:total, false, true) => "Among those with {minimum} who can be ranked, "
+    (_, _, true) => "Among those who can be ranked, "
+    (_, _, false) => ""
   }
 
-  opening = [among, "Game for game, ", "Minute for minute, ", ""][Int(choices.rate)]
   leaders = field.qualified.filter(career => lead(career, field.qualified[0]) == 0)
   who = if leaders.size > 2 {
     "{leaders.size} players"

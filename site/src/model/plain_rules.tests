@@ -89,6 +89,16 @@ pub fn surviving(lines: [Line], stat: Stat, span: Span) -> Int {
   sum
 }
 
+// Whether those of his seasons that have both figures come to as much as the leader's.
+pub fn keeps_up_with(leader: Career, player: Player, choices: Choices) -> Bool {
+  needs = needs_of(choices)
+  whole = player.lines.filter(
+    line => line.figures.has(needs.counted) and line.figures.has(needs.divisor else needs.counted)
+  )
+  per = if needs.divisor is some(stat) { surviving(whole, stat, choices.span) } else { 1 }
+  per > 0 and surviving(whole, needs.counted, choices.span) * leader.per >= leader.amount * per
+}
+
 pub fn field_of(league: [Player], choices: Choices) -> Field {
   (needs, span) = (needs_of(choices), choices.span)
   var field = Field {}

@@ -180,6 +180,19 @@ fn drops(line: Line, choices: Choices) -> Bool {
   line.figure(choices.measure.stat) is none or line.figure(divisor) is none
 }
 
+// Whether his seasons that have the measure, and what it's divided by, come to as much as `best`.
+pub spec fn is_as_good_on_record(player: Player, choices: Choices, best: Score) -> Bool {
+  surviving = Choices { ..choices, records: :surviving }
+  amount = summed_without_dropped(player, choices.measure.stat, surviving)
+  per = if choices.divisor() is some(stat) {
+    summed_without_dropped(player, stat, surviving)
+  } else {
+    1
+  }
+
+  per >= 1 and amount * best.per >= best.amount * per
+}
+
 // Whether `found` is the same career, with any of its lost figures filled in, at any values.
 spec fn fills_in(found: Player, player: Player) -> Bool {
   found.lines.size == player.lines.size and every i, line in player.lines {

@@ -1,6 +1,8 @@
+import ../records/players { Player }
 import ../records/seasons { all_time, first_year, last_year }
 import ../rules/board { Board }
 import ../rules/choices { Choices, Measure, Rate }
+import ../rules/standings { is_as_good_on_record, standing }
 import ./figures
 
 pub fn headline(board: Board) -> Text {
@@ -9,6 +11,22 @@ pub fn headline(board: Board) -> Text {
   // The asterisk sends the reader to the players who couldn't be ranked.
   caveat = if board.unranked.is_empty() { "" } else { "*" }
   "{opening(board)}{subject(board)} the {crown(choices.measure, choices.rate)} {era(choices)}{caveat}"
+}
+
+// No headline crowns a man outright when what survives of an unranked man's record is as good.
+pub proof fn nobody_is_crowned_over_an_unranked_man(
+  league: [Player],
+  choices: Choices,
+  length: Size,
+  featured: Text?,
+  man: Player,
+) {
+  spec board = Board(league, choices, length, featured: featured)
+
+  require league.has(man) and standing(man, choices) is :incomplete
+  require board.field.first() is some(leader) and is_as_good_on_record(man, choices, leader.score)
+
+  claim headline(board).contains(" who can be ranked, ")
 }
 
 pub fn subhead(board: Board) -> Text {

@@ -197,11 +197,15 @@ would qualify, with the same figure, whatever the lost ones were.**
 - Only tested: each sentence's words, and noticing that a "What survives" span crosses the fire or the
   strike.
 
-**The records never contradict the headline of a chart of totals.**
-- No headline is proved, and this rule doesn't always hold today. An unranked man can be known to have
-  more than the leader, and the headline then only has its asterisk. REVIEWS.md has the cases.
-- Only tested: if another man is known to have as many as the leader, the headline crowns them both,
-  begins with the minimum that he missed, or has an asterisk because he's unranked.
+**No headline crowns a man outright when what survives of an unranked man's record is as good.**
+- Each man whom the asterisk names is given the chart's figure for those of his seasons in the span
+  that have the measure and what it's divided by, with no heed to the minimum. If one equals or beats
+  the leader's before rounding, the headline says "among those who can be ranked", or "Among those
+  with 400 games who can be ranked". A man with nothing to divide by has no figure.
+- Proved: the headline then has the words "who can be ranked", for totals and rates and under either
+  choice of records.
+- Only tested: the rest of its words, and that no other headline has those. Also that if another man is
+  known to have as big a total as the leader, the headline crowns them both or sets him aside.
 
 **The dagger's note gives exactly the gaps outside the span that the men on show played in.**
 - Proved: the note is made from just those gaps, in the measure or in what it's divided by, that have
@@ -224,7 +228,7 @@ index or sum that the compiler couldn't show to be safe.
 site/src/model has a plain version of the rules and of every word on a chart, which shares none of
 the code that it checks.
 
-- charts.tests compares it with every mix of measure, rate, minimum and records over 91 spans, and
+- charts.tests compares it with every mix of measure, rate, minimum and records over 92 spans, and
   with small generated leagues that are full of ties, zeros and lost figures. It features each man in
   those leagues, and each man in the archive on two charts.
 - sessions.tests takes 280 random steps on the page, with any span, each length, offers, featured men,
@@ -239,7 +243,9 @@ the code that it checks.
   measures or the rates, one level of minimum, a change in the minimum's unit, or a switch of records.
 - If a lost figure leaves a player unranked, the footnote names him, unless he's known to miss the
   minimum, and the headline gets an asterisk. That's only known if none of the figures that the
-  minimum counts is missing. A count of those who qualify leaves him out, and says so.
+  minimum counts is missing. A count of those who qualify leaves him out, and says so. The page
+  assumes nothing about the length of a game, so it names even Lamar Sloat for 1,500 minutes in 1984,
+  when he played 11 games.
 - If a man who missed the minimum is known to have as big a total as the leader, the headline begins
   with the minimum, as in "Among those with 400 games". A rate's headline never does.
 - A rate needs a minimum, a percentage needs a minimum of attempts, and a chart needs five players

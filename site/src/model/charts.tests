@@ -19,7 +19,7 @@ import ./plain_rules { at_fault, needs_of, surviving }
 const long_spans: List<(Int, Int)> = [
   (1951, 2026), (1951, 1960), (1956, 2026), (1964, 2025), (1968, 2026), (1970, 1981), (1974, 2026),
   (1979, 2026), (1987, 2026), (1990, 1999), (1960, 1964), (1961, 1984), (1970, 1983), (1981, 1984),
-  (1974, 1990),
+  (1974, 1990), (1968, 1974),
 ]
 
 const spans: List<(Int, Int)> = long_spans + List.filled_by(76, i => (1951 + i, 1951 + i))

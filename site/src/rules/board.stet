@@ -64,6 +64,8 @@ pub type Board {
   pub readonly unranked: List<Text>,
   // In a chart of totals, someone who missed the minimum has as many as the leader.
   pub readonly minimum_decides_leader: Bool,
+  // What survives of an unranked man's record is as good as the leader's.
+  pub readonly has_unranked_rival: Bool,
 }
   claim @listed <= @field.size
   claim if @featured is some(position) { position < @field.size }
@@ -133,6 +135,12 @@ pub fn Board.new(
         and player.at_least(choices.measure.stat, choices.span) >= result.field[0].score.amount
     })
 
+  claim result.has_unranked_rival
+    == (not ranked.is_empty() and any player in league {
+      standing(player, choices) is :incomplete
+        and standings.is_as_good_on_record(player, choices, result.field[0].score)
+    })
+
   entries = ranking.rank(league, choices)
   prove every a in entries {
     every b in entries {
@@ -172,6 +180,8 @@ pub fn Board.new(
     unranked,
     minimum_decides_leader: entries.first() is some(leader)
       and has_rival_below_minimum(leader.score, league, choices),
+    has_unranked_rival: entries.first() is some(leader)
+      and league.any(player => is_unranked_rival(player, leader.score, choices)),
   }
 }
 
@@ -183,6 +193,7 @@ pub proof fn featuring_moves_nobody(league: [Player], choices: Choices, length: 
   claim board.field == plain.field and board.listed == plain.listed
   claim board.unranked == plain.unranked
   claim board.minimum_decides_leader == plain.minimum_decides_leader
+  claim board.has_unranked_rival == plain.has_unranked_rival
   claim plain.featured is none and plain.rows().size == min(length, plain.field.size)
   claim if board.featured is none { board == plain }
 }
@@ -194,6 +205,12 @@ fn has_rival_below_minimum(best: Score, league: [Player], choices: Choices) -> B
       player => standing(player, choices) is :short
         and player.at_least(choices.measure.stat, choices.span) >= best.amount
     )
+}
+
+fn is_unranked_rival(player: Player, best: Score, choices: Choices) -> Bool {
+  standing(player, choices) is :incomplete
+    and standings.score_on_record(player, choices) is some(score)
+    and not best.beats(score)
 }
 
 fn row_for(entry: Entry, entries: [Entry], player: Player, choices: Choices) -> Row {

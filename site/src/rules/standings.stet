@@ -138,9 +138,17 @@ fn on_every_season(player: Player, choices: Choices) -> Standing {
 
 // His score without his dropped seasons, if the choices allow that and the others qualify him.
 fn on_what_survives(player: Player, choices: Choices) -> Score? {
-  if choices.records == :complete or not reaches_minimum(player, choices) { return none }
-  per = try Divisor.of(counted(player, try choices.divisor(), choices))
-  Score { amount: counted(player, choices.measure.stat, choices), per }
+  if choices.records == :complete or choices.divisor() is none { return none }
+  if reaches_minimum(player, choices) { score_on_record(player, choices) } else { none }
+}
+
+// His score in the seasons that have the measure and what it's divided by, whatever the minimum
+// and the choice of records. For a total that's only a floor, and is never ranked.
+pub fn score_on_record(player: Player, choices: Choices) -> Score? {
+  surviving = Choices { ..choices, records: :surviving }
+  amount = counted(player, choices.measure.stat, surviving)
+  divisor = choices.divisor() else return Score { amount, per: 1 }
+  Score { amount, per: try Divisor.of(counted(player, divisor, surviving)) }
 }
 
 pub fn reaches_minimum(player: Player, choices: Choices) -> Bool {

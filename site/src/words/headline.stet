@@ -6,6 +6,8 @@ import ../rules/standings { is_as_good_on_record, standing }
 import ./figures
 
 pub fn headline(board: Board) -> Text {
+  claim if board.has_unranked_rival { result.contains(" who can be ranked, ") }
+
   choices = board.choices
 
   // The asterisk sends the reader to the players who couldn't be ranked.
@@ -19,14 +21,15 @@ pub proof fn nobody_is_crowned_over_an_unranked_man(
   choices: Choices,
   length: Size,
   featured: Text?,
-  man: Player,
 ) {
   spec board = Board(league, choices, length, featured: featured)
-
-  require league.has(man) and standing(man, choices) is :incomplete
-  require board.field.first() is some(leader) and is_as_good_on_record(man, choices, leader.score)
-
-  claim headline(board).contains(" who can be ranked, ")
+  claim every man in league {
+    if standing(man, choices) is :incomplete
+        and board.field.first() is some(leader)
+        and is_as_good_on_record(man, choices, leader.score) {
+      headline(board).contains(" who can be ranked, ")
+    }
+  }
 }
 
 pub fn subhead(board: Board) -> Text {
@@ -34,11 +37,19 @@ pub fn subhead(board: Board) -> Text {
 }
 
 fn opening(board: Board) -> Text {
-  match board.choices.rate {
-    :per_game => "Game for game, "
-    :per_36 => "Minute for minute, "
-    :total if board.minimum_decides_leader => "Among those with {board.choices.minimum.label()}, "
-    :total | :percentage => ""
+  claim board.has_unranked_rival == result.ends_with(" who can be ranked, ")
+
+  minimum = board.choices.minimum.label()
+  match (board.choices.rate, board.has_unranked_rival) {
+    (:per_game, false) => "Game for game, "
+    (:per_game, true) => "Game for game, among those who can be ranked, "
+    (:per_36, false) => "Minute for minute, "
+    (:per_36, true) => "Minute for minute, among those who can be ranked, "
+    (:total, false) if board.minimum_decides_leader => "Among those with {minimum}, "
+    (:total, true) if board.minimum_decides_leader =>
+      "Among those with {minimum} who can be ranked, "
+    (:total | :percentage, false) => ""
+    (:total | :percentage, true) => "Among those who can be ranked, "
   }
 }
 

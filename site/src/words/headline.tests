@@ -40,3 +40,19 @@ test "a rival below the minimum counts if what survives of his total matches the
   expect headline(Board([blocker("Ash", 91), rival], totals, 5))
     == "Al Ash is the top shot blocker on record"
 }
+
+test "an unranked man is a rival if he's at least level before rounding, however few his games" {
+  // Ash has 1.125 a game. A man with nothing to divide by has no figure.
+  (count, games, opening) = each(
+    (9, 8, "Game for game, among those who can be ranked, "),
+    (11_249, 10_000, "Game for game, "),
+    (0, 0, "Game for game, "),
+  )
+  rival = player("Lost", [
+    season(1990, [(:blocks, count), (:games, games)]),
+    season(1991, [(:games, 80)]),
+    season(1992, [(:blocks, 500)]),
+  ])
+  expect headline(Board([blocker("Ash", 90), rival], blocks(), 5))
+    == "{opening}Al Ash is the top shot blocker on record*"
+}

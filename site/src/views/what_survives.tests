@@ -1,6 +1,6 @@
 // These tests follow "What survives" through lost pages, the fire and the strike.
 import test_tabs { BrowserTab, css, open_tab }
-import ./reading { figures, footnote, headline, look_up, names, offer, subhead }
+import ./reading { featuring, figures, footnote, headline, look_up, names, offer, subhead }
 
 with test_tabs
 
@@ -48,8 +48,11 @@ test "the fact check tells a man whom a dropped season leaves short from one who
     == "He can’t be ranked, because nobody has his blocks for 1972. "
       + "He has 386 games without 1972, and needs 400."
   expect tab.texts(css("tbody td"))[4] == "Figures lost"
-  expect verdict_on(tab, "Percy Fenn").starts_with("He has 297 games in 1968–2026, and needs 400.")
+  expect verdict_on(tab, "Percy Fenn") == "He has 297 games in 1968–2026, and needs 400."
   expect tab.texts(css("tbody td"))[4] == "Below the minimum"
+  tab.click("Feature him")
+  expect featuring(tab)
+    == "Featuring Percy Fenn, who isn’t ranked. He has 297 games in 1968–2026, and needs 400."
 }
 
 test "a dropped season further down keeps its sentence, but has no paragraph" {

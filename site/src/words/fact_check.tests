@@ -43,9 +43,7 @@ test "a floor of minutes leaves out those of a dropped season" {
       + "He has at least 1,500 minutes without 1991, and needs 6,000."
 }
 
-test "a man who misses the minimum even with a dropped season has both sums given" {
+test "a man who misses the minimum even with a dropped season has just the one shortfall" {
   expect verdict(striker(), Choices { ..blocks(), minimum: :games_200, records: :surviving })
-    == "He has 180 games in 1968–2026, and needs 200. "
-      + "His 1991 season is left out, because nobody has his blocks for 1991. "
-      + "He has 150 games without 1991, and needs 200."
+    == "He has 180 games in 1968–2026, and needs 200."
 }

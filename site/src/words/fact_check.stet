@@ -35,6 +35,16 @@ pub fn featuring(player: Player, choices: Choices) -> Text {
   "Featuring {player.name()}, who isn’t ranked. {verdict(player, choices)}"
 }
 
+// The choice of records has no part in why a man is below the minimum, so it has none in his words.
+pub proof fn a_shortfall_reads_the_same(player: Player, choices: Choices) {
+  spec complete = Choices { ..choices, records: :complete }
+
+  require standing(player, complete) is :short
+
+  claim verdict(player, choices) == verdict(player, complete)
+  claim featuring(player, choices) == featuring(player, complete)
+}
+
 // As in "4,393 blocks in 1,121 games".
 pub fn working(score: Score, choices: Choices) -> Text {
   amount = choices.measure.stat.quantity(score.amount)

@@ -57,7 +57,8 @@ by, leaves a man unranked. Whoever it ranks by a rate has the same figure under 
   word as under "Complete only".
 - A chart that crosses a gap says "on record" in place of "of all time".
 - The fact check gives the sums that were counted, and names his dropped seasons. If they leave him
-  short, it says what he has and what he needs.
+  short, it says what he has and what he needs. A man who misses the minimum even with them gets just
+  the words that "Complete only" gives him.
 - A link ends in `-surviving`, and one that doesn't means "Complete only". Every export has the marks
   and the whole footnote.
 
@@ -118,8 +119,10 @@ would qualify, with the same figure, whatever the lost ones were.**
 - Proved: all that "What survives" can change about a man is to rank one who was unranked, and who has
   a dropped season. So nobody's figure changes, and the same men are below the minimum. A man who
   would need his dropped seasons to reach it stays unranked.
-- Only tested: the words of his fact check, and that a "Complete only" chart has the words that it had
-  before there was a choice of records.
+- Proved: a man who's below the minimum has the same words under either choice of records, in his fact
+  check and in the line above the chart.
+- Only tested: what the words of his fact check are, and that the choice of records adds no words to a
+  "Complete only" chart.
 
 **Every figure on show that leaves out a season is marked, and the footnote says which.**
 - Proved: a row's list of dropped seasons has just those of its man, and if it has any, his name ends

@@ -11,11 +11,7 @@ pub fn verdict(player: Player, choices: Choices) -> Text {
   span = choices.span.label()
   sentences: List<Text?> = match standing(player, choices) {
     :absent => ["He didn’t play in {span}."]
-    :short => [
-      shortfall(player, choices) else "He has nothing to divide by in {span}.",
-      left_out(player, choices),
-      shortfall_without_dropped(player, choices),
-    ]
+    :short => [shortfall(player, choices) else "He has nothing to divide by in {span}."]
     :incomplete => [
       "He can’t be ranked, because nobody has his {with_and(missing(player, choices))}.",
       shortfall_without_dropped(player, choices),

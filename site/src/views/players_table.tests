@@ -1,5 +1,5 @@
 import test_tabs { BrowserTab, css, open_tab }
-import ./reading { look_up }
+import ./reading { look_up, table_note }
 
 with test_tabs
 
@@ -23,6 +23,25 @@ test "a lost figure shows as lost, and never as zero" {
   tab.type("From", "1973")
   expect tab.texts(css(".verdict"))
     == ["He has 1,322 blocks in 439 games for 1973–2026, which comes to 3.01."]
+}
+
+test "a figure that leaves out a season is marked, and the mark is explained" {
+  note = "‡Leaves out seasons with no record. Press his name to see which."
+  tab = open_tab("/")
+  expect not tab.has_text(css(".fact-check"), "‡")
+  tab.click("What survives")
+  expect table_note(tab) == note
+
+  // Rourke is too far down to be on the chart. The note stays when no marked man is in sight.
+  for (name, figure) in [
+    ("Hank Sobczak", "3.11‡"), ("Earl Rourke", "1.01‡"), ("Moses Okafor", "3.92"),
+  ] {
+    look_up(tab, name)
+    expect first_row(tab)[4] == figure and table_note(tab) == note
+  }
+
+  tab.click("1990s")
+  expect not tab.has_text(css(".fact-check"), "‡")
 }
 
 test "surviving minutes are given as a floor, and never as a shortfall" {

@@ -19,6 +19,9 @@ pub fn offer(tab: BrowserTab) -> Text { tab.texts(css(".offer p")).join(" ") }
 pub fn featuring(tab: BrowserTab) -> Text { tab.texts(css(".featuring p")).join(" ") }
 pub fn pressed(tab: BrowserTab) -> List<Text> { tab.texts(css(".option[aria-pressed=true]")) }
 
+// What's said under the fact check's table.
+pub fn table_note(tab: BrowserTab) -> Text { tab.texts(css(".fact-check .note")).join(" ") }
+
 pub fn look_up(tab: BrowserTab, name: Str) {
   tab.type("Find a player", name)
   wait(1s)

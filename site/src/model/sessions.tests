@@ -131,8 +131,7 @@ fn Editor.take_a_step(edit self, tab: BrowserTab, edit rng: Rng) {
     10 | 11 => {
       // Most of the league is unranked in a short span, so half the time she takes a man near the
       // top.
-      near = chart_of(@league, @shown.choices, 30).rows
-        .map(row => row.name.replace("†", "").replace("‡", ""))
+      near = chart_of(@league, @shown.choices, 30).rows.map(row => unmarked(row.name))
       names = if rng.below(2) == 0 { near } else { @league.map(player => player.name()) }
       name = names[rng.below(names.size)]
       reading.feature(tab, name)
@@ -227,6 +226,23 @@ fn expect_featuring(tab: BrowserTab, featured: Text?, chart: PlainChart) {
   }
 }
 
+// The table may be showing the top of the ranking, or the last man that she looked up.
+fn expect_table(tab: BrowserTab, everyone: PlainChart) {
+  outcomes = tab.texts(css("tbody td:last-child"))
+  for i, name in tab.texts(css("tbody td:first-child")) {
+    if everyone.rows.first_where(row => unmarked(row.name) == name) is some(row) {
+      expect outcomes[i] == row.figure + (if row.name.ends_with("‡") { "‡" } else { "" })
+    } else {
+      expect outcomes[i] is "Figures lost" | "Below the minimum" | "Outside the seasons"
+    }
+  }
+
+  expect reading.table_note(tab).starts_with("‡")
+    == everyone.rows.any(row => row.name.ends_with("‡"))
+}
+
+fn unmarked(name: Str) -> Text { name.replace("†", "").replace("‡", "") }
+
 fn expect_exports(tab: BrowserTab, chart: PlainChart) {
   count = tab.downloads().size
   for item in ["Copy as text", "CSV for a spreadsheet", "SVG for print"] {
@@ -254,6 +270,7 @@ test "every export has both daggers and all four paragraphs" {
 
   chart = chart_of(archive.all_players(), choices, 10)
   expect chart.footnote.size == 4
+  expect_table(tab, chart_of(archive.all_players(), choices, 504))
   expect_chart(tab, chart)
   expect_exports(tab, chart)
 }
@@ -300,5 +317,6 @@ test "whatever she does, the page shows just what she asked for" {
     if step % 5 == 0 { expect_exports(tab, chart) }
     expect_controls(tab, editor)
     expect_featuring(tab, shown.featured, chart)
+    expect_table(tab, chart_of(editor.league, shown.choices, editor.league.size))
   }
 }

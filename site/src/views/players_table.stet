@@ -26,6 +26,11 @@ const left_out: List<(Standing, Text)> = [
 ]
 
 fn listings(league: [Player], board: Board) -> List<Listing> {
+  // Every ranked figure that leaves out a season is marked, however far down it is.
+  claim every i, row in board.field {
+    result[i].name == row.name and if row.drops_seasons() { result[i].outcome.ends_with("‡") }
+  }
+
   var all = board.field.map(row => Listing {
     place: row.place,
     name: row.name,

@@ -56,6 +56,8 @@ by, leaves a man unranked. Whoever it ranks by a rate has the same figure under 
   such seasons don't count, and then explains any gap that's crossed. Otherwise the chart is word for
   word as under "Complete only".
 - A chart that crosses a gap says "on record" in place of "of all time".
+- The fact check's table has ‡ after each ranked figure that leaves out a season. A note under it
+  explains the mark whenever any ranked man has it, whatever page or search is showing.
 - The fact check gives the sums that were counted, and names his dropped seasons. If they leave him
   short, it says what he has and what he needs. A man who misses the minimum even with them gets just
   the words that "Complete only" gives him.
@@ -127,7 +129,9 @@ would qualify, with the same figure, whatever the lost ones were.**
 **Every figure on show that leaves out a season is marked, and the footnote says which.**
 - Proved: a row's list of dropped seasons has just those of its man, and if it has any, his name ends
   in ‡. The last paragraph is made from just the rows on show that have any, in their order.
-- Only tested: that no other name has ‡.
+- Proved: among the rows that are made for the fact check's table, every ranked man who has a dropped
+  season has a figure that ends in ‡.
+- Only tested: that no other name or figure has ‡, and the note under the table.
 
 **Career rates come from summed totals.**
 - Proved: a player's figure is his sum over the span, less any dropped seasons, divided for a rate by
@@ -235,8 +239,9 @@ the code that it checks.
   with small generated leagues that are full of ties, zeros and lost figures. It features each man in
   those leagues, and each man in the archive on two charts.
 - sessions.tests takes 280 random steps on the page, with any span, each length, offers, featured men,
-  Undo, Redo and reloads. After each it checks the chart's words and colors and every option's lock, and
-  after every fifth the text, the CSV and the SVG's words and colors.
+  Undo, Redo and reloads. After each it checks the chart's words and colors, every option's lock and
+  the figures in the fact check's table, and after every fifth the text, the CSV and the SVG's words
+  and colors.
 - reader.tests makes 120 random choices, and rebuilds each chart from its printed words.
 
 ## What was decided where the brief is silent

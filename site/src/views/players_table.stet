@@ -36,7 +36,8 @@ fn listings(league: [Player], board: Board) -> List<Listing> {
     name: row.name,
     amount: row.score.amount,
     per: row.score.per,
-    outcome: figures.figure(row.score, board.choices),
+    outcome: figures.figure(row.score, board.choices)
+      + (if row.drops_seasons() { "‡" } else { "" }),
   })
 
   for (reason, outcome) in left_out {
@@ -122,6 +123,9 @@ pub view FactCheck() {
           }
         }
       </data_table.Table>
+      if session.chart.field.any(row => row.drops_seasons()) {
+        <p class="note">"‡Leaves out seasons with no record. Press his name to see which."</p>
+      }
       <data_table.Footer table={@table}/>
     </div>
     if session.league.first_where(player => player.name() == @on_card) is some(player) {

@@ -1,6 +1,7 @@
 // A touch that scrolls the page, or is cut off, is no choice of hers.
-import test_tabs { BrowserTab, css, open_blank_tab }
-import ./reading { subhead }
+import random
+import test_tabs { BrowserTab, css, open_blank_tab, wait }
+import ./reading { offer, subhead }
 
 with test_tabs
 
@@ -50,4 +51,60 @@ test "a drag that's cut off goes back to where it began" {
   tab.cancel_touch()
   expect subhead(tab) == "Blocks per game, 1968–2026" and thumbs(tab) == "1968–2026"
   expect tab.is_disabled("Undo")
+}
+
+fn her_work(tab: BrowserTab) -> List<Text> {
+  [
+    subhead(tab),
+    thumbs(tab),
+    tab.value("From"),
+    tab.value("To"),
+    offer(tab),
+    tab.address(),
+    "{tab.is_disabled("Undo")} {tab.is_disabled("Redo")}",
+  ]
+}
+
+test "wherever a touch starts and goes, if it scrolls or is cut off then all is as it was" {
+  set_time_limit(240s)
+  tab = open_phone()
+  tab.click("1990s")
+  tab.click("Total")
+  tab.click("Undo")
+  (seed, blocked) = each((1, ""), (2, "Shooting %"), (3, "1950s"))
+  if blocked != "" { tab.click(css(".option > span", text: blocked)) }
+  expect (offer(tab) == "") == (blocked == "")
+
+  var rng = random.new(seed)
+  before = her_work(tab)
+  for _ in 0..8 {
+    // This brings the slider back to the middle of the screen.
+    tab.scroll_by(css(".page"), 0.0, tab.bounding_box(css(slider)).y - 400.0)
+    wait(1s)
+    (start, share) = (scrolled(tab), 0.02 + 0.96 * rng.float())
+    right = [-120.0, -50.0, 0.0, 50.0, 120.0][rng.below(5)]
+    if rng.below(3) == 0 {
+      swipe(tab, share, right, 0.0)
+      tab.cancel_touch()
+    } else {
+      swipe(tab, share, right, -120.0)
+      tab.finger_up()
+      expect scrolled(tab) > start
+    }
+
+    expect her_work(tab) == before
+  }
+
+  tab.click("Redo")
+  expect subhead(tab) == "Total blocks, 1990–1999"
+  for _ in 0..2 { tab.click("Undo") }
+  expect subhead(tab) == "Blocks per game, 1968–2026" and tab.is_disabled("Undo")
+}
+
+test "scrolling just after she has typed a year keeps that year" {
+  tab = open_phone()
+  for digit in "1975".chars { tab.press_in("From", "{digit}") }
+  swipe(tab, 0.5, 0.0, -200.0)
+  tab.finger_up()
+  expect subhead(tab) == "Blocks per game, 1975–2026" and thumbs(tab) == "1975–2026"
 }

@@ -176,7 +176,8 @@ would qualify, with the same figure, whatever the lost ones were.**
 - Proved: picking a free option changes just that choice. Picking a blocked one, declining an offer
   or changing the style changes none. Accepting applies exactly the offer, which is never out of date.
 - Proved: a whole drag comes to the same as picking the span where it ends. If that changes nothing,
-  it leaves Undo and Redo alone.
+  it leaves Undo and Redo alone. A drag that's canceled leaves her choices, any open offer, Undo and
+  Redo as they were before it.
 - Proved: Undo takes back the free option that she just pressed, or the offer that she just accepted,
   and Redo makes that change again. Choices from a link or from Undo are taken whole or not at all.
 - Proved: featuring or clearing a man changes no choice, style or open offer, and Undo takes it back in
@@ -187,8 +188,8 @@ would qualify, with the same figure, whatever the lost ones were.**
   link only for what was read from it. Apart from Undo, Redo and a link, only "Feature him" and
   "Clear" change who's featured.
 - Only tested: which click or key takes each step, and which years are picked by the slider, the lists
-  and an offer's "Use … instead". Also telling when a drag has ended, the rest of Undo, and reading
-  and writing a link.
+  and an offer's "Use … instead". Also telling when a drag has ended or been canceled, the rest of
+  Undo, and reading and writing a link.
 
 **The footnote describes exactly the chart on show.**
 - The bars, the headline and the footnote are all made from one set of facts, which the code calls a
@@ -272,6 +273,9 @@ the code that it checks.
   arrow key that's held down, on a thumb or in a list of years, and a year that's typed in a list,
   which ends after a second's pause. The chart follows her over free spans. Over a blocked one it goes
   back to where she began.
+- A touch on the slider that scrolls the page, or is cut off before she lets go, is canceled. The chart
+  may follow it for a moment, and then goes back. This has only been tried with Chromium's emulated
+  touch, and not on a real phone.
 - A link to a chart that isn't allowed is refused with the reason, and is never mended.
 
 ## The code

@@ -26,7 +26,6 @@ claim never uses Desk.accept except [offer.OfferCard]
 
 claim never uses Desk.restore except [
   Desk.pick,
-  Work.slide_to,
   Work.step_back,
   Work.step_forward,
   address.open_link,
@@ -35,6 +34,7 @@ claim never uses Desk.restore except [
 claim never uses Work.slide_to except [span_picker.ask_for]
 claim never uses span_picker.ask_for except [span_picker.Slider, span_picker.YearLists]
 claim never uses session.end_slide except [grip.end_unless_held]
+claim never uses Work.cancel_slide except [grip.cancel]
 claim never uses Work.step_back except [HistoryButtons, run]
 claim never uses Work.step_forward except [HistoryButtons, run]
 claim never uses Work.restyle except [StyleButtons]

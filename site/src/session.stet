@@ -36,6 +36,8 @@ pub fn slide_to(span: Span) { @current.slide_to(span) }
 
 pub fn end_slide() { @current.settle() }
 
+pub fn cancel_slide() { @current.cancel_slide() }
+
 pub fn accept_offer() { @current.accept() }
 
 pub fn decline_offer() { @current.decline() }

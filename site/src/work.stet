@@ -19,12 +19,12 @@ pub type Work {
   pub readonly style: Style = Style {},
   // The name of the man that the story is about. The desk, which has the offers, never sees it.
   pub readonly featured: Text? = none,
-  // While she's dragging a thumb, this is the span that she had before.
-  drag_start: Span? = none,
+  // While she's dragging a thumb, these are the choices and the offer that she had before.
+  drag_start: Desk? = none,
   history: undo.History<Setup>,
 }
   // A drag always has a chart to go back to.
-  claim if @drag_start is some(span) { is_allowed(@desk.league, Choices { ..@desk.choices, span }) }
+  claim if @drag_start is some(start) { identical(start.league, @desk.league) }
   claim @history.max_steps >= 1
   claim can_feature(@desk.league, @featured)
 
@@ -36,8 +36,7 @@ pub fn Work.setup(self) -> Setup {
 
 // What she last decided on, which leaves out a drag that's under way.
 fn Work.settled(self) -> Setup {
-  span = @drag_start else @desk.choices.span
-  Setup { choices: Choices { ..@desk.choices, span }, style: @style, featured: @featured }
+  Setup { choices: @drag_start?.choices else @desk.choices, style: @style, featured: @featured }
 }
 
 // Whether this is what comes of making that pick from those choices. A free option changes its own
@@ -66,10 +65,17 @@ pub fn Work.slide_to(edit self, span: Span) {
   claim @has_answered((old @settled()).choices, :seasons(span))
   claim @settled() == old @settled() and identical(@history, old @history)
 
-  start = @settled().choices
-  _ = @desk.restore(start)
+  start = @drag_start else @desk
+  @desk = start
   @desk.pick(:seasons(span))
-  @drag_start = start.span
+  @drag_start = start
+}
+
+// Takes back any drag that's under way, as if she had never begun it.
+pub fn Work.cancel_slide(edit self) {
+  claim @setup() == old @settled() and identical(@history, old @history) and @drag_start is none
+
+  if @drag_start.take() is some(start) { @desk = start }
 }
 
 // Ends any drag. However many seasons it passed over, Undo takes it back in one step.
@@ -173,7 +179,23 @@ pub fn a_drag_is_one_choice(edit work: Work, passed: [Span], end: Span) {
   work.settle()
 }
 
-// Nor does it call this. Undo takes back a pick, with any offer that she accepted for it, and Redo
+// Nor does it call this. A drag that's canceled leaves no trace, in her choices, in an open offer
+// or in Undo and Redo.
+pub fn a_canceled_drag_changes_nothing(edit work: Work, passed: [Span]) {
+  require work.drag_start is none
+  claim identical(work, old work)
+
+  for span in passed {
+    invariant identical(work.drag_start else work.desk, old work.desk)
+    invariant work.settled() == old work.setup() and identical(work.history, old work.history)
+
+    work.slide_to(span)
+  }
+
+  work.cancel_slide()
+}
+
+// Nor this. Undo takes back a pick, with any offer that she accepted for it, and Redo
 // makes it again.
 pub fn undo_takes_back_a_pick(edit work: Work, pick: Pick) -> Bool {
   claim result

@@ -186,10 +186,15 @@ fn move_by(tab: BrowserTab, gesture: Gesture, from: Int, to: Int) {
       if gesture == :two_fingers {
         tab.finger_down(slider, offset_of(tab, 2026) + 16.0, middle, finger: 2)
         tab.finger_up(finger: 2)
+      } else {
+        // The thumb goes back, and she starts again.
+        tab.cancel_touch()
+        tab.finger_down(slider, offset_of(tab, from), middle)
+        tab.finger_move(slider, offset_of(tab, 1999), middle)
       }
 
       tab.finger_move(slider, offset_of(tab, to), middle)
-      if gesture == :two_fingers { tab.finger_up() } else { tab.cancel_touch() }
+      tab.finger_up()
     }
     :key_on_thumb =>
       hold(tab, "First season", if to < from { "left" } else { "right" }, (to - from).abs())

@@ -1,13 +1,41 @@
 // Tells when a drag of the seasons is over. The browser's change event can't, since it also comes
 // for each repeat of a key, each digit that's typed and each finger that's lifted.
+import browser
 import ../session
 
 pub type Hold = pointer(Int) | key(Text) | typing
 
 var holds = List<Hold>()
 
+var is_touching = false
+
+// These listen on the window, since a listener on the slider would keep some swipes from scrolling.
+task watch_fingers {
+  window.on_touchstart(_ => @is_touching = true)
+  window.on_touchend(touch => @is_touching = not touch.touches.is_empty())
+  window.on_touchcancel(touch => @is_touching = not touch.touches.is_empty())
+  await until false
+}
+
+// A finger that scrolls the page has no pointer, but the browser may still move a thumb after it.
+pub fn is_scrolling() -> Bool { @is_touching and @holds.is_empty() }
+
 pub fn hold(held: Hold) {
   if not @holds.has(held) { @holds.push(held) }
+}
+
+// A first finger starts a drag of its own, so that canceling it can't take back a year that she has
+// only just typed.
+pub fn press(pointer: Int) {
+  if not has_pointer() { release_keys() }
+  hold(:pointer(pointer))
+}
+
+fn has_pointer() -> Bool { @holds.any(held => held is :pointer(_)) }
+
+pub fn cancel(canceled: Hold) {
+  session.cancel_slide()
+  release(canceled)
 }
 
 pub fn release(released: Hold) {

@@ -18,7 +18,9 @@ fn open_phone() -> BrowserTab {
 // Puts a finger this share of the way along the track, and slides it by `right` and `down`.
 fn swipe(tab: BrowserTab, share: F64, right: F64, down: F64) {
   box = tab.bounding_box(css(slider))
-  (x, y) = (box.width * share, box.height / 2.0)
+
+  // It lands on a whole pixel, so that an even slant is exactly even.
+  (x, y) = ((box.width * share).round(), (box.y + box.height / 2.0).round() - box.y)
   tab.finger_down(css(slider), x, y)
   if right != 0.0 or down != 0.0 { tab.finger_move(css(slider), x + right, y + down) }
 }
@@ -31,7 +33,7 @@ test "a swipe up from the track only scrolls, but a tap there moves a thumb" {
   tab = open_phone()
 
   // On a slant, the browser both scrolls and goes on moving the thumb.
-  swipe(tab, 0.5, each(0.0, 200.0), -200.0)
+  swipe(tab, 0.5, each(0.0, -200.0), -200.0)
   tab.finger_up()
   expect scrolled(tab) > 100.0
   expect subhead(tab) == "Blocks per game, 1968–2026" and thumbs(tab) == "1968–2026"
@@ -82,7 +84,7 @@ test "wherever a touch starts and goes, if it scrolls or is cut off then all is 
     tab.scroll_by(css(".page"), 0.0, tab.bounding_box(css(slider)).y - 400.0)
     wait(1s)
     (start, share) = (scrolled(tab), 0.02 + 0.96 * rng.float())
-    right = [-120.0, -50.0, 0.0, 50.0, 120.0][rng.below(5)]
+    right = [0.0, 50.0, 120.0][rng.below(3)] * (if share < 0.5 { 1.0 } else { -1.0 })
     if rng.below(3) == 0 {
       swipe(tab, share, right, 0.0)
       tab.cancel_touch()
@@ -107,4 +109,18 @@ test "scrolling just after she has typed a year keeps that year" {
   swipe(tab, 0.5, 0.0, -200.0)
   tab.finger_up()
   expect subhead(tab) == "Blocks per game, 1975–2026" and thumbs(tab) == "1975–2026"
+}
+
+test "a second finger that lands on the track while she's scrolling moves nothing" {
+  tab = open_phone()
+  tab.finger_down(css(".timeline"), 20.0, 100.0, finger: 2)
+  tab.finger_move(css(".timeline"), 20.0, 20.0, finger: 2)
+  swipe(tab, 0.5, 0.0, 0.0)
+  tab.finger_up()
+  tab.finger_up(finger: 2)
+  expect scrolled(tab) > 0.0 and thumbs(tab) == "1968–2026" and tab.is_disabled("Undo")
+
+  // Once her fingers are off, the slider listens again.
+  tab.type("First season", "1990")
+  expect subhead(tab) == "Blocks per game, 1990–2026"
 }

@@ -47,10 +47,14 @@ pub view SeasonsStep() {
 view Slider() {
   var thumbs = Range { low: @asked_for.first, high: @asked_for.last }
 
+  fn place_thumbs() {
+    @thumbs = Range { low: @asked_for.first, high: @asked_for.last }
+  }
+
   task follow {
     restart on @asked_for
 
-    @thumbs = Range { low: @asked_for.first, high: @asked_for.last }
+    place_thumbs()
   }
 
   <range_slider.Slider
@@ -61,11 +65,11 @@ view Slider() {
     min={first_year}
     max={last_year}
     value={edit @thumbs}
-    on.input={ask_for(@thumbs.low, @thumbs.high)}
+    on.input={if grip.is_scrolling() { place_thumbs() } else { ask_for(@thumbs.low, @thumbs.high) }}
     on.change={grip.end_unless_held()}
-    on.pointerdown={if event.button == 0 { grip.hold(:pointer(event.id)) }}
+    on.pointerdown={if event.button == 0 { grip.press(event.id) }}
     on.pointerup={grip.release(:pointer(event.id))}
-    on.pointercancel={grip.release(:pointer(event.id))}
+    on.pointercancel={grip.cancel(:pointer(event.id))}
     on.keydown={if is_step_key(event.key) { grip.hold(:key(event.key)) }}
     // A Mac sends no keyup for a key that comes up while Command is held.
     on.keyup={if event.key == "Meta" { grip.release_keys() } else { grip.release(:key(event.key)) }}

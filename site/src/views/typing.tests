@@ -1,4 +1,5 @@
 // A year that's typed in a list is taken just as she typed it, or not at all.
+import random { Rng }
 import test_tabs { BrowserTab, css, open_tab, wait }
 import ./reading { figures, names, offer, subhead }
 
@@ -85,4 +86,58 @@ test "a key that steps through a list stops at the other end, with no message" {
     tab.click("Undo")
     expect lists(tab) == "1977–1979" and tab.is_disabled("Undo")
   }
+}
+
+// Most of these are years in or near the league's, and the rest are cut short or run on.
+fn draw_keys(edit rng: Rng) -> Text {
+  year = "{1935 + rng.below(105)}"
+  match rng.below(6) {
+    0 => year[..1 + rng.below(3)]
+    1 => "{year}{rng.below(10)}"
+    else => year
+  }
+}
+
+test "whatever she types, the seasons become just that year or nothing changes" {
+  set_time_limit(240s)
+  tab = open_tab("/?chart=points-1975-2000-total-anyone-top_10-wide-color")
+  _ = tab.bounding_box(css(".years"))
+  var rng = random.new(each(1, 2))
+  var first = 1975, last = 2000, earlier = List<Text>()
+  for _ in 0..15 {
+    // This leaves her something to redo, and an open offer.
+    for button in ["Top 5", "Undo"] { tab.click(button) }
+    tab.click(css(".option > span", text: "Shooting %"))
+
+    (list, keys) = (["From", "To"][rng.below(2)], draw_keys(edit rng))
+    tab.focus(list)
+    press_each(tab, keys)
+    match rng.below(3) {
+      0 => wait(1.5s)
+      1 => tab.press("tab")
+      else => tab.focus("Total")
+    }
+
+    year = keys.to_int() else panic("those are digits")
+    (from, to) = if list == "From" { (year, last) } else { (first, year) }
+    if 1951 <= from <= to <= 2026 {
+      if (from, to) != (first, last) { earlier.push("{first}–{last}") }
+      first = from
+      last = to
+      expect messages(tab) == ""
+    } else {
+      expect (keys, lists(tab)) == (keys, "{first}–{last}")
+      expect messages(tab) != "" and offer(tab) != "" and tab.is_enabled("Redo")
+    }
+
+    expect lists(tab) == "{first}–{last}" and tab.address().contains("-{first}-{last}-")
+    wait(10s)
+  }
+
+  for span in earlier.reversed() {
+    tab.click("Undo")
+    expect lists(tab) == span
+  }
+
+  expect tab.is_disabled("Undo")
 }

@@ -83,6 +83,22 @@ doesn't. A line above the chart names him and has "Clear", and isn't in any expo
 - A link ends in `&player=Jerome_Ingalls`. It's refused whole if nobody in the league has that name, or
   if it has a player and no chart.
 
+## Typing a year
+
+"From" and "To" each list every year, and those past the other end are gray. Choosing one end never
+moves the other.
+
+- A typed year is taken at its fourth digit. It ends after a second's pause, at a key such as Enter, or
+  when she leaves the list.
+- A year that's past the other end, is outside 1951–2026 or doesn't have just four digits changes
+  nothing, including Undo, Redo and any open offer. A message says why.
+- The arrows, Home, End, Page Up and Page Down stop at the other end of a closed list.
+- **A limit:** while a list is open, Chromium hides her keys from the page, which only learns which
+  year was highlighted when the list closed, even by Escape. Any whole year from 1951 to 2026 is taken
+  or refused as above. But an unfinished year, or one outside those, leaves the highlight on a year that
+  begins the same way, and that one is chosen. From 1990–2020, 2030 and Enter in the open "To" list give
+  2021. Undo takes it back.
+
 ## The rules, and how each is checked
 
 The proofs hold for any list of players, as long as no two share a name and the code doesn't stop with
@@ -188,8 +204,9 @@ would qualify, with the same figure, whatever the lost ones were.**
   link only for what was read from it. Apart from Undo, Redo and a link, only "Feature him" and
   "Clear" change who's featured.
 - Only tested: which click or key takes each step, and which years are picked by the slider, the lists
-  and an offer's "Use … instead". Also telling when a drag has ended or been canceled, the rest of
-  Undo, and reading and writing a link.
+  and an offer's "Use … instead". So it's only tested that her seasons become just the years that she
+  asked for, and an open list has the limit that's given under "Typing a year". Also telling when a
+  drag has ended or been canceled, the rest of Undo, and reading and writing a link.
 
 **The footnote describes exactly the chart on show.**
 - The bars, the headline and the footnote are all made from one set of facts, which the code calls a
@@ -270,9 +287,8 @@ the code that it checks.
 - The per-minute rate is printed per 36 minutes, as basketball usually has it.
 - Only exact ties share a place.
 - A drag is one choice: the span where she lets go, with her last finger if she uses two. So is an
-  arrow key that's held down, on a thumb or in a list of years, and a year that's typed in a list,
-  which ends after a second's pause. The chart follows her over free spans. Over a blocked one it goes
-  back to where she began.
+  arrow key that's held down, on a thumb or in a list of years, and a year that's typed in a list. The
+  chart follows her over free spans. Over a blocked one it goes back to where she began.
 - A touch on the slider that scrolls the page, or is cut off before she lets go, is canceled. The chart
   may follow it for a moment, and then goes back. This has only been tried with Chromium's emulated
   touch, and not on a real phone.

@@ -32,7 +32,8 @@ claim never uses Desk.restore except [
 ]
 
 claim never uses Work.slide_to except [span_picker.ask_for]
-claim never uses span_picker.ask_for except [span_picker.Slider, span_picker.YearLists]
+claim never uses span_picker.ask_for except [span_picker.Slider, span_picker.move_end]
+claim never uses span_picker.move_end except [span_picker.YearList]
 claim never uses session.end_slide except [grip.end_unless_held]
 claim never uses Work.cancel_slide except [grip.cancel]
 claim never uses Work.step_back except [HistoryButtons, run]

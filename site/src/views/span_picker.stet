@@ -1,4 +1,5 @@
 import widgets/range_slider { Range }
+import widgets/toasts
 import ../records/seasons { Span, all_time, first_year, last_year }
 import ../rules/desk { Desk }
 import ../session
@@ -34,7 +35,11 @@ pub view SeasonsStep() {
       <Slider/>
     </div>
     <div class="options eras">
-      <YearLists/>
+      <div class="years" class.refused={@refused is not none}>
+        <YearList end={:first}/>
+        "to"
+        <YearList end={:last}/>
+      </div>
       <Option pick={:seasons(all_time)} text="All time"/>
       for start in 1950..=last_year by 10 {
         <Option pick={:seasons(decade(start))} text="{start}s"/>
@@ -77,43 +82,118 @@ view Slider() {
   />
 }
 
-// Neither list goes past the other, so choosing one end never moves the other.
-view YearLists() {
-  // A list moves at each digit of a year, and starts on a new year after a second's pause. The
-  // pause ends an arrow's hold too, since a list that has opened keeps the keyup to itself.
+table End | label: Str {
+  first   | "From"
+  last    | "To"
+}
+
+// Choosing one end never moves the other. If the year can't be had, this only says why.
+fn move_end(end: End, year: Int) {
+  (first, last) = if end == :first { (year, @asked_for.last) } else { (@asked_for.first, year) }
+  if not all_time.has(year) {
+    return turn_down("The seasons run from {first_year} to {last_year}.")
+  }
+
+  if first <= last { return ask_for(first, last) }
+  turn_down(match end {
+    :first => "“From” can’t be after “To”, which is {last}."
+    :last => "“To” can’t be before “From”, which is {first}."
+  })
+}
+
+fn turn_down(reason: Str) {
+  toasts.show("Your seasons haven’t changed. {reason}", kind: :warning)
+}
+
+// How many years a key moves a closed list toward the other end.
+table stride(end: End, key: Str) -> Int {
+  :first | "ArrowDown" or "ArrowRight" => 1
+  :first | "PageDown"                  => 3
+  :first | "End"                       => all_time.size()
+  :last  | "ArrowUp" or "ArrowLeft"    => 1
+  :last  | "PageUp"                    => 3
+  :last  | "Home"                      => all_time.size()
+  _      | _                           => 0
+}
+
+// The browser would take the first digits of a year for a choice, so a closed list reads them
+// itself. An open one keeps its keys from the page. It has every year, even those past the other
+// end, so that typing one of those can't land on a different one.
+view YearList(end: End) {
+  var typed = ""
+  live year: Int = if end == :first { @asked_for.first } else { @asked_for.last }
+  live other: Int = if end == :first { @asked_for.last } else { @asked_for.first }
+
+  // A typed year ends after a second's pause. The pause ends an arrow's hold too, since a list that
+  // has opened keeps the keyup to itself.
   action hold_until_pause() {
     restart if running
 
     grip.hold(:typing)
     await sleep(1s)
+    finish()
+  }
+
+  fn finish() {
+    if @typed != "" and typed_year() is none { turn_down("A year has four digits.") }
+    @typed = ""
     grip.release(:typing)
   }
 
-  <div
-    class="years"
-    class.refused={@refused is not none}
-    on.change={grip.end_unless_held()}
-    on.keydown={
-      if is_step_key(event.key) and not event.repeat { grip.release(:typing) }
-      if is_step_key(event.key) or event.key.to_int() is not none { hold_until_pause() }
+  fn typed_year() -> Int? {
+    if @typed.size == 4 { @typed.parse_digits(10) } else { none }
+  }
+
+  // The chart follows at the fourth digit, and goes back if there's a fifth.
+  fn type_in(character: Str) {
+    if @typed == "" { finish() }
+    if typed_year() is not none { grip.cancel(:typing) }
+    @typed.add(character)
+    hold_until_pause()
+    if typed_year() is some(whole) { move_end(end, whole) }
+  }
+
+  fn hear(key: KeyEvent) {
+    is_shortcut = key.ctrl or key.alt or key.meta
+    if key.key.char_count() == 1 and key.key != " " and not is_shortcut {
+      key.prevent_default()
+      return type_in(key.key)
     }
-    on.keyup={if is_step_key(event.key) { grip.release(:typing) }}
-    on.focusout={grip.release(:typing)}
+
+    if key.key == "Shift" { return }
+    if @typed != "" or (is_step_key(key.key) and not key.repeat) { finish() }
+    if is_step_key(key.key) { hold_until_pause() }
+
+    // A step stops at the other end, as if the list ended there.
+    if stride(end, key.key) >= @asked_for.size() and not (is_shortcut or key.shift) {
+      key.prevent_default()
+      if @year != @other { pick(@other) }
+    }
+  }
+
+  fn pick(wanted: Int) {
+    move_end(end, wanted)
+    grip.end_unless_held()
+  }
+
+  <select
+    aria-label={end.label}
+    value={@year}
+    on.change={pick(value)}
+    on.keydown={hear(event)}
+    on.keyup={if is_step_key(event.key) and @typed == "" { finish() }}
+    on.focusout={
+      hold_until_pause.stop()
+      finish()
+    }
   >
-    <select
-      aria-label="From"
-      value={Int(@asked_for.first)}
-      on.change={ask_for(value, @asked_for.last)}
-    >
-      for year in first_year..=@asked_for.last { <option value={year}>"{year}"</option> }
-    </select>
-    "to"
-    <select
-      aria-label="To"
-      value={Int(@asked_for.last)}
-      on.change={ask_for(@asked_for.first, value)}
-    >
-      for year in @asked_for.first..=last_year { <option value={year}>"{year}"</option> }
-    </select>
-  </div>
+    for listed in first_year..=last_year {
+      <option
+        value={listed}
+        class.beyond={if end == :first { listed > @other } else { listed < @other }}
+      >
+        "{listed}"
+      </option>
+    }
+  </select>
 }

@@ -81,6 +81,14 @@ test "the page fits a phone, and an offer comes into sight" {
   expect offer.y >= 0.0 and offer.y + offer.height <= tab.bounding_box(css(".ticker")).y
 }
 
+test "on a phone, a long headline doesn't cover an offer's buttons" {
+  tab = open_tab("/?chart=assists-1951-1974-per_game-games_800-top_10-wide-color-surviving")
+  tab.resize(each(320, 360), 700)
+  tab.press_in("2010s, blocked by minimum", "enter")
+  offer = tab.bounding_box(css(".offer"))
+  expect offer.y >= 0.0 and offer.y + offer.height <= tab.bounding_box(css(".ticker")).y
+}
+
 test "the longest words stay inside the narrow chart, and clear of its bars" {
   tab = open_tab(
     each(

@@ -5,7 +5,7 @@
   background: color-mix(in srgb, var(--primary) 7%, var(--card));
   font-size: 0.875rem;
   outline: none;
-  scroll-margin: 4.5rem;
+  scroll-margin-block: 4.5rem 7rem;
 }
 
 p { margin: 0 }

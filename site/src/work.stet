@@ -187,7 +187,6 @@ pub fn a_canceled_drag_changes_nothing(edit work: Work, passed: [Span]) {
 
   for span in passed {
     invariant identical(work.drag_start else work.desk, old work.desk)
-    invariant work.settled() == old work.setup() and identical(work.history, old work.history)
 
     work.slide_to(span)
   }

@@ -36,6 +36,7 @@ claim never uses span_picker.ask_for except [span_picker.Slider, span_picker.mov
 claim never uses span_picker.move_end except [span_picker.YearList]
 claim never uses session.end_slide except [grip.end_unless_held]
 claim never uses Work.cancel_slide except [grip.cancel]
+claim never uses grip.cancel except [span_picker.Slider, span_picker.YearList]
 claim never uses Work.step_back except [HistoryButtons, run]
 claim never uses Work.step_forward except [HistoryButtons, run]
 claim never uses Work.restyle except [StyleButtons]

@@ -23,8 +23,11 @@ pub type Work {
   drag_start: Desk? = none,
   history: undo.History<Setup>,
 }
-  // A drag always has a chart to go back to.
-  claim if @drag_start is some(start) { identical(start.league, @desk.league) }
+  // A drag always has a chart to go back to, which differs only in its seasons.
+  claim if @drag_start is some(start) {
+    identical(start.league, @desk.league)
+      and @desk.choices == Choices { ..start.choices, span: @desk.choices.span }
+  }
   claim @history.max_steps >= 1
   claim can_feature(@desk.league, @featured)
 

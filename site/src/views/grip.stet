@@ -1,5 +1,5 @@
 // Tells when a drag of the seasons is over. The browser's change event can't, since it also comes
-// for each repeat of a key, each digit that's typed and each finger that's lifted.
+// for each repeat of a key and each finger that's lifted.
 import browser
 import ../session
 

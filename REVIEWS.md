@@ -1,5 +1,8 @@
 # Reviews
 
+Each review describes the commit that it names. The bugs of both reviews of 2027-01-08 have been mended,
+and their questions answered. README.md says what holds today.
+
 ## 2027-01-08, at 77929bd
 
 ### Bug: a chart of totals can crown a man whom the records show to be beaten

@@ -1,6 +1,6 @@
 import test_tabs { css, open_tab }
 import ./league/archive
-import ./views/reading { feature, featuring, footnote, names, pressed, subhead }
+import ./helpers/reading { feature, featuring, footnote, names, pressed, subhead }
 
 with test_tabs
 

@@ -1,6 +1,6 @@
 // The figures in the page tests were worked out from the archive's raw lines, outside this program.
 import test_tabs { BrowserTab, css, open_tab }
-import ./views/reading { figures, footnote, headline, names, offer, subhead }
+import ./helpers/reading { figures, footnote, headline, names, offer, subhead }
 
 with test_tabs
 

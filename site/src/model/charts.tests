@@ -5,7 +5,7 @@ import ../league/archive
 import ../print/formats
 import ../records/history { Stat }
 import ../records/players { Player }
-import ../records/samples { player, season, years }
+import ../helpers/samples { player, season, years }
 import ../records/seasons { Span, Year }
 import ../rules/board { Board }
 import ../rules/choices { Choices, Control, Measure, Minimum, Rate, Records }

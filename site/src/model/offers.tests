@@ -3,7 +3,7 @@ import random { Rng }
 import test_tabs { BrowserTab, css, open_tab }
 import ../league/archive
 import ../records/players { Player }
-import ../records/samples { years }
+import ../helpers/samples { years }
 import ../rules/choices { Choices, Control, Measure, Minimum, Pick, Rate, Records }
 import ../rules/fixes
 import ./plain_rules { at_fault }

@@ -4,7 +4,7 @@ import test_tabs { BrowserTab, css, open_tab }
 import ../league/archive
 import ../records/history { Stat }
 import ../records/players { Line }
-import ../views/reading { figures, footnote, headline, names, subhead }
+import ../helpers/reading { figures, footnote, headline, names, subhead }
 
 with test_tabs
 

@@ -4,10 +4,10 @@ import random { Rng }
 import test_tabs { BrowserTab, becomes_true, css, open_tab }
 import ../league/archive
 import ../records/players { Player }
-import ../records/samples
+import ../helpers/samples { opening_chart }
 import ../records/seasons { Span }
 import ../rules/choices { Choices, Control, Measure, Minimum, Pick, Rate, Records }
-import ../views/reading
+import ../helpers/reading
 import ./plain_chart { PlainChart, chart_of }
 import ./plain_rules { at_fault }
 
@@ -278,21 +278,12 @@ test "every export has both daggers and all four paragraphs" {
 test "every export has the featured man's row and its sentence, and not the line above the chart" {
   tab = open_tab("/")
   reading.feature(tab, "Jerome Ingalls")
-  chart = chart_of(archive.all_players(), opening(), 10, featured: "Jerome Ingalls")
+  chart = chart_of(archive.all_players(), opening_chart, 10, featured: "Jerome Ingalls")
   expect chart.as_text().contains("\n10. Dexter Abbott, 1.63\n16. Jerome Ingalls, 1.43\n\n")
   expect chart.footnote[0].contains("Also shown: Jerome Ingalls, No. 16.")
   expect_chart(tab, chart)
   expect_exports(tab, chart)
   expect tab.downloads().all(file => not file.text().contains("Featuring"))
-}
-
-fn opening() -> Choices {
-  Choices {
-    measure: :blocks,
-    span: samples.years(1968, 2026),
-    rate: :per_game,
-    minimum: :games_400,
-  }
 }
 
 fn lines_of(svg: Str) -> List<Text> {
@@ -306,7 +297,7 @@ test "whatever she does, the page shows just what she asked for" {
   tab = open_tab("/")
   var editor = Editor {
     league: archive.all_players(),
-    shown: Shown { choices: opening(), length: 10 },
+    shown: Shown { choices: opening_chart, length: 10 },
   }
 
   for step in 0..70 {

@@ -1,4 +1,4 @@
-import ./samples { player, season, years }
+import ../helpers/samples { player, season, years }
 
 fn patchy() -> Player {
   player("Patchy", [

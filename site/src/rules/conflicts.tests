@@ -1,12 +1,10 @@
 import ../league/archive
-import ../records/samples { player, season, years }
+import ../helpers/samples { opening_chart, player, season, years }
 import ./choices { Pick }
 
-fn blocks() -> Choices {
-  Choices { measure: :blocks, span: years(1968, 2026), rate: :per_game, minimum: :games_400 }
+fn after_picking(pick: Pick) -> List<Conflict> {
+  find(archive.all_players(), opening_chart.after(pick))
 }
-
-fn after_picking(pick: Pick) -> List<Conflict> { find(archive.all_players(), blocks().after(pick)) }
 
 test "the measure, the rate and the minimum each need their own records" {
   expect after_picking(:measure(:points)).is_empty()
@@ -18,19 +16,20 @@ test "the measure, the rate and the minimum each need their own records" {
 test "only a shot has attempts, and a percentage has to qualify by them" {
   expect after_picking(:rate(:percentage)) == [:not_a_shot(:rate), :percentage_without_attempts]
   expect after_picking(:minimum(:attempts_100)) == [:not_a_shot(:minimum)]
-  expect mismatches(Choices { ..blocks(), measure: :free_throws, rate: :percentage })
+  expect mismatches(Choices { ..opening_chart, measure: :free_throws, rate: :percentage })
     == [:percentage_without_attempts]
 }
 
 test "only a total can do without a minimum" {
   expect after_picking(:minimum(:anyone)) == [:rate_without_minimum]
-  expect mismatches(Choices { ..blocks(), rate: :total, minimum: :anyone }).is_empty()
+  expect mismatches(Choices { ..opening_chart, rate: :total, minimum: :anyone }).is_empty()
 }
 
 test "a leaderboard takes five players" {
   regular = player("Regular", [season(1990, [(:blocks, 9), (:games, 400)])])
-  expect find(List.filled(4, regular), blocks()) == [:too_few_qualify(SmallField { qualified: 4 })]
-  expect find(List.filled(5, regular), blocks()).is_empty()
+  expect find(List.filled(4, regular), opening_chart)
+    == [:too_few_qualify(SmallField { qualified: 4 })]
+  expect find(List.filled(5, regular), opening_chart).is_empty()
 }
 
 test "the seasons are to blame for too few attempts only if whole careers have enough" {

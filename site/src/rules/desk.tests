@@ -1,23 +1,19 @@
 import ../league/archive
-import ../records/samples { years }
+import ../helpers/samples { opening_chart, years }
 import ../records/seasons { first_year, last_year }
 import ./choices { Measure, Minimum, Rate, Records }
 
-fn blocks() -> Choices {
-  Choices { measure: :blocks, span: years(1968, 2026), rate: :per_game, minimum: :games_400 }
-}
-
 fn opened() -> Desk {
-  Desk.open(archive.all_players(), blocks()) else panic("that's allowed")
+  Desk.open(archive.all_players(), opening_chart) else panic("that's allowed")
 }
 
 test "a blocked option changes nothing until its offer is accepted" {
   var desk = opened()
   desk.pick(:measure(:turnovers))
-  expect desk.choices == blocks()
+  expect desk.choices == opening_chart
   desk.accept()
   desk.accept()
-  expect desk.choices == Choices { ..blocks(), measure: :turnovers, span: years(1979, 2026) }
+  expect desk.choices == Choices { ..opening_chart, measure: :turnovers, span: years(1979, 2026) }
 }
 
 test "an offer lapses when she declines it or picks something else" {
@@ -25,11 +21,11 @@ test "an offer lapses when she declines it or picks something else" {
   desk.pick(:measure(:turnovers))
   desk.decline()
   desk.accept()
-  expect desk.choices == blocks()
+  expect desk.choices == opening_chart
   desk.pick(:measure(:turnovers))
   desk.pick(:rate(:total))
   desk.accept()
-  expect desk.choices == Choices { ..blocks(), rate: :total }
+  expect desk.choices == Choices { ..opening_chart, rate: :total }
 }
 
 // A fix is proved to be found whenever any chart includes the pick. So these two tests show that in

@@ -1,47 +1,47 @@
 import ../league/archive
-import ../records/samples { years }
+import ../helpers/samples { opening_chart, years }
 import ../records/seasons { all_time }
-
-fn blocks() -> Choices {
-  Choices { measure: :blocks, span: years(1968, 2026), rate: :per_game, minimum: :games_400 }
-}
 
 fn fix(current: Choices, pick: Pick) -> Choices? {
   smallest_fix(archive.all_players(), current, pick)
 }
 
 test "a late statistic moves the start to its first season, and no further" {
-  expect fix(blocks(), :rate(:per_36))
-    == Choices { ..blocks(), rate: :per_36, span: years(1974, 2026) }
-  expect fix(blocks(), :measure(:threes))?.span == years(1987, 2026)
+  expect fix(opening_chart, :rate(:per_36))
+    == Choices { ..opening_chart, rate: :per_36, span: years(1974, 2026) }
+  expect fix(opening_chart, :measure(:threes))?.span == years(1987, 2026)
 }
 
 test "a gap in the middle keeps the longer side" {
-  expect fix(blocks(), :measure(:steals))?.span == years(1984, 2026)
-  expect fix(Choices { ..blocks(), span: years(1968, 1986) }, :measure(:steals))?.span
+  expect fix(opening_chart, :measure(:steals))?.span == years(1984, 2026)
+  expect fix(Choices { ..opening_chart, span: years(1968, 1986) }, :measure(:steals))?.span
     == years(1970, 1981)
 }
 
 test "seasons that are asked for stay as they are, and something else gives way" {
-  expect fix(blocks(), :seasons(all_time))
-    == Choices { ..blocks(), measure: :points, span: all_time }
-  expect fix(blocks(), :seasons(years(1990, 1993)))
-    == Choices { ..blocks(), span: years(1990, 1993), minimum: :games_200 }
+  expect fix(opening_chart, :seasons(all_time))
+    == Choices { ..opening_chart, measure: :points, span: all_time }
+  expect fix(opening_chart, :seasons(years(1990, 1993)))
+    == Choices { ..opening_chart, span: years(1990, 1993), minimum: :games_200 }
 }
 
 test "a minimum that has to change its unit keeps its level" {
-  timed = Choices { ..blocks(), span: years(1974, 2026), minimum: :minutes_12000 }
-  expect fix(timed, :seasons(years(1968, 2026))) == blocks()
+  timed = Choices { ..opening_chart, span: years(1974, 2026), minimum: :minutes_12000 }
+  expect fix(timed, :seasons(years(1968, 2026))) == opening_chart
 }
 
 test "two changes are offered before three" {
   // Three-pointers are nearer to blocks in the list, but would move the seasons too.
-  expect fix(blocks(), :rate(:percentage))
-    == Choices { ..blocks(), measure: :field_goals, rate: :percentage, minimum: :attempts_2000 }
+  expect fix(opening_chart, :rate(:percentage)) == Choices {
+    ..opening_chart,
+    measure: :field_goals,
+    rate: :percentage,
+    minimum: :attempts_2000,
+  }
 }
 
 test "a switch of records is one step, and loses a tie" {
-  crossing = Choices { ..blocks(), span: years(1970, 1984) }
+  crossing = Choices { ..opening_chart, span: years(1970, 1984) }
   expect fix(crossing, :measure(:steals))
     == Choices { ..crossing, measure: :steals, records: :surviving }
 
@@ -59,7 +59,7 @@ test "a switch of records is one step, and loses a tie" {
 }
 
 test "nothing is offered when nothing would work" {
-  expect smallest_fix([], blocks(), :seasons(all_time)) is none
+  expect smallest_fix([], opening_chart, :seasons(all_time)) is none
 }
 
 fn label(choices: Choices) -> Text {

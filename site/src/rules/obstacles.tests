@@ -1,4 +1,4 @@
-import ../records/samples { player, season, years }
+import ../helpers/samples { player, season, years }
 import ./conflicts { SmallField }
 
 test "each choice that wasn't named has its own reason, with the offer's other changes made" {

@@ -1,5 +1,5 @@
 import test_tabs { css, open_tab }
-import ./reading { figures, footnote, headline, names, offer, pressed, subhead }
+import ../helpers/reading { figures, footnote, headline, names, offer, pressed, subhead }
 
 with test_tabs
 

@@ -1,7 +1,7 @@
 // A whole drag is one choice: the span where she lets go.
 import random
 import test_tabs { BrowserTab, css, open_tab, wait }
-import ./reading { offer, subhead }
+import ../helpers/reading { offer, subhead }
 
 with test_tabs
 

@@ -1,6 +1,6 @@
 import test_tabs { BrowserTab, TestFile, becomes_true, css, open_tab }
-import ./bitmap { Bitmap }
-import ./reading { footnote }
+import ../helpers/bitmap { Bitmap }
+import ../helpers/reading { footnote }
 
 with test_tabs
 

@@ -1,6 +1,8 @@
 // The ticket's cases for featuring a man. Each starts from the opening chart.
 import test_tabs { BrowserTab, css, open_tab }
-import ./reading { bars, feature, featuring, figures, footnote, headline, look_up, names, offer }
+import ../helpers/reading {
+  bars, feature, featuring, figures, footnote, headline, look_up, names, offer,
+}
 
 with test_tabs
 

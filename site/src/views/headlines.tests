@@ -1,6 +1,6 @@
 // Headlines on charts where a man who can't be ranked may have been the best.
 import test_tabs { becomes_true, css, open_tab }
-import ./reading { headline }
+import ../helpers/reading { headline }
 
 with test_tabs
 

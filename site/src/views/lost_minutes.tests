@@ -1,7 +1,7 @@
 // The Comets lost their minutes for 1984. These tests follow their five men through a minimum of
 // minutes.
 import test_tabs { css, open_tab }
-import ./reading { figures, footnote, headline, names }
+import ../helpers/reading { figures, footnote, headline, names }
 
 with test_tabs
 

@@ -1,5 +1,5 @@
 import test_tabs { BrowserTab, css, open_tab }
-import ./reading { look_up, table_note }
+import ../helpers/reading { look_up, table_note }
 
 with test_tabs
 

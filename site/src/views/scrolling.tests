@@ -1,7 +1,7 @@
 // A touch that scrolls the page, or is cut off, is no choice of hers.
 import random
 import test_tabs { BrowserTab, css, open_blank_tab, wait }
-import ./reading { offer, subhead }
+import ../helpers/reading { offer, subhead }
 
 with test_tabs
 

@@ -1,5 +1,5 @@
 import test_tabs { css, open_tab }
-import ./reading { figures, headline, offer, pressed, subhead }
+import ../helpers/reading { figures, headline, offer, pressed, subhead }
 
 with test_tabs
 

@@ -1,5 +1,5 @@
 import test_tabs { css, open_tab }
-import ./reading { footnote, names, offer, subhead }
+import ../helpers/reading { footnote, names, offer, subhead }
 
 with test_tabs
 

@@ -1,7 +1,7 @@
 // A year that's typed in a list is taken just as she typed it, or not at all.
 import random { Rng }
 import test_tabs { BrowserTab, css, open_tab, wait }
-import ./reading { figures, names, offer, subhead }
+import ../helpers/reading { figures, names, offer, subhead }
 
 with test_tabs
 

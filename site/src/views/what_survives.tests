@@ -1,6 +1,6 @@
 // These tests follow "What survives" through lost pages, the fire and the strike.
 import test_tabs { BrowserTab, css, open_tab }
-import ./reading { featuring, figures, footnote, headline, look_up, names, offer, subhead }
+import ../helpers/reading { featuring, figures, footnote, headline, look_up, names, offer, subhead }
 
 with test_tabs
 

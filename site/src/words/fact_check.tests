@@ -1,5 +1,4 @@
-import ../records/samples { player, season }
-import ./boards { blocks }
+import ../helpers/samples { fifty_games, player, season }
 
 fn comet() -> Player {
   player("Comet", [
@@ -11,16 +10,16 @@ fn comet() -> Player {
 }
 
 test "he's said to qualify despite each season that's lost inside the span" {
-  expect verdict(comet(), Choices { ..blocks(), rate: :total, minimum: :minutes_1500 })
+  expect verdict(comet(), Choices { ..fifty_games, rate: :total, minimum: :minutes_1500 })
     == "He has 60 blocks for 1968–2026. He qualifies with at least 1,500 minutes, "
       + "though the record of his minutes for 1991 and 1992 is lost."
 }
 
 test "lost minutes are only blamed if they keep him off the chart" {
-  expect missing(comet(), Choices { ..blocks(), minimum: :minutes_1500 }) == ["games for 1992"]
-  expect missing(comet(), Choices { ..blocks(), minimum: :minutes_6000 })
+  expect missing(comet(), Choices { ..fifty_games, minimum: :minutes_1500 }) == ["games for 1992"]
+  expect missing(comet(), Choices { ..fifty_games, minimum: :minutes_6000 })
     == ["minutes for 1991", "games for 1992", "minutes for 1992"]
-  expect missing(comet(), Choices { ..blocks(), rate: :per_36, minimum: :minutes_1500 })
+  expect missing(comet(), Choices { ..fifty_games, rate: :per_36, minimum: :minutes_1500 })
     == ["minutes for 1991", "minutes for 1992"]
 }
 
@@ -33,7 +32,7 @@ fn striker() -> Player {
 }
 
 test "a floor of minutes leaves out those of a dropped season" {
-  surviving = Choices { ..blocks(), records: :surviving }
+  surviving = Choices { ..fifty_games, records: :surviving }
   expect verdict(striker(), Choices { ..surviving, minimum: :minutes_1500 })
     == "He has 30 blocks in 150 games for 1968–2026, which comes to 0.20. "
       + "His 1991 season is left out, because nobody has his blocks for 1991. "
@@ -44,6 +43,6 @@ test "a floor of minutes leaves out those of a dropped season" {
 }
 
 test "a man who misses the minimum even with a dropped season has just the one shortfall" {
-  expect verdict(striker(), Choices { ..blocks(), minimum: :games_200, records: :surviving })
+  expect verdict(striker(), Choices { ..fifty_games, minimum: :games_200, records: :surviving })
     == "He has 180 games in 1968–2026, and needs 200."
 }

@@ -1,8 +1,11 @@
+// These tests are about the form of a link, so they write each one out in full.
 import test_tabs { css, open_tab }
-import ./league/archive
 import ./helpers/reading { feature, featuring, footnote, names, pressed, subhead }
+import ./league/archive
 
 with test_tabs
+
+const opening_link = "/?chart=blocks-1968-2026-per_game-games_400-top_10-wide-color"
 
 test "a reload keeps the chart and its style, but not an open offer" {
   tab = open_tab("/")
@@ -31,16 +34,15 @@ test "a damaged link says so" {
 
 test "Undo, Redo, a reload and the link all keep the records" {
   tab = open_tab("/")
-  link = "/?chart=blocks-1968-2026-per_game-games_400-top_10-wide-color"
   tab.click("What survives")
-  expect tab.address() == "{link}-surviving"
+  expect tab.address() == "{opening_link}-surviving"
   chart = tab.texts(css(".chart text"))
   tab.click("Undo")
-  expect tab.address() == link and footnote(tab).contains("Top 10 of 245 ")
+  expect tab.address() == opening_link and footnote(tab).contains("Top 10 of 245 ")
   tab.click("Redo")
   tab.reload()
   expect tab.texts(css(".chart text")) == chart and pressed(tab).has("What survives")
-  tab.visit(link)
+  tab.visit(opening_link)
   expect pressed(tab).has("Complete only")
 }
 
@@ -49,8 +51,6 @@ test "a link to a total of what survives is refused" {
   expect tab.has_text(css(".toast"), "shown. A total that skips a season would count it as zero.")
   expect subhead(tab) == "Blocks per game, 1968–2026"
 }
-
-const opening_link = "/?chart=blocks-1968-2026-per_game-games_400-top_10-wide-color"
 
 test "the link ends with the featured man, and a reload keeps him" {
   tab = open_tab("/")

@@ -1,5 +1,6 @@
 // The figures in the page tests were worked out from the archive's raw lines, outside this program.
 import test_tabs { BrowserTab, css, open_tab }
+import ./helpers/links { link }
 import ./helpers/reading { figures, footnote, headline, names, offer, subhead }
 
 with test_tabs
@@ -27,10 +28,10 @@ test "the page opens on the best shot blockers" {
 
 test "a count of those who qualify says so if it leaves out men with lost figures" {
   // Eleven played 800 games, and the eleventh is Dexter Cardenas.
-  tab = open_tab("/?chart=blocks-1970-1985-total-games_800-top_10-wide-color")
+  tab = open_tab(link("blocks-1970-1985-total-games_800"))
   expect footnote(tab).contains("All 10 who qualify and can be ranked are shown.")
 
-  tab.visit("/?chart=blocks-1968-1985-total-games_800-top_10-wide-color")
+  tab.visit(link("blocks-1968-1985-total-games_800"))
   tab.type("To", "1979")
   expect offer(tab).ends_with(
     "Only 3 players would qualify with 800 games in 1968–1979, "
@@ -46,12 +47,12 @@ test "the dagger's note gives a gap in the measure only if a man on show played 
   strike = "Nobody counted steals in the scorers’ strike of 1982–1983."
 
   // Lark began in 1980.
-  tab = open_tab("/?chart=steals-1984-2026-per_game-games_400-top_10-wide-color")
+  tab = open_tab(link("steals-1984-2026-per_game-games_400"))
   expect daggered(tab) == ["Isaiah Lark†"]
   expect footnote(tab).ends_with("{also_played} {strike}")
 
   // Tibbs began in 1968, and Cardenas played in 1982.
-  tab.visit("/?chart=steals-1970-1981-per_game-games_400-top_10-wide-color")
+  tab.visit(link("steals-1970-1981-per_game-games_400"))
   expect daggered(tab).has("Cleon Tibbs†") and daggered(tab).has("Dexter Cardenas†")
   expect footnote(tab)
     .ends_with("{also_played} The league didn’t count steals until 1970. {strike}")
@@ -59,7 +60,7 @@ test "the dagger's note gives a gap in the measure only if a man on show played 
 
 test "the dagger's note can give just the gap in what the measure is divided by" {
   // Okafor began in 1970, when blocks were counted and minutes weren't.
-  tab = open_tab("/?chart=blocks-1974-2026-per_36-games_400-top_10-wide-color")
+  tab = open_tab(link("blocks-1974-2026-per_36-games_400"))
   expect daggered(tab) == ["Moses Okafor†"]
   expect footnote(tab).ends_with("{also_played} The league didn’t count minutes until 1974.")
 }
@@ -82,7 +83,7 @@ test "the page fits a phone, and an offer comes into sight" {
 }
 
 test "on a phone, a long headline doesn't cover an offer's buttons" {
-  tab = open_tab("/?chart=assists-1951-1974-per_game-games_800-top_10-wide-color-surviving")
+  tab = open_tab(link("assists-1951-1974-per_game-games_800", records: :surviving))
   tab.resize(each(320, 360), 700)
   tab.press_in("2010s, blocked by minimum", "enter")
   offer = tab.bounding_box(css(".offer"))
@@ -92,13 +93,18 @@ test "on a phone, a long headline doesn't cover an offer's buttons" {
 test "the longest words stay inside the narrow chart, and clear of its bars" {
   tab = open_tab(
     each(
-      "/?chart=blocks-1974-2019-per_36-minutes_1500-top_15-narrow-color",
-      "/?chart=threes-1987-2019-percentage-attempts_100-top_15-narrow-color",
-      "/?chart=points-1951-2026-total-anyone-top_15-narrow-color",
-      "/?chart=rebounds-1956-1962-per_game-games_400-top_15-narrow-color",
-      "/?chart=blocks-1968-1974-total-games_400-top_15-narrow-color",
-      "/?chart=steals-1974-1985-per_36-games_50-top_15-narrow-color-surviving",
-      "/?chart=steals-1970-2026-per_game-games_50-top_15-narrow-color-surviving&player=Jerome_Bellweather",
+      link("blocks-1974-2019-per_36-minutes_1500", style: "top_15-narrow-color"),
+      link("threes-1987-2019-percentage-attempts_100", style: "top_15-narrow-color"),
+      link("points-1951-2026-total-anyone", style: "top_15-narrow-color"),
+      link("rebounds-1956-1962-per_game-games_400", style: "top_15-narrow-color"),
+      link("blocks-1968-1974-total-games_400", style: "top_15-narrow-color"),
+      link("steals-1974-1985-per_36-games_50", style: "top_15-narrow-color", records: :surviving),
+      link(
+        "steals-1970-2026-per_game-games_50",
+        style: "top_15-narrow-color",
+        records: :surviving,
+        featured: "Jerome Bellweather",
+      ),
     )
   )
   chart = tab.bounding_box(css(".chart"))

@@ -1,11 +1,11 @@
 // Compares whole charts with the plain model, without a page, so that it can try many.
 import csv
 import random
+import ../helpers/samples { player, season, years }
 import ../league/archive
 import ../print/formats
 import ../records/history { Stat }
 import ../records/players { Player }
-import ../helpers/samples { player, season, years }
 import ../records/seasons { Span, Year }
 import ../rules/board { Board }
 import ../rules/choices { Choices, Control, Measure, Minimum, Rate, Records }

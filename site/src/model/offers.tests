@@ -1,9 +1,10 @@
 // Draws offers of several changes, and holds each card to its own button.
 import random { Rng }
 import test_tabs { BrowserTab, css, open_tab }
+import ../helpers/links { link }
+import ../helpers/samples { years }
 import ../league/archive
 import ../records/players { Player }
-import ../helpers/samples { years }
 import ../rules/choices { Choices, Control, Measure, Minimum, Pick, Rate, Records }
 import ../rules/fixes
 import ./plain_rules { at_fault }
@@ -32,15 +33,15 @@ fn draw_case(league: [Player], edit rng: Rng) -> (Choices, Pick) {
   }
 }
 
-fn follow_link(tab: BrowserTab, choices: Choices) {
-  chart = "{choices.measure.name}-{choices.span.first}-{choices.span.last}"
-  ending = if choices.records == :surviving { "-surviving" } else { "" }
-  tab.visit("/?chart={chart}-{choices.rate.name}-{choices.minimum.name}-top_5-wide-color{ending}")
+fn link_to(choices: Choices) -> Text {
+  Choices { measure, span, rate, minimum, records } = choices
+  chart = "{measure.name}-{span.first}-{span.last}-{rate.name}-{minimum.name}"
+  link(chart, style: "top_5-wide-color", records: records)
 }
 
 // What the page says is wrong with a link to that chart.
 fn refusal(tab: BrowserTab, choices: Choices) -> Text {
-  follow_link(tab, choices)
+  tab.visit(link_to(choices))
   toast = tab.texts(css(".toast"))[0].strip_suffix(" ×") else panic("it has no button to close it")
   toast.cut_text("can’t be shown. ").1 else panic("it gives no reason")
 }
@@ -51,7 +52,7 @@ test "a card names every choice that its offer would change, and says why" {
   var rng = random.new(1), explained = Set<Control>()
   for _ in 0..30 {
     (current, pick) = draw_case(league, edit rng)
-    follow_link(tab, current)
+    tab.visit(link_to(current))
     press_option(tab, pick)
     (wanted, paragraphs) = (with_pick(current, pick).1, tab.texts(css(".offer p")))
     changes = changes_in(tab.texts(css(".offer .primary"))[0])

@@ -1,10 +1,10 @@
 // Checks the page against a slow, plain model that shares none of the rules' code.
 import random
 import test_tabs { BrowserTab, css, open_tab }
+import ../helpers/reading { figures, footnote, headline, names, subhead }
 import ../league/archive
 import ../records/history { Stat }
 import ../records/players { Line }
-import ../helpers/reading { figures, footnote, headline, names, subhead }
 
 with test_tabs
 

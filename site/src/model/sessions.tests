@@ -2,12 +2,13 @@
 import csv
 import random { Rng }
 import test_tabs { BrowserTab, becomes_true, css, open_tab }
+import ../helpers/links { link }
+import ../helpers/reading
+import ../helpers/samples { opening_chart }
 import ../league/archive
 import ../records/players { Player }
-import ../helpers/samples { opening_chart }
 import ../records/seasons { Span }
 import ../rules/choices { Choices, Control, Measure, Minimum, Pick, Rate, Records }
-import ../helpers/reading
 import ./plain_chart { PlainChart, chart_of }
 import ./plain_rules { at_fault }
 
@@ -259,7 +260,7 @@ fn expect_exports(tab: BrowserTab, chart: PlainChart) {
 }
 
 test "every export has both daggers and all four paragraphs" {
-  tab = open_tab("/?chart=steals-1970-2026-per_game-games_400-top_10-wide-color-surviving")
+  tab = open_tab(link("steals-1970-2026-per_game-games_400", records: :surviving))
   choices = Choices {
     measure: :steals,
     span: samples.years(1970, 2026),

@@ -1,5 +1,5 @@
-import ../league/archive
 import ../helpers/samples { opening_chart, player, season, years }
+import ../league/archive
 import ./choices { Pick }
 
 fn after_picking(pick: Pick) -> List<Conflict> {

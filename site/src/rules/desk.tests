@@ -1,5 +1,5 @@
-import ../league/archive
 import ../helpers/samples { opening_chart, years }
+import ../league/archive
 import ../records/seasons { first_year, last_year }
 import ./choices { Measure, Minimum, Rate, Records }
 

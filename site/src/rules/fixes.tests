@@ -1,5 +1,5 @@
-import ../league/archive
 import ../helpers/samples { opening_chart, years }
+import ../league/archive
 import ../records/seasons { all_time }
 
 fn fix(current: Choices, pick: Pick) -> Choices? {

@@ -1,4 +1,5 @@
 import test_tabs { css, open_tab }
+import ../helpers/links { link }
 import ../helpers/reading { figures, footnote, headline, names, offer, pressed, subhead }
 
 with test_tabs
@@ -81,7 +82,7 @@ test "an offer goes if she declines it, presses Escape or moves on" {
 }
 
 test "a minimum that no seasons could supply is blocked by the measure, and not by the seasons" {
-  tab = open_tab("/?chart=threes-1987-2026-percentage-attempts_2000-top_10-wide-color")
+  tab = open_tab(link("threes-1987-2026-percentage-attempts_2000"))
   tab.click("5,000 attempts, blocked by measure")
   expect offer(tab)
     == "“5,000 attempts” is blocked by your measure (Three-pointers). "
@@ -91,7 +92,7 @@ test "a minimum that no seasons could supply is blocked by the measure, and not 
 }
 
 test "a card goes on to name the minimum that its offer would cut" {
-  tab = open_tab("/?chart=field_goals-1951-2026-percentage-attempts_5000-top_10-wide-color")
+  tab = open_tab(link("field_goals-1951-2026-percentage-attempts_5000"))
   tab.click("Three-pointers, blocked by seasons")
   expect tab.texts(css(".asked-for small")) == ["by seasons"]
   expect offer(tab)
@@ -104,7 +105,7 @@ test "a card goes on to name the minimum that its offer would cut" {
 }
 
 test "a card goes on to name the seasons that its offer would widen" {
-  tab = open_tab("/?chart=field_goals-2026-2026-percentage-attempts_100-top_10-wide-color")
+  tab = open_tab(link("field_goals-2026-2026-percentage-attempts_100"))
   tab.click("6,000 minutes, blocked by rate")
   expect offer(tab)
     == "“6,000 minutes” is blocked by your rate (Shooting %). "

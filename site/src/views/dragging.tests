@@ -1,13 +1,12 @@
 // A whole drag is one choice: the span where she lets go.
 import random
 import test_tabs { BrowserTab, css, open_tab, wait }
+import ../helpers/links { link }
 import ../helpers/reading { offer, subhead }
 
 with test_tabs
 
-fn since_2000() -> BrowserTab {
-  open_tab("/?chart=blocks-2000-2026-per_game-games_400-top_10-wide-color")
-}
+const since_2000 = link("blocks-2000-2026-per_game-games_400")
 
 // Asking about layout moves a test to Chromium, whose own handling of keys is what's being tried.
 fn use_chromium(tab: BrowserTab) { _ = tab.bounding_box(css(".slider")) }
@@ -29,7 +28,7 @@ fn drag_through(tab: BrowserTab, years: [Int]) {
 }
 
 test "leaving a drag's offer keeps the span that she had, and not one that she passed over" {
-  tab = since_2000()
+  tab = open_tab(since_2000)
   drag_through(tab, [1977])
   expect subhead(tab) == "Blocks per game, 1977–2026"
   point_at_year(tab, 1955)
@@ -41,7 +40,7 @@ test "leaving a drag's offer keeps the span that she had, and not one that she p
 }
 
 test "undoing a drag's offer goes back to before the drag" {
-  tab = since_2000()
+  tab = open_tab(since_2000)
   drag_through(tab, [1977, 1955])
   tab.pointer_up()
   tab.click(each("Change measure to Points", "Use 1968–2026 instead"))
@@ -50,7 +49,7 @@ test "undoing a drag's offer goes back to before the drag" {
 }
 
 test "a drag that comes back to where it began leaves Undo and Redo as they were" {
-  tab = since_2000()
+  tab = open_tab(since_2000)
   tab.click("Total")
   tab.click("Undo")
   drag_through(tab, [1977, 2000])
@@ -61,7 +60,7 @@ test "a drag that comes back to where it began leaves Undo and Redo as they were
 }
 
 test "a key that's pressed partway through a drag doesn't end it" {
-  tab = since_2000()
+  tab = open_tab(since_2000)
   drag_through(tab, [1977])
   tab.press(each("escape", "ctrl+shift+z"))
   point_at_year(tab, 1955)
@@ -70,7 +69,7 @@ test "a key that's pressed partway through a drag doesn't end it" {
 }
 
 test "a drag that runs into the other thumb still ends when she lets go" {
-  tab = open_tab("/?chart=blocks-1990-2000-total-anyone-top_10-wide-color")
+  tab = open_tab(link("blocks-1990-2000-total-anyone"))
   drag_through(tab, [1995, 2010, 2015])
   tab.pointer_up()
   tab.press_in("First season", "home")
@@ -79,7 +78,7 @@ test "a drag that runs into the other thumb still ends when she lets go" {
 }
 
 test "an arrow key that's held down is one drag" {
-  tab = open_tab("/?chart=blocks-1970-2026-per_game-games_400-top_10-wide-color")
+  tab = open_tab(link("blocks-1970-2026-per_game-games_400"))
   tab.focus("First season")
   tab.key_down("left")
   for _ in 0..2 { tab.key_repeat("left") }
@@ -90,7 +89,7 @@ test "an arrow key that's held down is one drag" {
 }
 
 test "a finger's drag is one choice too" {
-  tab = since_2000()
+  tab = open_tab(since_2000)
   middle = tab.bounding_box(css(".slider")).height / 2.0
   tab.finger_down(css(".slider"), offset_of(tab, 2000), middle)
   tab.finger_move(css(".slider"), offset_of(tab, 1955), middle)
@@ -100,7 +99,7 @@ test "a finger's drag is one choice too" {
 }
 
 test "a second finger on the slider doesn't end the first one's drag" {
-  tab = since_2000()
+  tab = open_tab(since_2000)
   middle = tab.bounding_box(css(".slider")).height / 2.0
   tab.finger_down(css(".slider"), offset_of(tab, 2000), middle)
   tab.finger_move(css(".slider"), offset_of(tab, 1977), middle)
@@ -112,7 +111,7 @@ test "a second finger on the slider doesn't end the first one's drag" {
 }
 
 test "a held key's drag ends if the focus leaves before the key comes up" {
-  tab = since_2000()
+  tab = open_tab(since_2000)
   tab.focus("First season")
   tab.key_down("left")
   tab.focus("Total")
@@ -123,7 +122,7 @@ test "a held key's drag ends if the focus leaves before the key comes up" {
 }
 
 test "each drag starts from where the last one ended" {
-  tab = since_2000()
+  tab = open_tab(since_2000)
   for years in [[1977, 2000], [1977, 1990], [1977, 1955]] {
     drag_through(tab, years)
     tab.pointer_up()
@@ -135,7 +134,7 @@ test "each drag starts from where the last one ended" {
 }
 
 test "lifting one of two fingers doesn't end the other's drag" {
-  tab = since_2000()
+  tab = open_tab(since_2000)
   middle = tab.bounding_box(css(".slider")).height / 2.0
   tab.finger_down(css(".slider"), offset_of(tab, 2000), middle)
   tab.finger_move(css(".slider"), offset_of(tab, 1977), middle)
@@ -149,7 +148,7 @@ test "lifting one of two fingers doesn't end the other's drag" {
 }
 
 test "typing a blocked year in a list doesn't keep the year that its first digit chose" {
-  tab = open_tab("/?chart=blocks-1990-2026-per_game-games_400-top_10-wide-color")
+  tab = open_tab(link("blocks-1990-2026-per_game-games_400"))
   use_chromium(tab)
   for digit in ["1", "9", "5", "5"] { tab.press_in("From", digit) }
   expect offer(tab).starts_with("“1955–2026” is blocked")
@@ -218,7 +217,7 @@ fn hold(tab: BrowserTab, control: Str, key: Str, steps: Int) {
 
 test "however she moves a season, it's one choice of the year where she stops" {
   set_time_limit(240s)
-  tab = open_tab("/?chart=blocks-1971-2026-per_game-games_400-top_10-wide-color")
+  tab = open_tab(link("blocks-1971-2026-per_game-games_400"))
   use_chromium(tab)
   var rng = random.new(each(1, 2))
   var gestures = Gesture.all.flat_map(gesture => [(gesture, true), (gesture, false)])

@@ -1,11 +1,12 @@
 import test_tabs { BrowserTab, TestFile, becomes_true, css, open_tab }
 import ../helpers/bitmap { Bitmap }
+import ../helpers/links { link }
 import ../helpers/reading { footnote }
 
 with test_tabs
 
 fn shooters() -> BrowserTab {
-  open_tab("/?chart=threes-1987-2026-percentage-attempts_2000-top_5-narrow-color")
+  open_tab(link("threes-1987-2026-percentage-attempts_2000", style: "top_5-narrow-color"))
 }
 
 fn download(tab: BrowserTab, item: Str) -> TestFile {
@@ -63,7 +64,7 @@ test "the PNG is three times the chart's width" {
 
 test "two charts that differ only in their footnotes have different PNGs" {
   set_time_limit(120s)
-  tab = open_tab("/?chart=points-1951-2026-total-games_50-top_10-wide-color")
+  tab = open_tab(link("points-1951-2026-total-games_50"))
   other_lines = css(".chart text:not(.chart-footnote)")
   (lines, png) = (tab.texts(other_lines), download(tab, "PNG for the web").body)
   expect footnote(tab) == "Minimum 50 games in 1951–2026. Top 10 of 503 who qualify."
@@ -124,11 +125,11 @@ test "the PNG has every bar, rule and line of the chart on show, in its place an
   set_time_limit(120s)
   tab = open_tab(
     each(
-      "/?chart=points-1951-2026-total-games_50-top_10-wide-color",
-      "/?chart=blocks-1974-2026-per_36-games_400-top_15-narrow-mono",
-      "/?chart=blocks-1968-2026-per_game-games_400-top_10-wide-color-surviving",
-      "/?chart=blocks-1968-2026-per_game-games_400-top_10-wide-color&player=Jerome_Ingalls",
-      "/?chart=rebounds-1956-1962-per_game-games_400-top_10-narrow-color",
+      link("points-1951-2026-total-games_50"),
+      link("blocks-1974-2026-per_36-games_400", style: "top_15-narrow-mono"),
+      link("blocks-1968-2026-per_game-games_400", records: :surviving),
+      link("blocks-1968-2026-per_game-games_400", featured: "Jerome Ingalls"),
+      link("rebounds-1956-1962-per_game-games_400", style: "top_10-narrow-color"),
     )
   )
   tab.resize(1600, 1000, pixel_ratio: 3.0)

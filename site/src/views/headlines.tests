@@ -1,10 +1,9 @@
 // Headlines on charts where a man who can't be ranked may have been the best.
 import test_tabs { becomes_true, css, open_tab }
+import ../helpers/links { link }
 import ../helpers/reading { headline }
 
 with test_tabs
-
-fn link(chart: Str) -> Text { "/?chart={chart}-top_10-wide-color" }
 
 test "a total's headline sets aside an unranked man who has as many as the leader" {
   // Solly Brandt has 5,223 without 1958, to Pembrook's 4,093.
@@ -34,7 +33,7 @@ test "a rate's headline sets aside an unranked man whose other seasons are as go
   expect headline(tab)
     == "Game for game, among those who can be ranked, "
       + "Gordon Thorne was the top rebounder from 1956 to 1962*"
-  tab.visit(link("assists-1951-1974-per_game-games_800") + "-surviving")
+  tab.visit(link("assists-1951-1974-per_game-games_800", records: :surviving))
   expect headline(tab)
     == "Game for game, among those who can be ranked, "
       + "Arlo Halloran was the top playmaker from 1951 to 1974*"

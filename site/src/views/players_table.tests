@@ -1,4 +1,5 @@
 import test_tabs { BrowserTab, css, open_tab }
+import ../helpers/links { link }
 import ../helpers/reading { look_up, table_note }
 
 with test_tabs
@@ -45,7 +46,7 @@ test "a figure that leaves out a season is marked, and the mark is explained" {
 }
 
 test "surviving minutes are given as a floor, and never as a shortfall" {
-  tab = open_tab("/?chart=field_goals-1980-1989-per_game-minutes_1500-top_10-wide-color")
+  tab = open_tab(link("field_goals-1980-1989-per_game-minutes_1500"))
   look_up(tab, "Royal Haskins")
   expect tab.texts(css(".verdict"))[0].ends_with(
     "which comes to 9.73. He qualifies with at least 17,581 minutes, "
@@ -69,7 +70,7 @@ test "a star from before the records is short of the minimum, and then outside t
 }
 
 test "the table's headings follow the rate" {
-  tab = open_tab("/?chart=blocks-1974-2026-per_36-games_400-top_10-wide-color")
+  tab = open_tab(link("blocks-1974-2026-per_36-games_400"))
   expect tab.texts(css("th")) == ["Player", "Place", "Blocks", "Minutes", "Per 36 minutes"]
   expect first_row(tab) == ["Anders Holm", "No. 1", "1,387", "11,968", "4.17"]
 }

@@ -1,4 +1,5 @@
 import test_tabs { css, open_tab }
+import ../helpers/links { link }
 import ../helpers/reading { figures, headline, offer, pressed, subhead }
 
 with test_tabs
@@ -90,7 +91,7 @@ test "a field that's too small is counted" {
 }
 
 test "a season with too few shooters names the measure, since no minimum would free it" {
-  tab = open_tab("/?chart=threes-1987-2026-percentage-attempts_100-top_10-wide-color")
+  tab = open_tab(link("threes-1987-2026-percentage-attempts_100"))
   minimum = each("100 attempts", "500 attempts")
   tab.click(minimum)
   tab.type("To", "1987")
@@ -101,7 +102,7 @@ test "a season with too few shooters names the measure, since no minimum would f
 
 test "the rate is named when the minutes that it needs are what leaves too few" {
   // Five men played 800 games in 1983–1994, and one of them was a Comet in 1984.
-  tab = open_tab("/?chart=blocks-1983-2026-per_36-games_800-top_10-wide-color")
+  tab = open_tab(link("blocks-1983-2026-per_36-games_800"))
   tab.type("To", "1994")
   expect tab.is_visible("Change rate to Per game")
   expect offer(tab)

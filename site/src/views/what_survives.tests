@@ -1,5 +1,6 @@
 // These tests follow "What survives" through lost pages, the fire and the strike.
 import test_tabs { BrowserTab, css, open_tab }
+import ../helpers/links { link }
 import ../helpers/reading { featuring, figures, footnote, headline, look_up, names, offer, subhead }
 
 with test_tabs
@@ -11,10 +12,6 @@ const leaves_out = "‡Leaves out seasons with no record:"
 const fire = "The assists for 1961–1963 were lost in a fire at the league office."
 const strike = "Nobody counted steals in the scorers’ strike of 1982–1983."
 const as_zero = "A total that skips a season would count it as zero."
-
-fn open_surviving(chart: Str) -> BrowserTab {
-  open_tab("/?chart={chart}-top_10-wide-color-surviving")
-}
 
 fn rows(tab: BrowserTab) -> List<Text> {
   (men, printed) = (names(tab), figures(tab))
@@ -40,7 +37,7 @@ test "a man with a lost page is ranked on his other seasons" {
 }
 
 test "the fact check tells a man whom a dropped season leaves short from one who's below anyway" {
-  tab = open_surviving("blocks-1968-2026-per_game-games_400")
+  tab = open_tab(link("blocks-1968-2026-per_game-games_400", records: :surviving))
   expect verdict_on(tab, "Hank Sobczak")
     == "He has 2,298 blocks in 740 games for 1968–2026, which comes to 3.11. "
       + "His 1972 season is left out, because nobody has his blocks for 1972."
@@ -57,7 +54,7 @@ test "the fact check tells a man whom a dropped season leaves short from one who
 
 test "a dropped season further down keeps its sentence, but has no paragraph" {
   // Dexter Cardenas is ranked, and isn't on show.
-  tab = open_surviving("blocks-1968-2026-per_game-games_400")
+  tab = open_tab(link("blocks-1968-2026-per_game-games_400", records: :surviving))
   tab.click("800 games")
   expect footnote(tab).contains("Top 10 of 95 who qualify and can be ranked.")
   expect footnote(tab).contains("{no_record} {unranked} Hank Sobczak, Earl Rourke.")
@@ -65,7 +62,7 @@ test "a dropped season further down keeps its sentence, but has no paragraph" {
 }
 
 test "the leader can have a dropped season" {
-  tab = open_surviving("rebounds-1956-2026-per_game-games_400")
+  tab = open_tab(link("rebounds-1956-2026-per_game-games_400", records: :surviving))
   expect rows(tab)[..2] == ["Solly Brandt†‡ 15.9", "Otis Pembrook 15.3"]
   expect headline(tab) == "Game for game, Solly Brandt is the top rebounder on record*"
   expect footnote(tab).contains("Top 10 of 297 ")
@@ -74,7 +71,7 @@ test "the leader can have a dropped season" {
 }
 
 test "a span can cross the fire, but not on complete records or in a total" {
-  tab = open_tab("/?chart=points-1951-2026-per_game-games_400-top_10-wide-color")
+  tab = open_tab(link("points-1951-2026-per_game-games_400"))
   tab.click("Assists, blocked by seasons, records")
   expect offer(tab)
     == "“Assists” is blocked by your seasons (1951–2026) and records (Complete only). {fire}"
@@ -98,7 +95,7 @@ test "a span can cross the fire, but not on complete records or in a total" {
 }
 
 test "a total blocks what survives, so its offers keep to complete records" {
-  tab = open_tab("/?chart=points-1951-2026-total-anyone-top_10-wide-color")
+  tab = open_tab(link("points-1951-2026-total-anyone"))
   tab.click("What survives, blocked by rate")
   expect offer(tab).starts_with("“What survives” is blocked by your rate (Total). {as_zero}")
   expect tab.is_visible("Change rate to Per game and minimum to 50 games")
@@ -108,7 +105,7 @@ test "a total blocks what survives, so its offers keep to complete records" {
 
 test "a span can cross the strike, but can't begin or end in a gap" {
   late_start = "The league didn’t count steals until 1970."
-  tab = open_surviving("blocks-1968-2026-per_game-games_400")
+  tab = open_tab(link("blocks-1968-2026-per_game-games_400", records: :surviving))
   tab.click("Steals, blocked by seasons")
   expect offer(tab) == "“Steals” is blocked by your seasons (1968–2026). {late_start}"
   tab.click("Change seasons to 1970–2026")
@@ -127,7 +124,7 @@ test "a span can cross the strike, but can't begin or end in a gap" {
 }
 
 test "a man can drop some seasons for the measure and another for what it's divided by" {
-  tab = open_surviving("steals-1974-2026-per_36-minutes_12000")
+  tab = open_tab(link("steals-1974-2026-per_36-minutes_12000", records: :surviving))
   expect rows(tab)[0] == "Isaiah Lark‡ 2.58" and footnote(tab).contains("Top 10 of 146 ")
   expect verdict_on(tab, "Royal Haskins")
     == "He has 650 steals in 22,387 minutes for 1974–2026, which comes to 1.05. "
@@ -136,7 +133,7 @@ test "a man can drop some seasons for the measure and another for what it's divi
 }
 
 test "lost minutes drop a season only from a chart per 36 minutes" {
-  tab = open_tab("/?chart=field_goals-1980-1989-per_game-minutes_1500-top_10-wide-color")
+  tab = open_tab(link("field_goals-1980-1989-per_game-minutes_1500"))
   complete = tab.texts(css(".chart text, .verdict"))
   tab.click("What survives")
   expect tab.texts(css(".chart text, .verdict")) == complete
@@ -148,7 +145,7 @@ test "lost minutes drop a season only from a chart per 36 minutes" {
 }
 
 test "the records are named if the men with lost figures would make up a field of five" {
-  tab = open_tab("/?chart=points-1974-1990-per_36-minutes_12000-top_10-wide-color")
+  tab = open_tab(link("points-1974-1990-per_36-minutes_12000"))
   expect tab.is_visible("25,000 minutes, blocked by seasons, rate, records")
   tab.click("What survives")
   tab.click("25,000 minutes")

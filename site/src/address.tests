@@ -1,6 +1,7 @@
 // These tests are about the form of a link, so they write each one out in full.
 import test_tabs { css, open_tab }
-import ./helpers/reading { feature, featuring, footnote, names, pressed, subhead }
+import ./helpers/reading { featuring, footnote, names, pressed, subhead }
+import ./helpers/steps { feature }
 import ./league/archive
 
 with test_tabs

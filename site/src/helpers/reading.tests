@@ -1,5 +1,5 @@
-// Reads the chart back from the page.
-import test_tabs { BrowserTab, css, wait }
+// Reads back what the page shows.
+import test_tabs { BrowserTab, css }
 
 pub fn headline(tab: BrowserTab) -> Text { tab.texts(css(".chart-headline")).join(" ") }
 pub fn subhead(tab: BrowserTab) -> Text { tab.texts(css(".chart-subhead")).join(" ") }
@@ -21,14 +21,3 @@ pub fn pressed(tab: BrowserTab) -> List<Text> { tab.texts(css(".option[aria-pres
 
 // What's said under the fact check's table.
 pub fn table_note(tab: BrowserTab) -> Text { tab.texts(css(".fact-check .note")).join(" ") }
-
-pub fn look_up(tab: BrowserTab, name: Str) {
-  tab.type("Find a player", name)
-  wait(1s)
-  tab.click(css("td button", text: name))
-}
-
-pub fn feature(tab: BrowserTab, name: Str) {
-  look_up(tab, name)
-  tab.click("Feature him")
-}

@@ -7,8 +7,8 @@ import ../league/archive
 import ../records/players { Player }
 import ../rules/choices { Choices, Control, Measure, Minimum, Pick, Rate, Records }
 import ../rules/fixes
+import ./plain_options { all_options, changes_in, press_option, with_pick }
 import ./plain_rules { at_fault }
-import ./sessions { all_options, changes_in, press_option, with_pick }
 
 with test_tabs
 

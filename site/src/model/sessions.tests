@@ -1,15 +1,19 @@
 // Uses every control at random, and compares the page with the plain model after each step.
-import csv
 import random { Rng }
-import test_tabs { BrowserTab, becomes_true, css, open_tab }
+import test_tabs { BrowserTab, css, open_tab }
 import ../helpers/links { link }
 import ../helpers/reading
 import ../helpers/samples { opening_chart }
+import ../helpers/steps { feature }
 import ../league/archive
 import ../records/players { Player }
 import ../records/seasons { Span }
-import ../rules/choices { Choices, Control, Measure, Minimum, Pick, Rate, Records }
-import ./plain_chart { PlainChart, chart_of }
+import ../rules/choices { Choices, Control, Pick, Records }
+import ./comparing { expect_chart, expect_exports, expect_featuring, expect_table, unmarked }
+import ./plain_chart { chart_of }
+import ./plain_options {
+  all_options, changes_in, pick_called, pick_seasons, press_option, with_pick,
+}
 import ./plain_rules { at_fault }
 
 with test_tabs
@@ -23,16 +27,6 @@ type Editor {
   earlier: List<Shown> = [],
   later: List<Shown> = [],
   refused: Pick? = none,
-}
-
-pub fn with_pick(choices: Choices, pick: Pick) -> (Control, Choices) {
-  match pick {
-    :measure(measure) => (:measure, Choices { ..choices, measure })
-    :seasons(span) => (:seasons, Choices { ..choices, span })
-    :rate(rate) => (:rate, Choices { ..choices, rate })
-    :minimum(minimum) => (:minimum, Choices { ..choices, minimum })
-    :records(records) => (:records, Choices { ..choices, records })
-  }
 }
 
 fn Editor.blockers(self, pick: Pick) -> List<Text> {
@@ -52,41 +46,6 @@ fn Editor.ask_for(edit self, pick: Pick) {
   if @refused is none {
     @move_to(Shown { ..@shown, choices: with_pick(@shown.choices, pick).1 })
   }
-}
-
-fn seasons(first: Int, last: Int) -> Pick { :seasons(samples.years(first, last)) }
-
-// These are in the order of the page.
-pub fn all_options() -> List<Pick> {
-  Measure.all.map(measure => Pick.measure(measure))
-    + [seasons(1951, 2026), seasons(1951, 1959)]
-    + List.filled_by(6, i => seasons(1960 + 10 * i, 1969 + 10 * i))
-    + [seasons(2020, 2026), seasons(2026, 2026)]
-    + Rate.all.map(rate => Pick.rate(rate))
-    + Minimum.all.map(minimum => Pick.minimum(minimum))
-    + Records.all.map(records => Pick.records(records))
-}
-
-// Reads words such as "Per game" or "1974–2026".
-fn pick_called(words: Str) -> Pick {
-  (first, last) = words.cut_text("–")
-  if first.to_int() is some(year) { return seasons(year, last?.to_int() else year) }
-  all_options().first_where(option => option.label() == words) else panic("there's no such option")
-}
-
-// Reads words such as "seasons to 1974–2026 and rate to Total".
-pub fn changes_in(words: Str) -> List<Pick> {
-  words.replace(" and ", ", ")
-    .split_text(", ")
-    .list()
-    .map(change => pick_called(change.cut_text(" to ").1 else panic("that isn't a change")))
-}
-
-pub fn press_option(tab: BrowserTab, pick: Pick) {
-  section = ["Measure", "Seasons", "Rate", "Minimum", "Records"][Int(pick.control())]
-  position = all_options().filter(other => other.control() == pick.control()).find(pick)
-    else panic("it's an option")
-  tab.click(css("section[aria-label={section}] .option:nth-of-type({position + 1})"))
 }
 
 // She expects just what the button says.
@@ -112,12 +71,12 @@ fn Editor.take_a_step(edit self, tab: BrowserTab, edit rng: Rng) {
     0 | 1 => {
       first = 1951 + rng.below(thumbs.last - 1950)
       tab.type(["From", "First season"][rng.below(2)], "{first}")
-      @ask_for(seasons(first, thumbs.last))
+      @ask_for(pick_seasons(first, thumbs.last))
     }
     2 | 3 => {
       last = 2026 - rng.below(2027 - thumbs.first)
       tab.type(["To", "Final season"][rng.below(2)], "{last}")
-      @ask_for(seasons(thumbs.first, last))
+      @ask_for(pick_seasons(thumbs.first, last))
     }
     4 | 5 => {
       length = 5 + 5 * rng.below(3)
@@ -135,7 +94,7 @@ fn Editor.take_a_step(edit self, tab: BrowserTab, edit rng: Rng) {
       near = chart_of(@league, @shown.choices, 30).rows.map(row => unmarked(row.name))
       names = if rng.below(2) == 0 { near } else { @league.map(player => player.name()) }
       name = names[rng.below(names.size)]
-      reading.feature(tab, name)
+      feature(tab, name)
       @move_to(Shown { ..@shown, featured: name })
     }
     12 if @shown.featured is not none => {
@@ -203,62 +162,6 @@ fn expect_controls(tab: BrowserTab, editor: Editor) {
   }
 }
 
-fn expect_chart(tab: BrowserTab, chart: PlainChart) {
-  expect reading.headline(tab) == chart.headline
-  expect reading.subhead(tab) == chart.subhead
-  expect tab.texts(css(".chart-place")) == chart.rows.map(row => row.place)
-  expect reading.names(tab) == chart.rows.map(row => row.name)
-  expect tab.texts(css(".chart-career")) == chart.rows.map(row => "{row.club}, {row.seasons}")
-  expect reading.figures(tab) == chart.rows.map(row => row.figure)
-  expect reading.bars(tab, "fill") == chart.inks
-  expect reading.footnote(tab) == chart.footnote.join(" ")
-}
-
-fn expect_featuring(tab: BrowserTab, featured: Text?, chart: PlainChart) {
-  line = reading.featuring(tab)
-  if featured is some(name) {
-    if chart.rows.any(row => row.name.starts_with(name)) {
-      expect line == "Featuring {name}"
-    } else {
-      expect line.starts_with("Featuring {name}, who isn’t ranked. He ")
-    }
-  } else {
-    expect line == ""
-  }
-}
-
-// The table may be showing the top of the ranking, or the last man that she looked up.
-fn expect_table(tab: BrowserTab, everyone: PlainChart) {
-  outcomes = tab.texts(css("tbody td:last-child"))
-  for i, name in tab.texts(css("tbody td:first-child")) {
-    if everyone.rows.first_where(row => unmarked(row.name) == name) is some(row) {
-      expect outcomes[i] == row.figure + (if row.name.ends_with("‡") { "‡" } else { "" })
-    } else {
-      expect outcomes[i] is "Figures lost" | "Below the minimum" | "Outside the seasons"
-    }
-  }
-
-  expect reading.table_note(tab).starts_with("‡")
-    == everyone.rows.any(row => row.name.ends_with("‡"))
-}
-
-fn unmarked(name: Str) -> Text { name.replace("†", "").replace("‡", "") }
-
-fn expect_exports(tab: BrowserTab, chart: PlainChart) {
-  count = tab.downloads().size
-  for item in ["Copy as text", "CSV for a spreadsheet", "SVG for print"] {
-    tab.click("Export")
-    tab.click(item)
-  }
-
-  expect becomes_true(20s, () => tab.downloads().size == count + 2)
-  expect tab.copied() == chart.as_text()
-  expect csv.rows(tab.downloads()[count].text(), ',') == chart.as_cells()
-  svg = tab.downloads()[count + 1].text()
-  expect lines_of(svg) == tab.texts(css(".chart text"))
-  expect svg.split_text(`height="19" fill="`).list()[1..].map(rest => "{rest[..7]}") == chart.inks
-}
-
 test "every export has both daggers and all four paragraphs" {
   tab = open_tab(link("steals-1970-2026-per_game-games_400", records: :surviving))
   choices = Choices {
@@ -278,18 +181,13 @@ test "every export has both daggers and all four paragraphs" {
 
 test "every export has the featured man's row and its sentence, and not the line above the chart" {
   tab = open_tab("/")
-  reading.feature(tab, "Jerome Ingalls")
+  feature(tab, "Jerome Ingalls")
   chart = chart_of(archive.all_players(), opening_chart, 10, featured: "Jerome Ingalls")
   expect chart.as_text().contains("\n10. Dexter Abbott, 1.63\n16. Jerome Ingalls, 1.43\n\n")
   expect chart.footnote[0].contains("Also shown: Jerome Ingalls, No. 16.")
   expect_chart(tab, chart)
   expect_exports(tab, chart)
   expect tab.downloads().all(file => not file.text().contains("Featuring"))
-}
-
-fn lines_of(svg: Str) -> List<Text> {
-  pieces = svg.split_text("</text>").list()
-  pieces[..pieces.size - 1].map(piece => "{piece.cut_last('>').1 else panic("it has no tag")}")
 }
 
 test "whatever she does, the page shows just what she asked for" {

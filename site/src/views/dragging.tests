@@ -3,13 +3,11 @@ import random
 import test_tabs { BrowserTab, css, open_tab, wait }
 import ../helpers/links { link }
 import ../helpers/reading { offer, subhead }
+import ../helpers/steps { open_in_chromium }
 
 with test_tabs
 
 const since_2000 = link("blocks-2000-2026-per_game-games_400")
-
-// Asking about layout moves a test to Chromium, whose own handling of keys is what's being tried.
-fn use_chromium(tab: BrowserTab) { _ = tab.bounding_box(css(".slider")) }
 
 // How far along the slider the first thumb is for this year. Each thumb is 16 pixels wide.
 fn offset_of(tab: BrowserTab, year: Int) -> F64 {
@@ -148,8 +146,7 @@ test "lifting one of two fingers doesn't end the other's drag" {
 }
 
 test "typing a blocked year in a list doesn't keep the year that its first digit chose" {
-  tab = open_tab(link("blocks-1990-2026-per_game-games_400"))
-  use_chromium(tab)
+  tab = open_in_chromium(link("blocks-1990-2026-per_game-games_400"))
   for digit in ["1", "9", "5", "5"] { tab.press_in("From", digit) }
   expect offer(tab).starts_with("“1955–2026” is blocked")
   tab.click("Leave it")
@@ -217,8 +214,7 @@ fn hold(tab: BrowserTab, control: Str, key: Str, steps: Int) {
 
 test "however she moves a season, it's one choice of the year where she stops" {
   set_time_limit(240s)
-  tab = open_tab(link("blocks-1971-2026-per_game-games_400"))
-  use_chromium(tab)
+  tab = open_in_chromium(link("blocks-1971-2026-per_game-games_400"))
   var rng = random.new(each(1, 2))
   var gestures = Gesture.all.flat_map(gesture => [(gesture, true), (gesture, false)])
   rng.shuffle(edit gestures)

@@ -1,7 +1,8 @@
-import test_tabs { BrowserTab, TestFile, becomes_true, css, open_tab }
+import test_tabs { BrowserTab, css, open_tab }
 import ../helpers/bitmap { Bitmap }
 import ../helpers/links { link }
 import ../helpers/reading { footnote }
+import ../helpers/steps { copy_as_text, download }
 
 with test_tabs
 
@@ -9,20 +10,10 @@ fn shooters() -> BrowserTab {
   open_tab(link("threes-1987-2026-percentage-attempts_2000", style: "top_5-narrow-color"))
 }
 
-fn download(tab: BrowserTab, item: Str) -> TestFile {
-  earlier = tab.downloads().size
-  tab.click("Export")
-  tab.click(item)
-  expect becomes_true(20s, () => tab.downloads().size == earlier + 1)
-  tab.downloads()[earlier]
-}
-
 test "the copied text is the chart on show, even while an offer is open" {
   tab = shooters()
   tab.click("1970s, blocked by measure")
-  tab.click("Export")
-  tab.click("Copy as text")
-  expect tab.copied() == """
+  expect copy_as_text(tab) == """
     Devin Achebe is the surest three-point shooter on record
     Percentage of three-pointers made, 1987–2026
 

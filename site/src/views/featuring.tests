@@ -1,8 +1,7 @@
 // The ticket's cases for featuring a man. Each starts from the opening chart.
 import test_tabs { BrowserTab, css, open_tab }
-import ../helpers/reading {
-  bars, feature, featuring, figures, footnote, headline, look_up, names, offer,
-}
+import ../helpers/reading { bars, featuring, figures, footnote, headline, names, offer }
+import ../helpers/steps { feature, look_up }
 
 with test_tabs
 

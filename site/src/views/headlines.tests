@@ -1,7 +1,8 @@
 // Headlines on charts where a man who can't be ranked may have been the best.
-import test_tabs { becomes_true, css, open_tab }
+import test_tabs { css, open_tab }
 import ../helpers/links { link }
 import ../helpers/reading { headline }
+import ../helpers/steps { copy_as_text, download }
 
 with test_tabs
 
@@ -57,17 +58,9 @@ test "a rate's headline says nothing of an unranked man who's behind, or of the 
 
 test "the text and the SVG have the same proviso" {
   tab = open_tab(link("rebounds-1956-1961-total-anyone"))
-  for item in ["Copy as text", "SVG for print"] {
-    tab.click("Export")
-    tab.click(item)
-  }
-
-  expect becomes_true(20s, () => tab.downloads().size == 1)
-  expect tab.copied() is some(text)
-    and text.starts_with(
-      "Among those who can be ranked, Otis Pembrook was the top rebounder from 1956 to 1961*\n"
-    )
-  for line in tab.texts(css(".chart-headline")) {
-    expect tab.downloads()[0].text().contains(">{line}</text>")
-  }
+  expect copy_as_text(tab).starts_with(
+    "Among those who can be ranked, Otis Pembrook was the top rebounder from 1956 to 1961*\n"
+  )
+  svg = download(tab, "SVG for print").text()
+  for line in tab.texts(css(".chart-headline")) { expect svg.contains(">{line}</text>") }
 }

@@ -1,6 +1,7 @@
 import test_tabs { BrowserTab, css, open_tab }
 import ../helpers/links { link }
-import ../helpers/reading { look_up, table_note }
+import ../helpers/reading { table_note }
+import ../helpers/steps { look_up }
 
 with test_tabs
 

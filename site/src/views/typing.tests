@@ -1,8 +1,9 @@
 // A year that's typed in a list is taken just as she typed it, or not at all.
 import random { Rng }
-import test_tabs { BrowserTab, css, open_tab, wait }
+import test_tabs { BrowserTab, css, wait }
 import ../helpers/links { link }
 import ../helpers/reading { figures, names, offer, subhead }
+import ../helpers/steps { open_in_chromium }
 
 with test_tabs
 
@@ -21,8 +22,7 @@ fn lists(tab: BrowserTab) -> Text { "{tab.value("From")}–{tab.value("To")}" }
 fn messages(tab: BrowserTab) -> Text { tab.texts(css(".toast")).join(" ") }
 
 test "a year past the other end changes nothing, until she has moved that end" {
-  tab = open_tab(link("blocks-1970-1979-per_game-games_400"))
-  _ = tab.bounding_box(css(".years"))
+  tab = open_in_chromium(link("blocks-1970-1979-per_game-games_400"))
   type_and_pause(tab, "From", "1985")
   expect lists(tab) == "1970–1979" and subhead(tab) == "Blocks per game, 1970–1979"
   expect messages(tab).contains("“From” can’t be after “To”, which is 1979.")
@@ -36,8 +36,7 @@ test "a year past the other end changes nothing, until she has moved that end" {
 
 test "a year that can't be had, or isn't finished, changes nothing and says why" {
   set_time_limit(120s)
-  tab = open_tab(link("blocks-1990-2020-per_game-games_400"))
-  _ = tab.bounding_box(css(".years"))
+  tab = open_in_chromium(link("blocks-1990-2020-per_game-games_400"))
   for (list, keys, reason) in [
     ("To", "2030", "The seasons run from 1951 to 2026."),
     ("To", "1979", "“To” can’t be before “From”, which is 1990."),
@@ -56,8 +55,7 @@ test "a year that can't be had, or isn't finished, changes nothing and says why"
 }
 
 test "a year past the other end changes nothing in an open list either" {
-  tab = open_tab(link("blocks-1970-1979-per_game-games_400"))
-  _ = tab.bounding_box(css(".years"))
+  tab = open_in_chromium(link("blocks-1970-1979-per_game-games_400"))
   tab.click("From")
   press_each(tab, "1985")
   tab.press("enter")
@@ -67,8 +65,7 @@ test "a year past the other end changes nothing in an open list either" {
 
 test "a key that steps through a list stops at the other end, with no message" {
   set_time_limit(120s)
-  tab = open_tab(link("blocks-1977-1979-total-anyone"))
-  _ = tab.bounding_box(css(".years"))
+  tab = open_in_chromium(link("blocks-1977-1979-total-anyone"))
   for (list, key, year) in [
     ("From", "end", 1979), ("From", "pagedown", 1979), ("From", "down", 1979),
     ("From", "right", 1979), ("To", "home", 1977), ("To", "pageup", 1977), ("To", "up", 1977),
@@ -96,8 +93,7 @@ fn draw_keys(edit rng: Rng) -> Text {
 
 test "whatever she types, the seasons become just that year or nothing changes" {
   set_time_limit(240s)
-  tab = open_tab(link("points-1975-2000-total-anyone"))
-  _ = tab.bounding_box(css(".years"))
+  tab = open_in_chromium(link("points-1975-2000-total-anyone"))
   var rng = random.new(each(1, 2))
   var first = 1975, last = 2000, earlier = List<Text>()
   for _ in 0..15 {

@@ -1,7 +1,8 @@
 // These tests follow "What survives" through lost pages, the fire and the strike.
 import test_tabs { BrowserTab, css, open_tab }
 import ../helpers/links { link }
-import ../helpers/reading { featuring, figures, footnote, headline, look_up, names, offer, subhead }
+import ../helpers/reading { featuring, figures, footnote, headline, names, offer, subhead }
+import ../helpers/steps { look_up }
 
 with test_tabs
 

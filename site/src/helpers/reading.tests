@@ -19,5 +19,13 @@ pub fn offer(tab: BrowserTab) -> Text { tab.texts(css(".offer p")).join(" ") }
 pub fn featuring(tab: BrowserTab) -> Text { tab.texts(css(".featuring p")).join(" ") }
 pub fn pressed(tab: BrowserTab) -> List<Text> { tab.texts(css(".option[aria-pressed=true]")) }
 
+// The cells in the first row of the fact check's table.
+pub fn first_row(tab: BrowserTab) -> List<Text> { tab.texts(css("tbody tr:first-child td")) }
+
 // What's said under the fact check's table.
 pub fn table_note(tab: BrowserTab) -> Text { tab.texts(css(".fact-check .note")).join(" ") }
+
+// The years in the "From" and "To" lists.
+pub fn lists(tab: BrowserTab) -> Text { "{tab.value("From")}–{tab.value("To")}" }
+
+pub fn messages(tab: BrowserTab) -> Text { tab.texts(css(".toast")).join(" ") }

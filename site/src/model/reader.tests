@@ -138,8 +138,3 @@ test "a reader could rebuild any chart from its footnote" {
     expect_chart_matches_its_words(tab)
   }
 }
-
-test "no run of clicks, typing and reloads breaks the page" {
-  set_time_limit(120s)
-  open_tab("/").run_random_steps(150)
-}

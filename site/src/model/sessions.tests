@@ -1,7 +1,6 @@
 // Uses every control at random, and compares the page with the plain model after each step.
 import random { Rng }
 import test_tabs { BrowserTab, css, open_tab }
-import ../helpers/links { link }
 import ../helpers/reading
 import ../helpers/samples { opening_chart }
 import ../helpers/steps { feature }
@@ -160,34 +159,6 @@ fn expect_controls(tab: BrowserTab, editor: Editor) {
       Control.all.map(control => "{control.name}").filter(name => verdict.contains(" {name} ("))
     expect named == editor.blockers(pick)
   }
-}
-
-test "every export has both daggers and all four paragraphs" {
-  tab = open_tab(link("steals-1970-2026-per_game-games_400", records: :surviving))
-  choices = Choices {
-    measure: :steals,
-    span: samples.years(1970, 2026),
-    rate: :per_game,
-    minimum: :games_400,
-    records: :surviving,
-  }
-
-  chart = chart_of(archive.all_players(), choices, 10)
-  expect chart.footnote.size == 4
-  expect_table(tab, chart_of(archive.all_players(), choices, 504))
-  expect_chart(tab, chart)
-  expect_exports(tab, chart)
-}
-
-test "every export has the featured man's row and its sentence, and not the line above the chart" {
-  tab = open_tab("/")
-  feature(tab, "Jerome Ingalls")
-  chart = chart_of(archive.all_players(), opening_chart, 10, featured: "Jerome Ingalls")
-  expect chart.as_text().contains("\n10. Dexter Abbott, 1.63\n16. Jerome Ingalls, 1.43\n\n")
-  expect chart.footnote[0].contains("Also shown: Jerome Ingalls, No. 16.")
-  expect_chart(tab, chart)
-  expect_exports(tab, chart)
-  expect tab.downloads().all(file => not file.text().contains("Featuring"))
 }
 
 test "whatever she does, the page shows just what she asked for" {

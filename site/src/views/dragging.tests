@@ -25,6 +25,21 @@ fn drag_through(tab: BrowserTab, years: [Int]) {
   for year in years { point_at_year(tab, year) }
 }
 
+test "a drag redraws the chart as it goes, and is undone in one step" {
+  tab = open_tab("/")
+  slider = css(".slider")
+  box = tab.bounding_box(slider)
+  tab.point_at(slider, box.width - 8.0, box.height / 2.0)
+  tab.pointer_down()
+  tab.point_at(slider, box.width - 50.0, box.height / 2.0)
+  partway = subhead(tab)
+  tab.point_at(slider, box.width - 120.0, box.height / 2.0)
+  tab.pointer_up()
+  expect partway != "Blocks per game, 1968–2026" and partway != subhead(tab)
+  tab.click("Undo")
+  expect subhead(tab) == "Blocks per game, 1968–2026" and tab.value("Final season") == "2026"
+}
+
 test "leaving a drag's offer keeps the span that she had, and not one that she passed over" {
   tab = open_tab(since_2000)
   drag_through(tab, [1977])
@@ -143,14 +158,6 @@ test "lifting one of two fingers doesn't end the other's drag" {
   tab.finger_up()
   expect offer(tab).starts_with("“1955–2015” is blocked")
   expect subhead(tab) == "Blocks per game, 2000–2026"
-}
-
-test "typing a blocked year in a list doesn't keep the year that its first digit chose" {
-  tab = open_in_chromium(link("blocks-1990-2026-per_game-games_400"))
-  for digit in ["1", "9", "5", "5"] { tab.press_in("From", digit) }
-  expect offer(tab).starts_with("“1955–2026” is blocked")
-  tab.click("Leave it")
-  expect subhead(tab) == "Blocks per game, 1990–2026" and tab.is_disabled("Undo")
 }
 
 type Gesture =

@@ -1,8 +1,14 @@
+// The chart as SVG, PNG, CSV and text.
 import test_tabs { BrowserTab, css, open_tab }
 import ../helpers/bitmap { Bitmap }
 import ../helpers/links { link }
 import ../helpers/reading { footnote }
-import ../helpers/steps { copy_as_text, download }
+import ../helpers/samples { opening_chart, years }
+import ../helpers/steps { copy_as_text, download, feature }
+import ../league/archive
+import ../model/comparing { expect_chart, expect_exports, expect_table }
+import ../model/plain_chart { chart_of }
+import ../rules/choices { Choices }
 
 with test_tabs
 
@@ -46,6 +52,43 @@ test "the CSV has the rows and the footnote" {
   lines = download(shooters(), "CSV for a spreadsheet").text().lines().map(line => "{line}")
   expect lines.size == 7 and lines[2] == "2,Tommy Ruiz,Switchmen,1987–2001,43.7%"
   expect lines[6].contains("Minimum 2,000 three-point attempts in 1987–2026.")
+}
+
+test "the text and the SVG have the same proviso" {
+  tab = open_tab(link("rebounds-1956-1961-total-anyone"))
+  expect copy_as_text(tab).starts_with(
+    "Among those who can be ranked, Otis Pembrook was the top rebounder from 1956 to 1961*\n"
+  )
+  svg = download(tab, "SVG for print").text()
+  for line in tab.texts(css(".chart-headline")) { expect svg.contains(">{line}</text>") }
+}
+
+test "every export has both daggers and all four paragraphs" {
+  tab = open_tab(link("steals-1970-2026-per_game-games_400", records: :surviving))
+  choices = Choices {
+    measure: :steals,
+    span: years(1970, 2026),
+    rate: :per_game,
+    minimum: :games_400,
+    records: :surviving,
+  }
+
+  chart = chart_of(archive.all_players(), choices, 10)
+  expect chart.footnote.size == 4
+  expect_table(tab, chart_of(archive.all_players(), choices, 504))
+  expect_chart(tab, chart)
+  expect_exports(tab, chart)
+}
+
+test "every export has the featured man's row and its sentence, and not the line above the chart" {
+  tab = open_tab("/")
+  feature(tab, "Jerome Ingalls")
+  chart = chart_of(archive.all_players(), opening_chart, 10, featured: "Jerome Ingalls")
+  expect chart.as_text().contains("\n10. Dexter Abbott, 1.63\n16. Jerome Ingalls, 1.43\n\n")
+  expect chart.footnote[0].contains("Also shown: Jerome Ingalls, No. 16.")
+  expect_chart(tab, chart)
+  expect_exports(tab, chart)
+  expect tab.downloads().all(file => not file.text().contains("Featuring"))
 }
 
 test "the PNG is three times the chart's width" {

@@ -1,4 +1,4 @@
-// The ticket's cases for featuring a man. Each starts from the opening chart.
+// Featuring one man on the chart. address.tests has his link, and export_menu.tests his exports.
 import test_tabs { BrowserTab, css, open_tab }
 import ../helpers/reading { bars, featuring, figures, footnote, headline, names, offer }
 import ../helpers/steps { feature, look_up }

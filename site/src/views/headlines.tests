@@ -1,10 +1,21 @@
-// Headlines on charts where a man who can't be ranked may have been the best.
-import test_tabs { css, open_tab }
+// Headlines on charts of the whole league, where a man who isn't ranked may have been the best.
+// words/headline.tests tries them on small leagues.
+import test_tabs { open_tab }
 import ../helpers/links { link }
 import ../helpers/reading { headline }
-import ../helpers/steps { copy_as_text, download }
 
 with test_tabs
+
+test "a headline gives the minimum if the biggest total missed it" {
+  // Truitt had 1,049 blocks in the 1980s, and Moses Okafor had 1,374 in under 400 games.
+  tab = open_tab("/")
+  tab.click("1980s")
+  tab.click("Total")
+  expect headline(tab)
+    == "Among those with 400 games, Darnell Truitt was the top shot blocker of the 1980s"
+  tab.click("200 games")
+  expect headline(tab) == "Moses Okafor was the top shot blocker of the 1980s"
+}
 
 test "a total's headline sets aside an unranked man who has as many as the leader" {
   // Solly Brandt has 5,223 without 1958, to Pembrook's 4,093.
@@ -54,13 +65,4 @@ test "a rate's headline says nothing of an unranked man who's behind, or of the 
   // Okafor had a better rate than Holm, in too few games.
   tab.click("1980s")
   expect headline(tab) == "Game for game, Anders Holm was the top shot blocker of the 1980s"
-}
-
-test "the text and the SVG have the same proviso" {
-  tab = open_tab(link("rebounds-1956-1961-total-anyone"))
-  expect copy_as_text(tab).starts_with(
-    "Among those who can be ranked, Otis Pembrook was the top rebounder from 1956 to 1961*\n"
-  )
-  svg = download(tab, "SVG for print").text()
-  for line in tab.texts(css(".chart-headline")) { expect svg.contains(">{line}</text>") }
 }

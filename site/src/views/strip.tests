@@ -1,6 +1,40 @@
+// The strip of seasons, which shows where the records run out.
 import test_tabs { BrowserTab, css, open_tab, role, wait }
 
 with test_tabs
+
+test "the strip shows each record's seasons, and lights those that the chart counts" {
+  tab = open_tab("/")
+  expect tab.count(css(".track-scoring .cell")) == 76
+  expect tab.count(css(".track-assists .cell")) == 73
+  expect tab.count(css(".track-steals .cell")) == 55
+  expect tab.texts(css(".track-threes .gap")) == ["no line until 1987"]
+  expect tab.texts(css(".needed .track-name")) == ["Games, scoring", "Blocks"]
+  expect tab.attribute(css(".track-blocks .torn"), "data-tip")
+    == "One club, the Foundrymen, lost its blocks for 1972."
+  tab.click("1990s")
+  tab.click("Per 36 minutes")
+  tab.click("6,000 minutes")
+  expect tab.texts(css(".needed .track-name")) == ["Blocks", "Minutes"]
+  expect tab.count(css(".counted")) == 20
+}
+
+test "the strip's frame lines up with the seasons that count" {
+  tab = open_tab("/")
+  tab.click("1990s")
+  cells = tab.bounding_boxes(css(".track-blocks .counted"))
+  frame = tab.bounding_box(css(".frames .chosen"))
+  expect (frame.x - cells[0].x).abs() < 1.0
+  expect (frame.x + frame.width - cells[9].x - cells[9].width).abs() < 1.0
+}
+
+test "a blocked span is outlined where it would fall" {
+  tab = open_tab("/")
+  tab.click("1960s, blocked by measure")
+  cells = tab.bounding_boxes(css(".track-scoring .cell"))
+  frame = tab.bounding_box(css(".frames .refused"))
+  expect (frame.x - cells[9].x).abs() < 1.0 and (frame.x + frame.width - cells[19].x).abs() < 1.0
+}
 
 // Every tooltip that she sees as she tabs from the measures to the slider.
 fn tips_by_keyboard(tab: BrowserTab) -> Text {

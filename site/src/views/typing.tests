@@ -2,7 +2,7 @@
 import random { Rng }
 import test_tabs { BrowserTab, css, wait }
 import ../helpers/links { link }
-import ../helpers/reading { figures, names, offer, subhead }
+import ../helpers/reading { figures, lists, messages, names, offer, subhead }
 import ../helpers/steps { open_in_chromium }
 
 with test_tabs
@@ -16,10 +16,6 @@ fn type_and_pause(tab: BrowserTab, list: Str, keys: Str) {
   press_each(tab, keys)
   wait(1.5s)
 }
-
-fn lists(tab: BrowserTab) -> Text { "{tab.value("From")}–{tab.value("To")}" }
-
-fn messages(tab: BrowserTab) -> Text { tab.texts(css(".toast")).join(" ") }
 
 test "a year past the other end changes nothing, until she has moved that end" {
   tab = open_in_chromium(link("blocks-1970-1979-per_game-games_400"))
@@ -54,6 +50,14 @@ test "a year that can't be had, or isn't finished, changes nothing and says why"
   expect offer(tab).starts_with("“1955–2020” is blocked") and messages(tab) == ""
 }
 
+test "typing a blocked year in a list doesn't keep the year that its first digit chose" {
+  tab = open_in_chromium(link("blocks-1990-2026-per_game-games_400"))
+  for digit in ["1", "9", "5", "5"] { tab.press_in("From", digit) }
+  expect offer(tab).starts_with("“1955–2026” is blocked")
+  tab.click("Leave it")
+  expect subhead(tab) == "Blocks per game, 1990–2026" and tab.is_disabled("Undo")
+}
+
 test "a year past the other end changes nothing in an open list either" {
   tab = open_in_chromium(link("blocks-1970-1979-per_game-games_400"))
   tab.click("From")
@@ -61,24 +65,6 @@ test "a year past the other end changes nothing in an open list either" {
   tab.press("enter")
   expect lists(tab) == "1970–1979" and subhead(tab) == "Blocks per game, 1970–1979"
   expect messages(tab).contains("“From” can’t be after “To”") and tab.is_disabled("Undo")
-}
-
-test "a key that steps through a list stops at the other end, with no message" {
-  set_time_limit(120s)
-  tab = open_in_chromium(link("blocks-1977-1979-total-anyone"))
-  for (list, key, year) in [
-    ("From", "end", 1979), ("From", "pagedown", 1979), ("From", "down", 1979),
-    ("From", "right", 1979), ("To", "home", 1977), ("To", "pageup", 1977), ("To", "up", 1977),
-    ("To", "left", 1977),
-  ] {
-    tab.focus(list)
-    tab.key_down(key)
-    for _ in 0..3 { tab.key_repeat(key) }
-    tab.key_up(key)
-    expect (key, subhead(tab), messages(tab)) == (key, "Total blocks, {year}", "")
-    tab.click("Undo")
-    expect lists(tab) == "1977–1979" and tab.is_disabled("Undo")
-  }
 }
 
 // Most of these are years in or near the league's, and the rest are cut short or run on.

@@ -1,0 +1,37 @@
+// The fact check's card, which has one man's record.
+import test_tabs { css, open_tab }
+import ../helpers/links { link }
+import ../helpers/reading { first_row }
+import ../helpers/steps { look_up }
+
+with test_tabs
+
+test "surviving minutes are given as a floor, and never as a shortfall" {
+  tab = open_tab(link("field_goals-1980-1989-per_game-minutes_1500"))
+  look_up(tab, "Royal Haskins")
+  expect tab.texts(css(".verdict"))[0].ends_with(
+    "which comes to 9.73. He qualifies with at least 17,581 minutes, "
+      + "though the record of his minutes for 1984 is lost."
+  )
+
+  tab.click("12,000 minutes")
+  look_up(tab, "Joel Loftus")
+  expect first_row(tab) == ["Joel Loftus", "", "", "", "Figures lost"]
+  expect tab.texts(css(".verdict"))
+    == ["He can’t be ranked, because nobody has his minutes for 1984."]
+}
+
+test "a star from before the records is short of the minimum, and then outside the span" {
+  tab = open_tab("/")
+  look_up(tab, "Otis Pembrook")
+  expect tab.texts(css(".verdict")) == ["He has 224 games in 1968–2026, and needs 400."]
+  expect tab.texts(css(".player-card li:not(.outside)"))[0] == "1968 3.83 295 blocks in 77 games"
+  tab.click("1990s")
+  expect tab.texts(css(".verdict")) == ["He didn’t play in 1990–1999."]
+}
+
+test "a card's bars are to scale" {
+  // Okafor had 2.9118 a game in 1970, and 4.7632 in 1979.
+  bars = open_tab("/").bounding_boxes(css(".player-card .length"))
+  expect (bars[0].width / bars[9].width - 0.6113).abs() < 0.001
+}

@@ -82,7 +82,7 @@ fn patchy_league(seed: u32) -> List<Player> {
   })
 }
 
-test "a league of ties, zeros and lost figures has the model's charts too" (
+test "a league of ties, zeros and lost figures has the model's charts" (
   seed: u32,
   measure: Measure,
 ) {
@@ -99,7 +99,10 @@ test "a league of ties, zeros and lost figures has the model's charts too" (
 }
 
 // Some of these men are listed, some have no room, and some aren't ranked.
-test "featuring any man in such a league gives the model's chart" (seed: u32, measure: Measure) {
+test "featuring any man in a league of ties, zeros and lost figures gives the model's chart" (
+  seed: u32,
+  measure: Measure,
+) {
   league = patchy_league(seed)
   for (rate, records) in [(Rate.total, Records.complete), (Rate.per_game, Records.surviving)] {
     choices = Choices {
@@ -185,7 +188,7 @@ test "the records never contradict the headline of a chart of totals" (
 }
 
 // A span that's drawn at random seldom has an unranked man near the top.
-test "nor do they in any short span around a club's lost page" {
+test "the records contradict no headline of totals in a short span around a club's lost page" {
   set_time_limit(120s)
   (year, measure) = each((1958, Measure.rebounds), (1972, Measure.blocks), (1984, Measure.points))
   for first in year - 4..=year {

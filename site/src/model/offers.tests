@@ -46,7 +46,7 @@ fn refusal(tab: BrowserTab, choices: Choices) -> Text {
   toast.cut_text("can’t be shown. ").1 else panic("it gives no reason")
 }
 
-test "a card names every choice that its offer would change, and says why" {
+test "an offer's card names every choice that the offer would change, and says why" {
   set_time_limit(240s)
   (league, tab) = (archive.all_players(), open_tab("/"))
   var rng = random.new(1), explained = Set<Control>()

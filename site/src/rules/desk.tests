@@ -30,7 +30,7 @@ test "an offer lapses when she declines it or picks something else" {
 
 // A fix is proved to be found whenever any chart includes the pick. So these two tests show that in
 // this league, every blocked option has a way out, wherever she starts from.
-test "every measure, rate, minimum and kind of records has some chart" {
+test "every measure, rate, minimum and kind of records has some chart that's allowed" {
   picks = Measure.all.map(measure => Pick.measure(measure))
     + Rate.all.map(rate => Pick.rate(rate))
     + Minimum.all.map(minimum => Pick.minimum(minimum))
@@ -43,7 +43,7 @@ test "every measure, rate, minimum and kind of records has some chart" {
   }
 }
 
-test "every span has some chart" {
+test "every span has some chart that's allowed" {
   league = archive.all_players()
   for first in first_year..=last_year {
     for last in first..=last_year {

@@ -6,26 +6,26 @@ fn fix(current: Choices, pick: Pick) -> Choices? {
   smallest_fix(archive.all_players(), current, pick)
 }
 
-test "a late statistic moves the start to its first season, and no further" {
+test "the offer for a late statistic moves the start to its first season, and no further" {
   expect fix(opening_chart, :rate(:per_36))
     == Choices { ..opening_chart, rate: :per_36, span: years(1974, 2026) }
   expect fix(opening_chart, :measure(:threes))?.span == years(1987, 2026)
 }
 
-test "a gap in the middle keeps the longer side" {
+test "the offer for a gap in the middle of the span keeps the longer side" {
   expect fix(opening_chart, :measure(:steals))?.span == years(1984, 2026)
   expect fix(Choices { ..opening_chart, span: years(1968, 1986) }, :measure(:steals))?.span
     == years(1970, 1981)
 }
 
-test "seasons that are asked for stay as they are, and something else gives way" {
+test "an offer keeps the seasons that she asked for, and changes something else" {
   expect fix(opening_chart, :seasons(all_time))
     == Choices { ..opening_chart, measure: :points, span: all_time }
   expect fix(opening_chart, :seasons(years(1990, 1993)))
     == Choices { ..opening_chart, span: years(1990, 1993), minimum: :games_200 }
 }
 
-test "a minimum that has to change its unit keeps its level" {
+test "an offer that changes the minimum's unit keeps its level" {
   timed = Choices { ..opening_chart, span: years(1974, 2026), minimum: :minutes_12000 }
   expect fix(timed, :seasons(years(1968, 2026))) == opening_chart
 }
@@ -40,7 +40,7 @@ test "two changes are offered before three" {
   }
 }
 
-test "a switch of records is one step, and loses a tie" {
+test "in an offer, a switch of records is one step, and loses a tie" {
   crossing = Choices { ..opening_chart, span: years(1970, 1984) }
   expect fix(crossing, :measure(:steals))
     == Choices { ..crossing, measure: :steals, records: :surviving }

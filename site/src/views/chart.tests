@@ -4,7 +4,7 @@ import ../helpers/links { link }
 
 with test_tabs
 
-test "the bars are drawn to scale" {
+test "the chart's bars are drawn to scale" {
   tab = open_tab("/")
   expect tab.attribute(css(".bar[fill='#c8450c']"), "width") == "382"
 

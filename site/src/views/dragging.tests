@@ -101,7 +101,7 @@ test "an arrow key that's held down is one drag" {
   expect subhead(tab) == "Blocks per game, 1970–2026" and tab.is_disabled("Undo")
 }
 
-test "a finger's drag is one choice too" {
+test "a finger's drag is one choice" {
   tab = open_tab(since_2000)
   middle = tab.bounding_box(css(".slider")).height / 2.0
   tab.finger_down(css(".slider"), offset_of(tab, 2000), middle)

@@ -54,7 +54,7 @@ test "the CSV has the rows and the footnote" {
   expect lines[6].contains("Minimum 2,000 three-point attempts in 1987–2026.")
 }
 
-test "the text and the SVG have the same proviso" {
+test "the copied text and the SVG keep a headline's “who can be ranked”" {
   tab = open_tab(link("rebounds-1956-1961-total-anyone"))
   expect copy_as_text(tab).starts_with(
     "Among those who can be ranked, Otis Pembrook was the top rebounder from 1956 to 1961*\n"

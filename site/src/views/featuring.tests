@@ -21,7 +21,7 @@ fn inks(rows: Size, lit: Int, strong: Str = orange, plain: Str = tan) -> List<Te
   List.filled_by(rows, i => "{if i + 1 == lit { strong } else { plain }}")
 }
 
-test "a man who's in the list only takes the strong color, and not until she asks" {
+test "featuring a man in the list only gives him the strong color, and looking him up doesn't" {
   tab = open_tab("/")
   opening = words(tab)
   look_up(tab, "Emeka Diallo")
@@ -34,7 +34,7 @@ test "a man who's in the list only takes the strong color, and not until she ask
   expect bars(tab, "fill") == inks(10, 2, strong: "#1a1a1a", plain: "#b3b3b3")
 }
 
-test "a man with no room gets an extra row, with his fact check's place and figure" {
+test "a featured man below the list gets an extra row, with his fact check's place and figure" {
   tab = open_tab("/")
   title = headline(tab)
   feature(tab, "Jerome Ingalls")
@@ -54,7 +54,7 @@ test "a man with no room gets an extra row, with his fact check's place and figu
   expect row(tab, 11)[0] == "17"
 }
 
-test "the extra row comes and goes with the room in the list" {
+test "a featured man's extra row comes and goes with the room in the list" {
   tab = open_tab("/")
   feature(tab, "Jerome Ingalls")
   tab.click("800 games")
@@ -66,7 +66,7 @@ test "the extra row comes and goes with the room in the list" {
   expect row(tab, 16) is ["16", "Jerome Ingalls", _, "1.43"] and names(tab).size == 16
 }
 
-test "he stays featured through seasons that he didn't play in" {
+test "a man stays featured through seasons that he didn't play in" {
   tab = open_tab("/")
   feature(tab, "Jerome Ingalls")
   chart = words(tab)
@@ -79,7 +79,7 @@ test "he stays featured through seasons that he didn't play in" {
   expect words(tab) == chart and bars(tab, "fill") == inks(11, 11)
 }
 
-test "a man who isn't ranked leaves the chart alone, and the line gives the reason" {
+test "featuring a man who isn't ranked leaves the chart alone, and a line gives the reason" {
   tab = open_tab("/")
   opening = words(tab)
   feature(tab, "Otis Pembrook")
@@ -95,7 +95,7 @@ test "a man who isn't ranked leaves the chart alone, and the line gives the reas
   expect featuring(tab) == "Featuring Hank Sobczak"
 }
 
-test "featuring another man replaces him, and that and clearing are each a step of Undo" {
+test "featuring one man replaces another, and that and clearing are each a step of Undo" {
   tab = open_tab("/")
   tab.click("Total")
   feature(tab, "Jerome Ingalls")
@@ -116,7 +116,7 @@ test "featuring another man replaces him, and that and clearing are each a step 
   expect row(tab, 11) is ["16", "Jerome Ingalls", _, "1,167"]
 }
 
-test "he changes no lock and no offer, and outlasts one that she accepts" {
+test "a featured man changes no lock and no offer, and outlasts an offer that she accepts" {
   tab = open_tab("/")
   tab.click("Turnovers, blocked by seasons")
   before = (offer(tab), tab.texts(css(".option, .offer button")))

@@ -80,7 +80,7 @@ test "a span and a minimum block each other when too few would qualify" {
   expect tab.value("From") == "2024" and tab.value("First season") == "2024"
 }
 
-test "a field that's too small is counted" {
+test "an offer says how many would qualify, when that's too few" {
   tab = open_tab("/")
   tab.click("800 games")
   tab.type("From", "2016")
@@ -118,7 +118,7 @@ test "a minimum that no seasons could supply is blocked by the measure, and not 
   expect tab.is_visible("Three-pointers, blocked by minimum")
 }
 
-test "a card goes on to name the minimum that its offer would cut" {
+test "an offer's card goes on to name the minimum that the offer would cut" {
   tab = open_tab(link("field_goals-1951-2026-percentage-attempts_5000"))
   tab.click("Three-pointers, blocked by seasons")
   expect tab.texts(css(".asked-for small")) == ["by seasons"]
@@ -131,7 +131,7 @@ test "a card goes on to name the minimum that its offer would cut" {
   expect tab.is_visible("Change seasons to 1987–2026 and minimum to 2,000 attempts")
 }
 
-test "a card goes on to name the seasons that its offer would widen" {
+test "an offer's card goes on to name the seasons that the offer would widen" {
   tab = open_tab(link("field_goals-2026-2026-percentage-attempts_100"))
   tab.click("6,000 minutes, blocked by rate")
   expect offer(tab)

@@ -30,7 +30,7 @@ test "a star from before the records is short of the minimum, and then outside t
   expect tab.texts(css(".verdict")) == ["He didn’t play in 1990–1999."]
 }
 
-test "a card's bars are to scale" {
+test "the bars on a player's card are to scale" {
   // Okafor had 2.9118 a game in 1970, and 4.7632 in 1979.
   bars = open_tab("/").bounding_boxes(css(".player-card .length"))
   expect (bars[0].width / bars[9].width - 0.6113).abs() < 0.001

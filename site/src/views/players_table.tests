@@ -26,7 +26,7 @@ test "a lost figure shows as lost, and never as zero" {
     == ["He has 1,322 blocks in 439 games for 1973–2026, which comes to 3.01."]
 }
 
-test "a figure that leaves out a season is marked, and the mark is explained" {
+test "the table marks a figure that leaves out a season, and explains the mark" {
   note = "‡Leaves out seasons with no record. Press his name to see which."
   tab = open_tab("/")
   expect not tab.has_text(css(".fact-check"), "‡")

@@ -5,7 +5,7 @@ import ../helpers/reading { offer, subhead }
 
 with test_tabs
 
-test "sliding past the records leaves the chart alone, and declining puts the thumb back" {
+test "moving a thumb past the records leaves the chart alone, and declining puts it back" {
   tab = open_tab("/")
   tab.type("First season", "1990")
   expect subhead(tab) == "Blocks per game, 1990–2026"

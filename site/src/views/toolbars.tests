@@ -3,7 +3,7 @@ import test_tabs { css, open_tab }
 
 with test_tabs
 
-test "each style keeps the others" {
+test "choosing a length, a width or an ink keeps the other two" {
   tab = open_tab("/")
   tab.click("Top 15")
   tab.click("Narrow")

@@ -17,7 +17,7 @@ fn type_and_pause(tab: BrowserTab, list: Str, keys: Str) {
   wait(1.5s)
 }
 
-test "a year past the other end changes nothing, until she has moved that end" {
+test "a year that's typed past the other end changes nothing, until she has moved that end" {
   tab = open_in_chromium(link("blocks-1970-1979-per_game-games_400"))
   type_and_pause(tab, "From", "1985")
   expect lists(tab) == "1970–1979" and subhead(tab) == "Blocks per game, 1970–1979"
@@ -30,7 +30,7 @@ test "a year past the other end changes nothing, until she has moved that end" {
   expect names(tab)[0] == "Anders Holm" and figures(tab)[0] == "2.00"
 }
 
-test "a year that can't be had, or isn't finished, changes nothing and says why" {
+test "a typed year that can't be had, or isn't finished, changes nothing and says why" {
   set_time_limit(120s)
   tab = open_in_chromium(link("blocks-1990-2020-per_game-games_400"))
   for (list, keys, reason) in [
@@ -58,7 +58,7 @@ test "typing a blocked year in a list doesn't keep the year that its first digit
   expect subhead(tab) == "Blocks per game, 1990–2026" and tab.is_disabled("Undo")
 }
 
-test "a year past the other end changes nothing in an open list either" {
+test "a year that's typed past the other end of an open list changes nothing" {
   tab = open_in_chromium(link("blocks-1970-1979-per_game-games_400"))
   tab.click("From")
   press_each(tab, "1985")

@@ -18,7 +18,7 @@ test "an accepted offer is undone in one step, and a refusal takes none" {
   expect subhead(tab) == "Turnovers per game, 1979–2026"
 }
 
-test "a change of style, and each finished move of a thumb, is its own step" {
+test "a change of style, and each finished move of a thumb, is its own step of Undo" {
   tab = open_tab("/")
   tab.click("Top 5")
   tab.press_in("First season", "right")

@@ -24,7 +24,7 @@ fn verdict_on(tab: BrowserTab, name: Str) -> Text {
   tab.texts(css(".verdict"))[0]
 }
 
-test "a man with a lost page is ranked on his other seasons" {
+test "“What survives” ranks a man with a lost page on his other seasons" {
   tab = open_tab("/")
   tab.click("What survives")
   expect rows(tab)[..2] == ["Moses Okafor 3.92", "Hank Sobczak†‡ 3.11"]
@@ -53,7 +53,7 @@ test "the fact check tells a man whom a dropped season leaves short from one who
     == "Featuring Percy Fenn, who isn’t ranked. He has 297 games in 1968–2026, and needs 400."
 }
 
-test "a dropped season further down keeps its sentence, but has no paragraph" {
+test "a dropped season of a man who isn't on show gets the footnote's sentence, but no ‡" {
   // Dexter Cardenas is ranked, and isn't on show.
   tab = open_tab(link("blocks-1968-2026-per_game-games_400", records: :surviving))
   tab.click("800 games")

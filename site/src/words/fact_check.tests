@@ -9,13 +9,13 @@ fn comet() -> Player {
   ])
 }
 
-test "he's said to qualify despite each season that's lost inside the span" {
+test "a man is said to qualify despite each season of minutes that's lost inside the span" {
   expect verdict(comet(), Choices { ..fifty_games, rate: :total, minimum: :minutes_1500 })
     == "He has 60 blocks for 1968–2026. He qualifies with at least 1,500 minutes, "
       + "though the record of his minutes for 1991 and 1992 is lost."
 }
 
-test "lost minutes are only blamed if they keep him off the chart" {
+test "lost minutes are only blamed if they keep a man off the chart" {
   expect missing(comet(), Choices { ..fifty_games, minimum: :minutes_1500 }) == ["games for 1992"]
   expect missing(comet(), Choices { ..fifty_games, minimum: :minutes_6000 })
     == ["minutes for 1991", "games for 1992", "minutes for 1992"]

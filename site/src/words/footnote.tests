@@ -9,7 +9,7 @@ test "a footnote owns up to a tie that the chart cuts through" {
   ]
 }
 
-test "it names those with lost figures, unless they missed the minimum anyway" {
+test "a footnote names those with lost figures, unless they missed the minimum anyway" {
   league = [blocker("Ash", 90), lost_blocks("Lost", 50), lost_blocks("Brief", 49)]
   expect footnote(Board(league, fifty_games, 5)) == [
     "Minimum 50 games in 1968–2026. All 1 who qualify and can be ranked are shown. "
@@ -18,7 +18,7 @@ test "it names those with lost figures, unless they missed the minimum anyway" {
   ]
 }
 
-test "it explains the dagger only if a row on show has one" {
+test "a footnote explains the dagger only if a row on show has one" {
   var veteran = blocker("Veteran", 10)
   veteran.lines.insert(0, season(1967, [(:games, 70)]))
   league = [blocker("Ash", 90), veteran]
@@ -46,7 +46,7 @@ test "seasons that she left out by choice earn no dagger" {
 
 const no_record = "Seasons with no record count toward neither the figure nor the minimum."
 
-test "it owns up to anyone's dropped season, but lists only those of the men on show" {
+test "a footnote owns up to anyone's dropped season, but lists only those of the men on show" {
   var patchy = blocker("Patchy", 10)
   patchy.lines.insert(0, season(1967, []))
   patchy.lines.extend([season(1991, []), season(1992, []), season(1994, [])])

@@ -1,6 +1,6 @@
 // These tests are about the form of a link, so they write each one out in full.
 import test_tabs { css, open_tab }
-import ./helpers/reading { featuring, footnote, names, pressed, subhead }
+import ./helpers/reading { chart_text, featuring, footnote, names, pressed, subhead }
 import ./helpers/steps { feature }
 import ./league/archive
 
@@ -37,12 +37,12 @@ test "Undo, Redo, a reload and the link all keep the records" {
   tab = open_tab("/")
   tab.click("What survives")
   expect tab.address() == "{opening_link}-surviving"
-  chart = tab.texts(css(".chart text"))
+  chart = chart_text(tab)
   tab.click("Undo")
   expect tab.address() == opening_link and footnote(tab).contains("Top 10 of 245 ")
   tab.click("Redo")
   tab.reload()
-  expect tab.texts(css(".chart text")) == chart and pressed(tab).has("What survives")
+  expect chart_text(tab) == chart and pressed(tab).has("What survives")
   tab.visit(opening_link)
   expect pressed(tab).has("Complete only")
 }
@@ -57,9 +57,9 @@ test "the link ends with the featured man, and a reload keeps him" {
   tab = open_tab("/")
   feature(tab, "Jerome Ingalls")
   expect tab.address() == "{opening_link}&player=Jerome_Ingalls"
-  chart = tab.texts(css(".chart text"))
+  chart = chart_text(tab)
   tab.reload()
-  expect tab.texts(css(".chart text")) == chart and featuring(tab) == "Featuring Jerome Ingalls"
+  expect chart_text(tab) == chart and featuring(tab) == "Featuring Jerome Ingalls"
   expect tab.is_disabled("Undo") and tab.count(css(".toast")) == 0
   tab.click("What survives")
   expect tab.address() == "{opening_link}-surviving&player=Jerome_Ingalls"

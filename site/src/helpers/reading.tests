@@ -4,6 +4,7 @@ import test_tabs { BrowserTab, css }
 pub fn headline(tab: BrowserTab) -> Text { tab.texts(css(".chart-headline")).join(" ") }
 pub fn subhead(tab: BrowserTab) -> Text { tab.texts(css(".chart-subhead")).join(" ") }
 pub fn footnote(tab: BrowserTab) -> Text { tab.texts(css(".chart-footnote")).join(" ") }
+pub fn chart_text(tab: BrowserTab) -> List<Text> { tab.texts(css(".chart text")) }
 pub fn names(tab: BrowserTab) -> List<Text> { tab.texts(css(".chart-player")) }
 pub fn figures(tab: BrowserTab) -> List<Text> { tab.texts(css(".chart-figure")) }
 
@@ -21,6 +22,9 @@ pub fn pressed(tab: BrowserTab) -> List<Text> { tab.texts(css(".option[aria-pres
 
 // The cells in the first row of the fact check's table.
 pub fn first_row(tab: BrowserTab) -> List<Text> { tab.texts(css("tbody tr:first-child td")) }
+
+// What the fact check's card says of its man.
+pub fn verdict(tab: BrowserTab) -> Text { tab.texts(css(".verdict")).join(" ") }
 
 // What's said under the fact check's table.
 pub fn table_note(tab: BrowserTab) -> Text { tab.texts(css(".fact-check .note")).join(" ") }

@@ -50,7 +50,7 @@ pub fn expect_exports(tab: BrowserTab, chart: PlainChart) {
   expect copy_as_text(tab) == chart.as_text()
   expect csv.rows(download(tab, "CSV for a spreadsheet").text(), ',') == chart.as_cells()
   svg = download(tab, "SVG for print").text()
-  expect lines_of(svg) == tab.texts(css(".chart text"))
+  expect lines_of(svg) == reading.chart_text(tab)
   expect svg.split_text(`height="19" fill="`).list()[1..].map(rest => "{rest[..7]}") == chart.inks
 }
 

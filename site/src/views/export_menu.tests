@@ -2,7 +2,7 @@
 import test_tabs { BrowserTab, css, open_tab }
 import ../helpers/bitmap { Bitmap }
 import ../helpers/links { link }
-import ../helpers/reading { footnote }
+import ../helpers/reading { chart_text, footnote }
 import ../helpers/samples { opening_chart, years }
 import ../helpers/steps { copy_as_text, download, feature }
 import ../league/archive
@@ -37,7 +37,7 @@ test "the SVG has every line and every box of the chart" {
   tab = shooters()
   file = download(tab, "SVG for print")
   expect file.name == "threes-percentage-1987-2026.svg"
-  for line in tab.texts(css(".chart text")) { expect file.text().contains(">{line}</text>") }
+  for line in chart_text(tab) { expect file.text().contains(">{line}</text>") }
   expect file.text().contains(`width="142" height="19" fill="#c8450c"`)
   for position in 1..=tab.count(css(".chart rect")) {
     box = css(".chart rect:nth-of-type({position})")
@@ -173,7 +173,7 @@ test "the PNG has every bar, rule and line of the chart on show, in its place an
   expect boxes.filter(box => not box.is_filled_in(image)) == []
 
   var missing = List<Text>()
-  for i, words in tab.texts(css(".chart text")) {
+  for i, words in chart_text(tab) {
     if not lines[i].is_written_in(image) { missing.push(words) }
   }
 

@@ -1,14 +1,12 @@
 // Featuring one man on the chart. address.tests has his link, and export_menu.tests his exports.
 import test_tabs { BrowserTab, css, open_tab }
-import ../helpers/reading { bars, featuring, figures, footnote, headline, names, offer }
+import ../helpers/reading { bars, chart_text, featuring, figures, footnote, headline, names, offer }
 import ../helpers/steps { feature, look_up }
 
 with test_tabs
 
 const orange = "#c8450c"
 const tan = "#d9c3a5"
-
-fn words(tab: BrowserTab) -> List<Text> { tab.texts(css(".chart text")) }
 
 // A row's place, name, career and figure. The first row is 1.
 fn row(tab: BrowserTab, number: Int) -> List<Text> {
@@ -23,12 +21,12 @@ fn inks(rows: Size, lit: Int, strong: Str = orange, plain: Str = tan) -> List<Te
 
 test "featuring a man in the list only gives him the strong color, and looking him up doesn't" {
   tab = open_tab("/")
-  opening = words(tab)
+  opening = chart_text(tab)
   look_up(tab, "Emeka Diallo")
-  expect words(tab) == opening and bars(tab, "fill") == inks(10, 1)
+  expect chart_text(tab) == opening and bars(tab, "fill") == inks(10, 1)
   expect featuring(tab) == "" and tab.is_disabled("Undo")
   tab.click("Feature him")
-  expect words(tab) == opening and bars(tab, "fill") == inks(10, 2)
+  expect chart_text(tab) == opening and bars(tab, "fill") == inks(10, 2)
   expect featuring(tab) == "Featuring Emeka Diallo"
   tab.click("Mono")
   expect bars(tab, "fill") == inks(10, 2, strong: "#1a1a1a", plain: "#b3b3b3")
@@ -69,24 +67,24 @@ test "a featured man's extra row comes and goes with the room in the list" {
 test "a man stays featured through seasons that he didn't play in" {
   tab = open_tab("/")
   feature(tab, "Jerome Ingalls")
-  chart = words(tab)
+  chart = chart_text(tab)
   tab.click("1990s")
   expect names(tab)[0] == "Emeka Diallo" and figures(tab)[0] == "2.91"
   expect bars(tab, "fill") == inks(10, 1)
   expect featuring(tab)
     == "Featuring Jerome Ingalls, who isn’t ranked. He didn’t play in 1990–1999."
   tab.click("Undo")
-  expect words(tab) == chart and bars(tab, "fill") == inks(11, 11)
+  expect chart_text(tab) == chart and bars(tab, "fill") == inks(11, 11)
 }
 
 test "featuring a man who isn't ranked leaves the chart alone, and a line gives the reason" {
   tab = open_tab("/")
-  opening = words(tab)
+  opening = chart_text(tab)
   feature(tab, "Otis Pembrook")
   expect featuring(tab)
     == "Featuring Otis Pembrook, who isn’t ranked. He has 224 games in 1968–2026, and needs 400."
   feature(tab, "Hank Sobczak")
-  expect words(tab) == opening and bars(tab, "fill") == inks(10, 1)
+  expect chart_text(tab) == opening and bars(tab, "fill") == inks(10, 1)
   expect featuring(tab)
     == "Featuring Hank Sobczak, who isn’t ranked. "
       + "He can’t be ranked, because nobody has his blocks for 1972."

@@ -7,6 +7,8 @@ import ../helpers/steps { open_in_chromium }
 
 with test_tabs
 
+const from_1990_to_2020 = link("blocks-1990-2020-per_game-games_400")
+
 fn press_each(tab: BrowserTab, keys: Str) {
   for key in keys.chars { tab.press("{key}") }
 }
@@ -32,7 +34,7 @@ test "a year that's typed past the other end changes nothing, until she has move
 
 test "a typed year that can't be had, or isn't finished, changes nothing and says why" {
   set_time_limit(120s)
-  tab = open_in_chromium(link("blocks-1990-2020-per_game-games_400"))
+  tab = open_in_chromium(from_1990_to_2020)
   for (list, keys, reason) in [
     ("To", "2030", "The seasons run from 1951 to 2026."),
     ("To", "1979", "“To” can’t be before “From”, which is 1990."),
@@ -65,6 +67,44 @@ test "a year that's typed past the other end of an open list changes nothing" {
   tab.press("enter")
   expect lists(tab) == "1970–1979" and subhead(tab) == "Blocks per game, 1970–1979"
   expect messages(tab).contains("“From” can’t be after “To”") and tab.is_disabled("Undo")
+}
+
+test "Undo straight after a typed year takes it back for good, and Redo gives it again" {
+  tab = open_in_chromium(from_1990_to_2020)
+  tab.focus("From")
+  press_each(tab, "1995")
+  tab.press("ctrl+z")
+  expect lists(tab) == "1990–2020"
+  wait(1.5s)
+  expect lists(tab) == "1990–2020" and subhead(tab) == "Blocks per game, 1990–2020"
+  expect messages(tab) == "" and tab.is_disabled("Undo")
+  tab.click("Redo")
+  expect lists(tab) == "1995–2020" and subhead(tab) == "Blocks per game, 1995–2020"
+}
+
+test "a typed year with a letter in it changes nothing, and says why" {
+  tab = open_in_chromium(from_1990_to_2020)
+  type_and_pause(tab, "From", "19x5")
+  expect lists(tab) == "1990–2020" and subhead(tab) == "Blocks per game, 1990–2020"
+  expect messages(tab).contains("Your seasons haven’t changed. A year has four digits.")
+  expect tab.is_disabled("Undo")
+}
+
+fn gray_years(tab: BrowserTab, list: Str) -> List<Text> {
+  tab.texts(css("select[aria-label={list}] .beyond"))
+}
+
+test "while a blocked span's offer is open, a typed year and the gray years go by that span" {
+  tab = open_in_chromium(from_1990_to_2020)
+  type_and_pause(tab, "From", "1955")
+  type_and_pause(tab, "To", "1953")
+  expect messages(tab)
+    .contains("Your seasons haven’t changed. “To” can’t be before “From”, which is 1955.")
+  expect offer(tab).starts_with("“1955–2020” is blocked")
+  expect gray_years(tab, "To") == ["1951", "1952", "1953", "1954"]
+  tab.click("Leave it")
+  expect tab.value("From") == "1990" and gray_years(tab, "To").size == 39
+  expect gray_years(tab, "From") == ["2021", "2022", "2023", "2024", "2025", "2026"]
 }
 
 // Most of these are years in or near the league's, and the rest are cut short or run on.

@@ -1,7 +1,7 @@
 // These tests follow "What survives" through lost pages, the fire and the strike.
 import test_tabs { BrowserTab, css, open_tab }
 import ../helpers/links { link }
-import ../helpers/reading { featuring, figures, footnote, headline, names, offer, subhead }
+import ../helpers/reading { featuring, figures, footnote, headline, names, offer, subhead, verdict }
 import ../helpers/steps { look_up }
 
 with test_tabs
@@ -21,7 +21,7 @@ fn rows(tab: BrowserTab) -> List<Text> {
 
 fn verdict_on(tab: BrowserTab, name: Str) -> Text {
   look_up(tab, name)
-  tab.texts(css(".verdict"))[0]
+  verdict(tab)
 }
 
 test "“What survives” ranks a man with a lost page on his other seasons" {

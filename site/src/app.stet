@@ -20,7 +20,7 @@ import ./work { Work }
 
 // Only the controls can change her choices, her style or who's featured, and each only in its own
 // way. So nothing else does, such as an export, looking a man up or a task that's added later.
-claim never uses Desk.pick except [options.Option, offer.OfferCard, Work.slide_to]
+claim never uses Desk.pick except [options.Option, offer.OfferCard, Work.drag_to]
 
 claim never uses Desk.accept except [offer.OfferCard]
 
@@ -31,11 +31,11 @@ claim never uses Desk.restore except [
   address.open_link,
 ]
 
-claim never uses Work.slide_to except [span_picker.ask_for]
+claim never uses Work.drag_to except [span_picker.ask_for]
 claim never uses span_picker.ask_for except [span_picker.Slider, span_picker.move_end]
 claim never uses span_picker.move_end except [span_picker.YearList]
-claim never uses session.end_slide except [grip.end_unless_held]
-claim never uses Work.cancel_slide except [grip.cancel]
+claim never uses session.end_drag except [grip.end_unless_held]
+claim never uses Work.cancel_drag except [grip.cancel]
 claim never uses grip.cancel except [span_picker.Slider, span_picker.YearList]
 claim never uses Work.step_back except [HistoryButtons, run]
 claim never uses Work.step_forward except [HistoryButtons, run]

@@ -32,11 +32,11 @@ pub live can_redo = @current.can_redo()
 
 pub fn choose(pick: Pick) { @current.choose(pick) }
 
-pub fn slide_to(span: Span) { @current.slide_to(span) }
+pub fn drag_to(span: Span) { @current.drag_to(span) }
 
-pub fn end_slide() { @current.settle() }
+pub fn end_drag() { @current.end_drag() }
 
-pub fn cancel_slide() { @current.cancel_slide() }
+pub fn cancel_drag() { @current.cancel_drag() }
 
 pub fn accept_offer() { @current.accept() }
 

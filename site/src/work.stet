@@ -1,4 +1,7 @@
 // All that the editor has chosen, and the only ways in which it can change.
+//
+// A *drag* is any move of the seasons that she hasn't finished, whether she's moving a thumb,
+// holding down a key or typing a year. The chart follows it, but it's one choice when it ends.
 import extra/undo
 import ./print/layout { Style }
 import ./records/players { Player }
@@ -19,12 +22,12 @@ pub type Work {
   pub readonly style: Style = Style {},
   // The name of the man that the story is about. The desk, which has the offers, never sees it.
   pub readonly featured: Text? = none,
-  // While she's dragging a thumb, these are the choices and the offer that she had before.
-  drag_start: Desk? = none,
+  // During a drag, these are the choices and the offer that she had before it.
+  desk_before_drag: Desk? = none,
   history: undo.History<Setup>,
 }
   // A drag always has a chart to go back to, which differs only in its seasons.
-  claim if @drag_start is some(start) {
+  claim if @desk_before_drag is some(start) {
     identical(start.league, @desk.league)
       and @desk.choices == Choices { ..start.choices, span: @desk.choices.span }
   }
@@ -38,8 +41,12 @@ pub fn Work.setup(self) -> Setup {
 }
 
 // What she last decided on, which leaves out a drag that's under way.
-fn Work.settled(self) -> Setup {
-  Setup { choices: @drag_start?.choices else @desk.choices, style: @style, featured: @featured }
+fn Work.setup_before_drag(self) -> Setup {
+  Setup {
+    choices: @desk_before_drag?.choices else @desk.choices,
+    style: @style,
+    featured: @featured,
+  }
 }
 
 // Whether this is what comes of making that pick from those choices. A free option changes its own
@@ -54,9 +61,9 @@ spec fn Work.has_answered(self, from: Choices, pick: Pick) -> Bool {
 
 pub fn Work.choose(edit self, pick: Pick) {
   claim @has_answered(old @desk.choices, pick)
-  claim @style == old @style and @featured == old @featured and @drag_start is none
+  claim @style == old @style and @featured == old @featured and @desk_before_drag is none
 
-  @settle()
+  @end_drag()
   before = @setup()
   @desk.pick(pick)
   @remember(before)
@@ -64,37 +71,39 @@ pub fn Work.choose(edit self, pick: Pick) {
 
 // Each move of a drag starts again from where the drag began. So a span that she only passed over
 // is never kept, and no offer is worked out from it.
-pub fn Work.slide_to(edit self, span: Span) {
-  claim @has_answered((old @settled()).choices, :seasons(span))
-  claim @settled() == old @settled() and identical(@history, old @history)
+pub fn Work.drag_to(edit self, span: Span) {
+  claim @has_answered((old @setup_before_drag()).choices, :seasons(span))
+  claim @setup_before_drag() == old @setup_before_drag() and identical(@history, old @history)
 
-  start = @drag_start else @desk
+  start = @desk_before_drag else @desk
   @desk = start
   @desk.pick(:seasons(span))
-  @drag_start = start
+  @desk_before_drag = start
 }
 
 // Takes back any drag that's under way, as if she had never begun it.
-pub fn Work.cancel_slide(edit self) {
-  claim @setup() == old @settled() and identical(@history, old @history) and @drag_start is none
+pub fn Work.cancel_drag(edit self) {
+  claim @setup() == old @setup_before_drag()
+    and identical(@history, old @history)
+    and @desk_before_drag is none
 
-  if @drag_start.take() is some(start) { @desk = start }
+  if @desk_before_drag.take() is some(start) { @desk = start }
 }
 
 // Ends any drag. However many seasons it passed over, Undo takes it back in one step.
-pub fn Work.settle(edit self) {
-  claim identical(@desk, old @desk) and @setup() == old @setup() and @drag_start is none
-  claim if @setup() == old @settled() { identical(@history, old @history) }
+pub fn Work.end_drag(edit self) {
+  claim identical(@desk, old @desk) and @setup() == old @setup() and @desk_before_drag is none
+  claim if @setup() == old @setup_before_drag() { identical(@history, old @history) }
 
-  @remember(@settled())
-  @drag_start = none
+  @remember(@setup_before_drag())
+  @desk_before_drag = none
 }
 
 pub fn Work.accept(edit self) {
   claim @desk.choices == (old @desk.offer?.fix else old @desk.choices) and @desk.offer is none
-  claim @style == old @style and @featured == old @featured and @drag_start is none
+  claim @style == old @style and @featured == old @featured and @desk_before_drag is none
 
-  @settle()
+  @end_drag()
   before = @setup()
   @desk.accept()
   @remember(before)
@@ -102,7 +111,7 @@ pub fn Work.accept(edit self) {
 
 pub fn Work.decline(edit self) {
   claim @setup() == old @setup() and @desk.offer is none
-  claim @settled() == old @settled() and identical(@history, old @history)
+  claim @setup_before_drag() == old @setup_before_drag() and identical(@history, old @history)
 
   @desk.decline()
 }
@@ -110,7 +119,7 @@ pub fn Work.decline(edit self) {
 pub fn Work.restyle(edit self, style: Style) {
   claim identical(@desk, old @desk) and @style == style and @featured == old @featured
 
-  @settle()
+  @end_drag()
   before = @setup()
   @style = style
   @remember(before)
@@ -121,18 +130,18 @@ pub fn Work.feature(edit self, name: Text?) {
   require can_feature(@desk.league, name)
   claim identical(@desk, old @desk) and @style == old @style and @featured == name
 
-  @settle()
+  @end_drag()
   before = @setup()
   @featured = name
   @remember(before)
 }
 
-pub fn Work.can_undo(self) -> Bool { @setup() != @settled() or @history.can_undo() }
+pub fn Work.can_undo(self) -> Bool { @setup() != @setup_before_drag() or @history.can_undo() }
 
-pub fn Work.can_redo(self) -> Bool { @setup() == @settled() and @history.can_redo() }
+pub fn Work.can_redo(self) -> Bool { @setup() == @setup_before_drag() and @history.can_redo() }
 
 pub fn Work.step_back(edit self) {
-  @settle()
+  @end_drag()
   var earlier = @setup()
   if @history.undo(edit earlier) { @revisit(earlier) }
 }
@@ -150,13 +159,17 @@ fn Work.revisit(edit self, setup: Setup) {
 pub fn Work.restore(edit self, wanted: Setup) -> Bool {
   claim result
     == (is_allowed(@desk.league, wanted.choices) and can_feature(@desk.league, wanted.featured))
-  claim if result { @setup() == wanted and @drag_start is none } else { identical(self, old self) }
+  claim if result {
+    @setup() == wanted and @desk_before_drag is none
+  } else {
+    identical(self, old self)
+  }
 
   if not can_feature(@desk.league, wanted.featured) { return false }
   if not @desk.restore(wanted.choices) { return false }
   @style = wanted.style
   @featured = wanted.featured
-  @drag_start = none
+  @desk_before_drag = none
   true
 }
 
@@ -167,34 +180,35 @@ fn Work.remember(edit self, before: Setup) {
 // The page never calls this. It makes a whole drag, so that a claim can cover one. Wherever the
 // thumb goes on the way, the drag comes to the same as picking the span where it ends.
 pub fn a_drag_is_one_choice(edit work: Work, passed: [Span], end: Span) {
-  require work.drag_start is none
+  require work.desk_before_drag is none
   claim work.has_answered(old work.desk.choices, :seasons(end))
   claim if work.setup() == old work.setup() { identical(work.history, old work.history) }
 
   for span in passed {
     // No move touches what she had decided on, so the last one starts from there too.
-    invariant work.settled() == old work.setup() and identical(work.history, old work.history)
+    invariant work.setup_before_drag() == old work.setup()
+      and identical(work.history, old work.history)
 
-    work.slide_to(span)
+    work.drag_to(span)
   }
 
-  work.slide_to(end)
-  work.settle()
+  work.drag_to(end)
+  work.end_drag()
 }
 
 // Nor does it call this. A drag that's canceled leaves no trace, in her choices, in an open offer
 // or in Undo and Redo.
 pub fn a_canceled_drag_changes_nothing(edit work: Work, passed: [Span]) {
-  require work.drag_start is none
+  require work.desk_before_drag is none
   claim identical(work, old work)
 
   for span in passed {
-    invariant identical(work.drag_start else work.desk, old work.desk)
+    invariant identical(work.desk_before_drag else work.desk, old work.desk)
 
-    work.slide_to(span)
+    work.drag_to(span)
   }
 
-  work.cancel_slide()
+  work.cancel_drag()
 }
 
 // Nor this. Undo takes back a pick, with any offer that she accepted for it, and Redo

@@ -1,5 +1,6 @@
-// Tells when a drag of the seasons is over. The browser's change event can't, since it also comes
-// for each repeat of a key and each finger that's lifted.
+// Tells when a drag of the seasons is over, which is once she has let go of all that she held. The
+// browser's change event can't, since it also comes for each repeat of a key and each finger that's
+// lifted.
 import browser
 import ../session
 
@@ -34,7 +35,7 @@ pub fn press(pointer: Int) {
 fn has_pointer() -> Bool { @holds.any(held => held is :pointer(_)) }
 
 pub fn cancel(canceled: Hold) {
-  session.cancel_slide()
+  session.cancel_drag()
   release(canceled)
 }
 
@@ -50,5 +51,5 @@ pub fn release_keys() {
 }
 
 pub fn end_unless_held() {
-  if @holds.is_empty() { session.end_slide() }
+  if @holds.is_empty() { session.end_drag() }
 }

@@ -18,7 +18,7 @@ fn ask_for(first: Int, last: Int) {
     picked is :seasons(span) and span.first == first and span.last == last
   }
 
-  session.slide_to(Span.between(first, last) else panic("neither end can pass the other"))
+  session.drag_to(Span.between(first, last) else panic("neither end can pass the other"))
 }
 
 fn is_step_key(key: Str) -> Bool { key.starts_with("Arrow") or key.starts_with("Page") }

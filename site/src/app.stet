@@ -13,6 +13,7 @@ import ./views/offer
 import ./views/options
 import ./views/player_card
 import ./views/players_table { FactCheck }
+import ./views/span_ends
 import ./views/span_picker { SeasonsStep }
 import ./views/toolbars { HistoryButtons, StyleButtons }
 import ./words/headline
@@ -31,9 +32,9 @@ claim never uses Desk.restore except [
   address.open_link,
 ]
 
-claim never uses Work.drag_to except [span_picker.ask_for]
-claim never uses span_picker.ask_for except [span_picker.Slider, span_picker.move_end]
-claim never uses span_picker.move_end except [span_picker.YearList]
+claim never uses Work.drag_to except [span_ends.ask_for]
+claim never uses span_ends.ask_for except [span_picker.Slider, span_ends.move_end]
+claim never uses span_ends.move_end except [span_picker.YearList]
 claim never uses session.end_drag except [grip.end_unless_held]
 claim never uses Work.cancel_drag except [grip.cancel]
 claim never uses grip.cancel except [span_picker.Slider, span_picker.YearList]

@@ -4,7 +4,7 @@
 import browser
 import ../session
 
-pub type Hold = pointer(Int) | key(Text) | typing
+pub type Hold = pointer(Int) | key_on_thumb(Text) | key_in_list | typed_year
 
 var holds = List<Hold>()
 
@@ -20,6 +20,9 @@ task watch_fingers {
 
 // A finger that scrolls the page has no pointer, but the browser may still move a thumb after it.
 pub fn is_scrolling() -> Bool { @is_touching and @holds.is_empty() }
+
+// Whether this key goes on moving a thumb or a list for as long as it's down.
+pub fn can_hold(key: Str) -> Bool { key.starts_with("Arrow") or key.starts_with("Page") }
 
 pub fn hold(held: Hold) {
   if not @holds.has(held) { @holds.push(held) }

@@ -10,6 +10,8 @@ import ./rules/choices { Choices, Pick }
 import ./rules/conflicts { is_allowed }
 import ./rules/desk { Desk }
 
+part work_claims
+
 pub data Setup { choices: Choices, style: Style, featured: Text? = none }
 
 pub fn can_feature(league: [Player], featured: Text?) -> Bool {
@@ -63,10 +65,7 @@ pub fn Work.choose(edit self, pick: Pick) {
   claim @has_answered(old @desk.choices, pick)
   claim @style == old @style and @featured == old @featured and @desk_before_drag is none
 
-  @end_drag()
-  before = @setup()
-  @desk.pick(pick)
-  @remember(before)
+  @as_one_step((edit work) => work.desk.pick(pick))
 }
 
 // Each move of a drag starts again from where the drag began. So a span that she only passed over
@@ -103,10 +102,7 @@ pub fn Work.accept(edit self) {
   claim @desk.choices == (old @desk.offer?.fix else old @desk.choices) and @desk.offer is none
   claim @style == old @style and @featured == old @featured and @desk_before_drag is none
 
-  @end_drag()
-  before = @setup()
-  @desk.accept()
-  @remember(before)
+  @as_one_step((edit work) => work.desk.accept())
 }
 
 pub fn Work.decline(edit self) {
@@ -119,10 +115,7 @@ pub fn Work.decline(edit self) {
 pub fn Work.restyle(edit self, style: Style) {
   claim identical(@desk, old @desk) and @style == style and @featured == old @featured
 
-  @end_drag()
-  before = @setup()
-  @style = style
-  @remember(before)
+  @as_one_step((edit work) => work.style = style)
 }
 
 // Features this man in place of any other, or with none, features nobody.
@@ -130,10 +123,7 @@ pub fn Work.feature(edit self, name: Text?) {
   require can_feature(@desk.league, name)
   claim identical(@desk, old @desk) and @style == old @style and @featured == name
 
-  @end_drag()
-  before = @setup()
-  @featured = name
-  @remember(before)
+  @as_one_step((edit work) => work.featured = name)
 }
 
 pub fn Work.can_undo(self) -> Bool { @setup() != @setup_before_drag() or @history.can_undo() }
@@ -173,69 +163,15 @@ pub fn Work.restore(edit self, wanted: Setup) -> Bool {
   true
 }
 
+// Makes a change as one step of Undo, or as none if it changes nothing. A drag that's under way
+// ends first, as a step of its own.
+fn Work.as_one_step(edit self, change: fn(edit Work)) {
+  @end_drag()
+  before = @setup()
+  change(edit self)
+  @remember(before)
+}
+
 fn Work.remember(edit self, before: Setup) {
   if @setup() != before { @history.record(before) }
-}
-
-// The page never calls this. It makes a whole drag, so that a claim can cover one. Wherever the
-// thumb goes on the way, the drag comes to the same as picking the span where it ends.
-pub fn a_drag_is_one_choice(edit work: Work, passed: [Span], end: Span) {
-  require work.desk_before_drag is none
-  claim work.has_answered(old work.desk.choices, :seasons(end))
-  claim if work.setup() == old work.setup() { identical(work.history, old work.history) }
-
-  for span in passed {
-    // No move touches what she had decided on, so the last one starts from there too.
-    invariant work.setup_before_drag() == old work.setup()
-      and identical(work.history, old work.history)
-
-    work.drag_to(span)
-  }
-
-  work.drag_to(end)
-  work.end_drag()
-}
-
-// Nor does it call this. A drag that's canceled leaves no trace, in her choices, in an open offer
-// or in Undo and Redo.
-pub fn a_canceled_drag_changes_nothing(edit work: Work, passed: [Span]) {
-  require work.desk_before_drag is none
-  claim identical(work, old work)
-
-  for span in passed {
-    invariant identical(work.desk_before_drag else work.desk, old work.desk)
-
-    work.drag_to(span)
-  }
-
-  work.cancel_drag()
-}
-
-// Nor this. Undo takes back a pick, with any offer that she accepted for it, and Redo
-// makes it again.
-pub fn undo_takes_back_a_pick(edit work: Work, pick: Pick) -> Bool {
-  claim result
-
-  before = work.setup()
-  work.choose(pick)
-  work.accept()
-  after = work.setup()
-  if after == before { return true }
-  work.step_back()
-  is_undone = work.setup() == before
-  work.step_forward()
-  is_undone and work.setup() == after
-}
-
-// Nor this. Featuring a man, or clearing him, is one step of Undo.
-pub fn undo_takes_back_featuring(edit work: Work, name: Text?) -> Bool {
-  require can_feature(work.desk.league, name) and name != work.featured
-  claim result
-
-  before = work.setup()
-  work.feature(name)
-  work.step_back()
-  is_undone = work.setup() == before
-  work.step_forward()
-  is_undone and work.setup() == Setup { ..before, featured: name }
 }

@@ -1,5 +1,5 @@
 import ./history { Stat }
-import ./seasons { Span, Year }
+import ./seasons { Span, Year, all_time }
 
 pub type Count = Int where it >= 0
 
@@ -55,19 +55,16 @@ pub fn Player.total(self, stat: Stat, span: Span) -> Count? {
   sum
 }
 
-// He had at least this many, whatever his missing figures were. It's never ranked, and is only
-// shown with the words "at least".
-pub fn Player.at_least(self, stat: Stat, span: Span) -> Int {
+// The sum of those of his figures in the span that survive. Unlike `total`, it skips a lost one, so
+// it's only a floor, and is never ranked.
+pub fn Player.surviving_sum(self, stat: Stat, span: Span) -> Int {
   claim if @total(stat, span) is some(total) { result == total }
   claim result == @lines.sum(line => line.share(stat, span))
 
+  // No other span gives him more than his whole career does.
+  claim if span == all_time {
+    every other: Span { @lines.sum(line => line.share(stat, other)) <= result }
+  }
+
   @lines.sum(line => if span.has(line.year) { line.figure(stat) else 0 } else { 0 })
-}
-
-// No span gives him a known total above this. It skips missing figures, so it's never shown or
-// ranked.
-pub fn Player.ceiling(self, stat: Stat) -> Int {
-  claim every span: Span { @lines.sum(line => line.share(stat, span)) <= result }
-
-  @lines.sum(line => line.figure(stat) else 0)
 }

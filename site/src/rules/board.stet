@@ -63,7 +63,7 @@ pub type Board {
   // The players who can't be placed, because one of their figures is missing.
   pub readonly unranked: List<Text>,
   // In a chart of totals, someone who missed the minimum has as many as the leader.
-  pub readonly minimum_decides_leader: Bool,
+  pub readonly has_rival_below_minimum: Bool,
   // What survives of an unranked man's record is as good as the leader's.
   pub readonly has_unranked_rival: Bool,
 }
@@ -129,10 +129,10 @@ pub fn Board.new(
     every row in result.field { not result.unranked.has(row.name) }
   }
 
-  claim result.minimum_decides_leader
+  claim result.has_rival_below_minimum
     == (choices.rate == :total and not ranked.is_empty() and any player in league {
       standing(player, choices) is :short
-        and player.at_least(choices.measure.stat, choices.span) >= result.field[0].score.amount
+        and player.surviving_sum(choices.measure.stat, choices.span) >= result.field[0].score.amount
     })
 
   claim result.has_unranked_rival
@@ -178,8 +178,8 @@ pub fn Board.new(
     listed: min(length, entries.size),
     featured: field.find_where(row => featured == row.name),
     unranked,
-    minimum_decides_leader: entries.first() is some(leader)
-      and has_rival_below_minimum(leader.score, league, choices),
+    has_rival_below_minimum: entries.first() is some(leader)
+      and league.any(player => is_rival_below_minimum(player, leader.score, choices)),
     has_unranked_rival: entries.first() is some(leader)
       and league.any(player => is_unranked_rival(player, leader.score, choices)),
   }
@@ -192,19 +192,17 @@ pub proof fn featuring_moves_nobody(league: [Player], choices: Choices, length: 
   spec board = Board(league, choices, length, featured: name)
   claim board.field == plain.field and board.listed == plain.listed
   claim board.unranked == plain.unranked
-  claim board.minimum_decides_leader == plain.minimum_decides_leader
+  claim board.has_rival_below_minimum == plain.has_rival_below_minimum
   claim board.has_unranked_rival == plain.has_unranked_rival
   claim plain.featured is none and plain.rows().size == min(length, plain.field.size)
   claim if board.featured is none { board == plain }
 }
 
 // A rate's minimum is there to discount a short career, but a total stands however short it was.
-fn has_rival_below_minimum(best: Score, league: [Player], choices: Choices) -> Bool {
+fn is_rival_below_minimum(player: Player, best: Score, choices: Choices) -> Bool {
   choices.rate == :total
-    and league.any(
-      player => standing(player, choices) is :short
-        and player.at_least(choices.measure.stat, choices.span) >= best.amount
-    )
+    and standing(player, choices) is :short
+    and player.surviving_sum(choices.measure.stat, choices.span) >= best.amount
 }
 
 fn is_unranked_rival(player: Player, best: Score, choices: Choices) -> Bool {

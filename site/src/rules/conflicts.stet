@@ -1,7 +1,7 @@
 // Which sets of choices the records can support, and what's wrong with the others.
 import ../records/history { Stat }
 import ../records/players { Player }
-import ../records/seasons { Year }
+import ../records/seasons { Year, all_time }
 import ./choices { Choices, Control, Measure, Pick, Rate, Records }
 import ./clashes { clash, clash_as_a_pair, has_clash }
 import ./ranking { count_qualified }
@@ -196,7 +196,8 @@ fn out_of_reach(league: [Player], choices: Choices) -> Stat? {
 
   if choices.minimum.unit != :attempts { return none }
   attempts = try choices.measure.attempts
-  reach_it = league.count(player => player.ceiling(attempts) >= choices.minimum.amount)
+  reach_it =
+    league.count(player => player.surviving_sum(attempts, all_time) >= choices.minimum.amount)
   if reach_it < smallest_field { attempts } else { none }
 }
 

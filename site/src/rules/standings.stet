@@ -126,7 +126,9 @@ fn on_every_season(player: Player, choices: Choices) -> Standing {
     match player.total(qualifier, span) {
       some(reached) => if reached < choices.minimum.amount { return :short }
       // Whatever was lost could only add to what survives.
-      none => if player.at_least(qualifier, span) < choices.minimum.amount { return :incomplete }
+      none => if player.surviving_sum(qualifier, span) < choices.minimum.amount {
+        return :incomplete
+      }
     }
   }
 
@@ -146,18 +148,18 @@ fn on_what_survives(player: Player, choices: Choices) -> Score? {
 // and the choice of records. For a total that's only a floor, and is never ranked.
 pub fn score_on_record(player: Player, choices: Choices) -> Score? {
   surviving = Choices { ..choices, records: :surviving }
-  amount = counted(player, choices.measure.stat, surviving)
+  amount = surviving_sum_less_dropped(player, choices.measure.stat, surviving)
   divisor = choices.divisor() else return Score { amount, per: 1 }
-  Score { amount, per: try Divisor.of(counted(player, divisor, surviving)) }
+  Score { amount, per: try Divisor.of(surviving_sum_less_dropped(player, divisor, surviving)) }
 }
 
 pub fn reaches_minimum(player: Player, choices: Choices) -> Bool {
   qualifier = choices.qualifier() else return true
-  counted(player, qualifier, choices) >= choices.minimum.amount
+  surviving_sum_less_dropped(player, qualifier, choices) >= choices.minimum.amount
 }
 
-// The sum of his surviving figures, in the seasons that count.
-pub fn counted(player: Player, stat: Stat, choices: Choices) -> Int {
+// The same as `Player.surviving_sum`, but without any seasons that these choices drop.
+pub fn surviving_sum_less_dropped(player: Player, stat: Stat, choices: Choices) -> Int {
   claim result == summed_without_dropped(player, stat, choices)
 
   player.lines.sum(line => if counts(line, choices) { line.figure(stat) else 0 } else { 0 })

@@ -3,7 +3,7 @@ import ../records/history { Stat }
 import ../records/players { Line, Player }
 import ../records/seasons { Span }
 import ../rules/choices { Choices }
-import ../rules/standings { Score, counted, dropped_seasons, reaches_minimum, standing }
+import ../rules/standings { Score, dropped_seasons, reaches_minimum, standing }
 import ./figures { figure }
 import ./reasons { with_and }
 
@@ -69,8 +69,9 @@ fn shortfall_without_dropped(player: Player, choices: Choices) -> Text? {
   (qualifier, dropped) = (try choices.qualifier(), dropped_seasons(player, choices))
   if dropped.is_empty() or reaches_minimum(player, choices) { return none }
   floor = if years_lost(player, qualifier, choices).is_empty() { "" } else { "at least " }
-  "He has {floor}{qualifier.quantity(counted(player, qualifier, choices))} "
-    + "without {listed(dropped)}, and needs {choices.minimum.amount.with_commas()}."
+  reached = qualifier.quantity(standings.surviving_sum_less_dropped(player, qualifier, choices))
+  "He has {floor}{reached} without {listed(dropped)}, "
+    + "and needs {choices.minimum.amount.with_commas()}."
 }
 
 fn listed(runs: [Span]) -> Text { with_and(runs.map(run => run.label())) }
@@ -80,7 +81,8 @@ fn despite_losses(player: Player, choices: Choices) -> Text? {
   qualifier = try choices.qualifier()
   lost = years_lost(player, qualifier, choices)
   if lost.is_empty() { return none }
-  "He qualifies with at least {qualifier.quantity(counted(player, qualifier, choices))}, "
+  reached = qualifier.quantity(standings.surviving_sum_less_dropped(player, qualifier, choices))
+  "He qualifies with at least {reached}, "
     + "though the record of his {qualifier.noun} for {with_and(lost)} is lost."
 }
 

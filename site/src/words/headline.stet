@@ -45,8 +45,8 @@ fn opening(board: Board) -> Text {
     (:per_game, true) => "Game for game, among those who can be ranked, "
     (:per_36, false) => "Minute for minute, "
     (:per_36, true) => "Minute for minute, among those who can be ranked, "
-    (:total, false) if board.minimum_decides_leader => "Among those with {minimum}, "
-    (:total, true) if board.minimum_decides_leader =>
+    (:total, false) if board.has_rival_below_minimum => "Among those with {minimum}, "
+    (:total, true) if board.has_rival_below_minimum =>
       "Among those with {minimum} who can be ranked, "
     (:total | :percentage, false) => ""
     (:total | :percentage, true) => "Among those who can be ranked, "

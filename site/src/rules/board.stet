@@ -231,7 +231,7 @@ fn gaps_played_in(player: Player, choices: Choices) -> List<Gap> {
   }
 
   history.gaps.filter(
-    gap => (gap.stat == choices.measure.stat or choices.divisor() == gap.stat)
+    gap => choices.figure_needs(gap.stat)
       and player.lines.any(line => gap.span.has(line.year) and not choices.span.has(line.year))
   )
 }

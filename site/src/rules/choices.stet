@@ -78,9 +78,13 @@ pub fn Choices.qualifier(self) -> Stat? {
   }
 }
 
-pub fn Choices.relies_on(self, stat: Stat) -> Bool {
-  stat == @measure.stat or @divisor() == stat or @qualifier() == stat
+// Whether this is the measure, or what it's divided by.
+pub fn Choices.figure_needs(self, stat: Stat) -> Bool {
+  stat == @measure.stat or @divisor() == stat
 }
+
+// Whether the figure or the minimum needs it.
+pub fn Choices.relies_on(self, stat: Stat) -> Bool { @figure_needs(stat) or @qualifier() == stat }
 
 // Whether the league kept what it takes to work out this measure at this rate.
 pub fn Choices.is_measurable_in(self, year: Year) -> Bool {

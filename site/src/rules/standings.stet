@@ -147,10 +147,33 @@ fn on_what_survives(player: Player, choices: Choices) -> Score? {
 // His score in the seasons that have the measure and what it's divided by, whatever the minimum
 // and the choice of records. For a total that's only a floor, and is never ranked.
 pub fn score_on_record(player: Player, choices: Choices) -> Score? {
-  surviving = Choices { ..choices, records: :surviving }
-  amount = surviving_sum_less_dropped(player, choices.measure.stat, surviving)
+  spec surviving = Choices { ..choices, records: :surviving }
+  spec amount = summed_without_dropped(player, choices.measure.stat, surviving)
+  spec per = if choices.divisor() is some(stat) {
+    summed_without_dropped(player, stat, surviving)
+  } else {
+    1
+  }
+
+  claim if result is some(score) { score.amount == amount and score.per == per } else { per < 1 }
+
+  whole = player.lines.filter(line => choices.span.has(line.year) and is_whole(line, choices))
+  score_of(whole, choices)
+}
+
+// The score of these seasons together, or none if they have nothing to divide by.
+pub fn score_of(lines: [Line], choices: Choices) -> Score? {
+  proved require lines.all(line => is_whole(line, choices))
+
+  amount = lines.sum(line => line.figures[choices.measure.stat])
   divisor = choices.divisor() else return Score { amount, per: 1 }
-  Score { amount, per: try Divisor.of(surviving_sum_less_dropped(player, divisor, surviving)) }
+  Score { amount, per: try Divisor.of(lines.sum(line => line.figures[divisor])) }
+}
+
+// Whether a season has the measure, and whatever it's divided by.
+fn is_whole(line: Line, choices: Choices) -> Bool {
+  if choices.divisor() is some(stat) and line.figure(stat) is none { return false }
+  line.figure(choices.measure.stat) is not none
 }
 
 pub fn reaches_minimum(player: Player, choices: Choices) -> Bool {
@@ -186,8 +209,7 @@ pub fn counts(line: Line, choices: Choices) -> Bool {
 
 fn drops(line: Line, choices: Choices) -> Bool {
   if choices.records == :complete or not choices.span.has(line.year) { return false }
-  divisor = choices.divisor() else return false
-  line.figure(choices.measure.stat) is none or line.figure(divisor) is none
+  choices.divisor() is not none and not is_whole(line, choices)
 }
 
 // Whether his seasons that have the measure, and what it's divided by, come to as much as `best`.

@@ -61,7 +61,7 @@ fn left_out(player: Player, choices: Choices) -> Text? {
   dropped = dropped_seasons(player, choices)
   if dropped.is_empty() { return none }
   seasons_are = if dropped.sum(run => run.size()) == 1 { "season is" } else { "seasons are" }
-  lost = missing(player, Choices { ..choices, minimum: :anyone })
+  lost = lost_figures(player, figure_stats(choices), choices.span)
   "His {listed(dropped)} {seasons_are} left out, because nobody has his {with_and(lost)}."
 }
 
@@ -95,14 +95,27 @@ fn years_lost(player: Player, stat: Stat, choices: Choices) -> List<Text> {
 
 // The lost figures that keep him off the chart. A minimum that he has met needs no more of them.
 fn missing(player: Player, choices: Choices) -> List<Text> {
-  has_met_it = reaches_minimum(player, choices)
-  unsettled = if has_met_it { Choices { ..choices, minimum: :anyone } } else { choices }
-  lines = player.lines.filter(line => choices.span.has(line.year))
-  lines.flat_map(line => lacking(line, unsettled).map(stat => "{stat.noun} for {line.year}"))
+  needed = if reaches_minimum(player, choices) {
+    figure_stats(choices)
+  } else {
+    Stat.all.filter(stat => choices.relies_on(stat))
+  }
+
+  lost_figures(player, needed, choices.span)
 }
 
-fn lacking(line: Line, choices: Choices) -> List<Stat> {
-  Stat.all.filter(stat => choices.relies_on(stat) and line.figure(stat) is none)
+fn figure_stats(choices: Choices) -> List<Stat> {
+  Stat.all.filter(stat => choices.figure_needs(stat))
+}
+
+// Each is written as "blocks for 1972".
+fn lost_figures(player: Player, needed: [Stat], span: Span) -> List<Text> {
+  lines = player.lines.filter(line => span.has(line.year))
+  lines.flat_map(line => lacking(line, needed).map(stat => "{stat.noun} for {line.year}"))
+}
+
+fn lacking(line: Line, needed: [Stat]) -> List<Stat> {
+  needed.filter(stat => line.figure(stat) is none)
 }
 
 // One season of a career. It has no score if a figure is missing, or there's nothing to divide by.
@@ -119,18 +132,15 @@ pub fn season_by_season(player: Player, choices: Choices) -> List<Season> {
       }
   }
 
+  needed = figure_stats(choices)
   player.lines.map(line => {
     year = line.year
-    span = Span { first: year, last: year }
-    alone = Choices { ..choices, span, minimum: :anyone, records: :complete }
-    match standing(player, alone) {
-      :qualified(score) => Season { year, score, note: working(score, alone) }
-      :incomplete => Season {
-        year,
-        score: none,
-        note: "No record of {lacking(line, alone)[0].noun}",
-      }
-      :short | :absent => Season { year, score: none, note: "Nothing to divide by" }
+    if lacking(line, needed).first() is some(stat) {
+      Season { year, score: none, note: "No record of {stat.noun}" }
+    } else if standings.score_of([line], choices) is some(score) {
+      Season { year, score, note: working(score, choices) }
+    } else {
+      Season { year, score: none, note: "Nothing to divide by" }
     }
   })
 }

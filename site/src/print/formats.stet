@@ -5,6 +5,7 @@ import ../rules/board { Board }
 import ../words/figures
 import ../words/footnote { footnote }
 import ../words/headline { headline, subhead }
+import ../words/marks { marked_name }
 import ./picture { Block, Ink, Label, Picture }
 
 pub fn svg(drawing: Picture) -> Text {
@@ -35,7 +36,7 @@ fn svg_label(label: Label) -> Html {
 
 pub fn plain_text(board: Board) -> Text {
   rows = board.rows().map(
-    row => "{board.place_label(row)}. {row.marked_name()}, {figures.figure(row.score, board.choices)}"
+    row => "{board.place_label(row)}. {marked_name(row)}, {figures.figure(row.score, board.choices)}"
   )
   ([headline(board), subhead(board), ""] + rows + [""] + footnote(board)).join("\n")
 }
@@ -47,7 +48,7 @@ pub fn spreadsheet(board: Board) -> Text {
     figure = figures.figure(row.score, board.choices)
     sheet.write_row([
       board.place_label(row),
-      row.marked_name(),
+      marked_name(row),
       row.club,
       row.seasons.label(),
       figure,

@@ -3,6 +3,7 @@ import ../rules/board { Board, Row }
 import ../words/figures
 import ../words/footnote
 import ../words/headline
+import ../words/marks { marked_name }
 import ./picture { Block, Ink, Label, Picture, Role }
 import ./wrapping
 
@@ -100,7 +101,7 @@ fn add_row(edit page: Picture, row: Row, board: Board, press: Press) {
   figure = figures.figure(row.score, board.choices)
   page.labels.extend([
     Label { role: :place, text: board.place_label(row), x: names_left - 8.0, y: top + 15.0 },
-    Label { role: :player, text: row.marked_name(), x: names_left, y: top + 15.0 },
+    Label { role: :player, text: marked_name(row), x: names_left, y: top + 15.0 },
     Label {
       role: :career,
       text: "{row.club}, {row.seasons.label()}",

@@ -19,16 +19,10 @@ pub data Row {
   dropped: List<Span>,
 }
 
-pub fn Row.outlasts_records(self) -> Bool { not @gaps.is_empty() }
+// Whether he has a season outside the span, before it or after it, that the records can't measure.
+pub fn Row.played_in_gaps(self) -> Bool { not @gaps.is_empty() }
 
 pub fn Row.drops_seasons(self) -> Bool { not @dropped.is_empty() }
-
-pub fn Row.marked_name(self) -> Text {
-  claim if @drops_seasons() { result.ends_with("‡") }
-
-  name = if @outlasts_records() { "{@name}†" } else { @name }
-  if @drops_seasons() { "{name}‡" } else { name }
-}
 
 // Whether the dagger's note has to give this gap when he's on show.
 spec fn touches(gap: Gap, player: Player, choices: Choices) -> Bool {
@@ -37,8 +31,13 @@ spec fn touches(gap: Gap, player: Player, choices: Choices) -> Bool {
   }
 }
 
-// A row has a dagger just if he played in a season outside the span when the league lacked the
-// measure, or what it's divided by.
+// Whether a row is true of its man in these five things:
+// - It has a dagger just if he played in a season outside the span when the league lacked the
+//   measure, or what it's divided by.
+// - Its gaps are just those that the dagger's note has to give for him.
+// - Its dropped seasons are just his.
+// - Its club is his.
+// - Its years run from his first season in the span to his last.
 spec fn Row.describes(self, player: Player, choices: Choices) -> Bool {
   has_dagger = any line in player.lines {
     not choices.span.has(line.year)
@@ -46,7 +45,7 @@ spec fn Row.describes(self, player: Player, choices: Choices) -> Bool {
         or (choices.divisor() is some(stat) and not history.is_recorded(stat, line.year)))
   }
 
-  @outlasts_records() == has_dagger
+  @played_in_gaps() == has_dagger
     and (every gap in history.gaps { @gaps.has(gap) == touches(gap, player, choices) })
     and standings.are_his_dropped_seasons(@dropped, player, choices)
     and @club == player.club

@@ -4,9 +4,10 @@ import extra/data_table { Column, column }
 import ../records/players { Player }
 import ../rules/board { Board }
 import ../rules/choices { Choices }
-import ../rules/standings { Standing, standing }
+import ../rules/standings { standing }
 import ../session
-import ../words/figures
+import ../words/fact_check
+import ../words/marks
 import ./player_card { PlayerCard }
 
 data Listing {
@@ -19,12 +20,6 @@ data Listing {
 
 Listing is fields.Fields
 
-const left_out: List<(Standing, Text)> = [
-  (:incomplete, "Figures lost"),
-  (:short, "Below the minimum"),
-  (:absent, "Outside the seasons"),
-]
-
 fn listings(league: [Player], board: Board) -> List<Listing> {
   // Every ranked figure that leaves out a season is marked, however far down it is.
   claim every i, row in board.field {
@@ -36,11 +31,10 @@ fn listings(league: [Player], board: Board) -> List<Listing> {
     name: row.name,
     amount: row.score.amount,
     per: row.score.per,
-    outcome: figures.figure(row.score, board.choices)
-      + (if row.drops_seasons() { "‡" } else { "" }),
+    outcome: marks.marked_figure(row, board.choices),
   })
 
-  for (reason, outcome) in left_out {
+  for (reason, outcome) in fact_check.labels_without_figure {
     for player in league {
       if standing(player, board.choices) == reason {
         all.push(Listing { name: player.name(), outcome })
@@ -57,12 +51,7 @@ fn columns_for(choices: Choices) -> List<Column> {
     column("place", "Place", cell_class: "card-top", searchable: false),
   ]
   if choices.divisor() is some(divisor) {
-    heading = match divisor {
-      :games => "Games"
-      :minutes => "Minutes"
-      else => "Attempts"
-    }
-
+    heading = fact_check.divisor_heading(divisor)
     columns.push(
       column("amount", choices.measure.label, cell_class: "wide-only", searchable: false)
     )
@@ -123,9 +112,7 @@ pub view FactCheck() {
           }
         }
       </data_table.Table>
-      if session.chart.field.any(row => row.drops_seasons()) {
-        <p class="note">"‡Leaves out seasons with no record. Press his name to see which."</p>
-      }
+      if fact_check.table_note(session.chart) is some(note) { <p class="note">{note}</p> }
       <data_table.Footer table={@table}/>
     </div>
     if session.league.first_where(player => player.name() == @on_card) is some(player) {

@@ -2,10 +2,31 @@
 import ../records/history { Stat }
 import ../records/players { Line, Player }
 import ../records/seasons { Span }
+import ../rules/board { Board }
 import ../rules/choices { Choices }
-import ../rules/standings { Score, dropped_seasons, reaches_minimum, standing }
+import ../rules/standings { Score, Standing, dropped_seasons, reaches_minimum, standing }
 import ./figures { figure }
-import ./reasons { with_and }
+import ./lists { with_and }
+import ./marks { Mark }
+
+// What the table says in place of a figure, in the order that it lists those men.
+pub const labels_without_figure: List<(Standing, Text)> = [
+  (:incomplete, "Figures lost"),
+  (:short, "Below the minimum"),
+  (:absent, "Outside the seasons"),
+]
+
+pub table divisor_heading(divisor: Stat) -> Str {
+  :games   => "Games"
+  :minutes => "Minutes"
+  _        => "Attempts"
+}
+
+// The note goes under the table if any ranked man has the mark, whichever page of it is showing.
+pub fn table_note(board: Board) -> Text? {
+  if not board.field.any(row => row.drops_seasons()) { return none }
+  "{Mark.double_dagger.legend()}. Press his name to see which."
+}
 
 pub fn verdict(player: Player, choices: Choices) -> Text {
   span = choices.span.label()

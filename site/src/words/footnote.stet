@@ -2,6 +2,7 @@ import ../records/history { Gap }
 import ../records/seasons { Span }
 import ../rules/board { Board, Row }
 import ../rules/choices { Measure, Minimum, Rate }
+import ./marks { Mark }
 
 // One thing that a footnote says.
 type Note =
@@ -12,7 +13,7 @@ type Note =
   | method(Rate, Measure)
   | skips_seasons(crossed: List<Gap>)
   | unranked(List<Text>)
-  | outlasts_records(List<Gap>)
+  | played_in_gaps(List<Gap>)
   | drops_seasons(List<Row>)
 
 spec fn Note.is_true_of(self, board: Board) -> Bool {
@@ -30,7 +31,7 @@ spec fn Note.is_true_of(self, board: Board) -> Bool {
     :method(rate, measure) => rate == choices.rate and measure == choices.measure
     :skips_seasons(crossed) => crossed == choices.gaps_crossed()
     :unranked(names) => names == board.unranked
-    :outlasts_records(gaps) => gaps == board.gaps()
+    :played_in_gaps(gaps) => gaps == board.gaps()
     :drops_seasons(rows) => rows == board.rows_with_drops()
   }
 }
@@ -41,7 +42,7 @@ pub fn footnote(board: Board) -> List<Text> {
   spec has_extra = board.extra_row() is not none
   spec cut = board.tied_but_cut()
   spec has_asterisk = not board.unranked.is_empty()
-  spec has_dagger = any row in board.rows() { row.outlasts_records() }
+  spec has_dagger = any row in board.rows() { row.played_in_gaps() }
   spec has_double_dagger = any row in board.rows() { row.drops_seasons() }
   spec crossed = choices.gaps_crossed()
   spec skips_seasons = not crossed.is_empty() or any row in board.field { row.drops_seasons() }
@@ -66,14 +67,14 @@ pub fn footnote(board: Board) -> List<Text> {
 
   claim if has_asterisk { result[1] == sentence(:unranked(board.unranked)) }
   claim if has_dagger {
-    result[1 + Int(has_asterisk)] == sentence(:outlasts_records(board.gaps()))
+    result[1 + Int(has_asterisk)] == sentence(:played_in_gaps(board.gaps()))
   }
 
   claim if has_double_dagger {
     result.last() == sentence(:drops_seasons(board.rows_with_drops()))
   }
 
-  (sentences, paragraphs) = (terms(board).map(sentence), marks(board).map(sentence))
+  (sentences, paragraphs) = (terms(board).map(sentence), notes_on_marks(board).map(sentence))
   prove if cut > 0 {
     sentences[2 + Int(has_extra)] == sentence(:tied_but_cut(cut, board.place_above_extra()))
   }
@@ -130,17 +131,17 @@ fn terms(board: Board) -> List<Note> {
   notes
 }
 
-fn marks(board: Board) -> List<Note> {
+fn notes_on_marks(board: Board) -> List<Note> {
   claim every note in result { note.is_true_of(board) }
   claim result.has(:unranked(board.unranked)) == not board.unranked.is_empty()
-  claim result.has(:outlasts_records(board.gaps()))
-    == any row in board.rows() { row.outlasts_records() }
+  claim result.has(:played_in_gaps(board.gaps()))
+    == any row in board.rows() { row.played_in_gaps() }
   claim result.has(:drops_seasons(board.rows_with_drops()))
     == any row in board.rows() { row.drops_seasons() }
 
   var notes = List<Note>()
   if not board.unranked.is_empty() { notes.push(:unranked(board.unranked)) }
-  if board.rows().any(row => row.outlasts_records()) { notes.push(:outlasts_records(board.gaps())) }
+  if board.rows().any(row => row.played_in_gaps()) { notes.push(:played_in_gaps(board.gaps())) }
   marked = board.rows_with_drops()
   if not marked.is_empty() { notes.push(:drops_seasons(marked)) }
   notes
@@ -176,12 +177,11 @@ fn sentence(note: Note) -> Text {
       rule = "Seasons with no record count toward neither the figure nor the minimum."
       if crossed.is_empty() { rule } else { "{rule} {history.explain(crossed)}" }
     }
-    :unranked(names) => "*Not ranked, because some of their figures are lost: {names.join(", ")}."
-    :outlasts_records(gaps) =>
-      "†Also played in seasons that can’t be counted. {history.explain(gaps)}"
+    :unranked(names) => "{Mark.asterisk.legend()}: {names.join(", ")}."
+    :played_in_gaps(gaps) => "{Mark.dagger.legend()}. {history.explain(gaps)}"
     :drops_seasons(rows) => {
       men = rows.map(row => "{row.name} ({row.dropped.map(run => run.label()).join(", ")})")
-      "‡Leaves out seasons with no record: {men.join(", ")}."
+      "{Mark.double_dagger.legend()}: {men.join(", ")}."
     }
   }
 }

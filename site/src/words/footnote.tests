@@ -1,5 +1,6 @@
 import ../helpers/samples { blocker, fifty_games, lost_blocks, player, season, years }
 import ../rules/choices { Choices }
+import ./marks { marked_name }
 
 test "a footnote owns up to a tie that the chart cuts through" {
   league = [blocker("Ash", 90), blocker("Birch", 80), blocker("Cedar", 80), blocker("Elm", 1)]
@@ -56,7 +57,7 @@ test "a footnote owns up to anyone's dropped season, but lists only those of the
   expect footnote(Board(league, surviving, 1)) is [only] and only.ends_with("rounding. {no_record}")
 
   both = Board(league, surviving, 2)
-  expect both.rows().map(row => row.marked_name()) == ["Al Ash", "Al Patchy†‡"]
+  expect both.rows().map(marked_name) == ["Al Ash", "Al Patchy†‡"]
   expect footnote(both)[2..] == ["‡Leaves out seasons with no record: Al Patchy (1991–1992, 1994)."]
 }
 

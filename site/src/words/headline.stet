@@ -4,14 +4,13 @@ import ../rules/board { Board }
 import ../rules/choices { Choices, Measure, Rate }
 import ../rules/standings { is_as_good_on_record, standing }
 import ./figures
+import ./marks
 
 pub fn headline(board: Board) -> Text {
   claim if board.has_unranked_rival { result.contains(" who can be ranked, ") }
 
   choices = board.choices
-
-  // The asterisk sends the reader to the players who couldn't be ranked.
-  caveat = if board.unranked.is_empty() { "" } else { "*" }
+  caveat = marks.after_headline(board)
   "{opening(board)}{subject(board)} the {crown(choices.measure, choices.rate)} {era(choices)}{caveat}"
 }
 

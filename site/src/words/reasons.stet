@@ -3,11 +3,7 @@ import ../records/history
 import ../rules/choices { Choices, Control, Pick }
 import ../rules/conflicts { Conflict, blockers, smallest_field }
 import ../rules/obstacles { Obstacle }
-
-pub fn with_and(items: [Text]) -> Text {
-  if items.size < 2 { return items.join("") }
-  "{items[..items.size - 1].join(", ")} and {items[items.size - 1]}"
-}
+import ./lists { with_and }
 
 // Short enough to go on the option itself, as in "seasons".
 pub fn blocker_names(found: [Conflict], pick: Pick) -> Text {
@@ -74,5 +70,3 @@ pub fn proposal(wanted: Choices, fix: Choices) -> Text { "Change {changes(wanted
 fn changes(from: Choices, to: Choices) -> Text {
   with_and(from.differences(to).map(control => "{control.name} to {to.picked(control).label()}"))
 }
-
-expect with_and(["a"]) == "a" and with_and(["a", "b", "c"]) == "a, b and c"
